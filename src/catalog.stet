@@ -1,0 +1,24 @@
+// The game's characters.
+import json { Json }
+import sql { Row }
+
+pub const max_characters = 5_000
+pub const max_cost = 1_000_000
+
+const id_bytes = ascii_set_where(c => c is 'a'..='z' | 'A'..='Z' | '0'..='9' | '_' | '-' | ':')
+const tag_bytes = ascii_set_where(c => c is 'a'..='z' | '0'..='9' | '_' | '-' | ':')
+
+// What the game server calls a character or a player.
+pub type GameId = Text
+  where 1 <= it.size <= 64 and it.bytes.all(byte => id_bytes.has(byte)),
+    "must be 1 to 64 letters, digits, '_', '-' or ':'"
+
+// Capitals are refused, so that "Healer" can't silently fail to match "healer".
+pub type Tag = Text
+  where 1 <= it.size <= 32 and it.bytes.all(byte => tag_bytes.has(byte)),
+    "must be 1 to 32 lower-case letters, digits, '_', '-' or ':'"
+
+pub type Tags = List<Tag> where it.size <= 16
+pub type Cost = Int where 0 <= it <= max_cost
+
+pub data Character is Json, Row { id: GameId, cost: Cost, tags: Tags }
