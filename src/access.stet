@@ -72,3 +72,10 @@ pub fn characters() -> sql.Rows<Characters> { Characters.rows().read_only() }
 pub fn characters_to_supply(_: GameServer) -> sql.Writable<Characters, sql.Everyone> {
   Characters.rows()
 }
+
+pub type Players {}
+Players is tables.Shared { name = "player" }
+
+pub fn players() -> sql.Rows<Players> { Players.rows().read_only() }
+
+pub fn players_to_supply(_: GameServer) -> sql.Writable<Players, sql.Everyone> { Players.rows() }

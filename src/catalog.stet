@@ -1,4 +1,4 @@
-// The game's characters.
+// The game's characters, and what it is to own one.
 import json { Json }
 import sql { Row }
 
@@ -20,5 +20,9 @@ pub type Tag = Text
 
 pub type Tags = List<Tag> where it.size <= 16
 pub type Cost = Int where 0 <= it <= max_cost
+pub type Level = Int where 1 <= it <= 1_000_000
 
 pub data Character is Json, Row { id: GameId, cost: Cost, tags: Tags }
+
+// A character at a level, which a player owns or an event lends.
+pub data Holding is Json { character: GameId, level: Level }

@@ -32,5 +32,18 @@ pub Migrations is db.Schema {
           tags text[] not null)
         """,
     ),
+    // A collection is always written and read whole, so it's in its player's row. A report then
+    // reads one row for each player, and not hundreds.
+    db.step(
+      "create_player",
+      """
+        create table player (
+          id text collate "C" primary key,
+          joined_on date not null,
+          characters text[] not null,
+          levels integer[] not null check (1 <= all (levels)),
+          constraint one_level_each check (cardinality(characters) = cardinality(levels)))
+        """,
+    ),
   ]
 }

@@ -13,10 +13,12 @@ import ./access { Role }
 import ./accounts
 import ./characters
 import ./database
+import ./players
 
 fn add_routes(edit router: http.Router<Text>) {
   accounts.add_routes(edit router)
   characters.add_routes(edit router)
+  players.add_routes(edit router)
   router.health("/healthz", () => true)
 }
 

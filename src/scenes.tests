@@ -3,7 +3,7 @@
 import json
 import keys { FakeKeys }
 import server/db { Schema }
-import server/scenarios { TestClient, as_user }
+import server/scenarios { Reply, TestClient, as_user }
 import server/test_db
 import ./access { Role }
 import ./database
@@ -28,4 +28,35 @@ pub fn add_account(name: Str, role: Role) -> TestClient {
   body = json.object().put("name", name).put("role", role).finish()
   id = admin().post("/accounts", body).int_at("id")
   with_token(name, admin().post("/accounts/{id}/token", "").text_at("token"))
+}
+
+// Supplies a small catalog, and returns the game server.
+pub fn set_up_game() -> TestClient {
+  game = add_account("game", :game_server)
+  characters = [
+    `{"id":"cleric","cost":3,"tags":["healer"]}`,
+    `{"id":"dryad","cost":4,"tags":["healer","forest"]}`,
+    `{"id":"elk","cost":2,"tags":["forest"]}`,
+    `{"id":"wolf","cost":3,"tags":["forest"]}`,
+    `{"id":"owl","cost":3,"tags":["forest","flier"]}`,
+    `{"id":"dragon","cost":9,"tags":["flier"]}`,
+    `{"id":"frog","cost":1,"tags":["jumper"]}`,
+  ]
+
+  expect game.post("/characters", "\{\"characters\":[{characters.join(",")}]}").status() == 200
+  game
+}
+
+// A player's JSON. In `collection`, "elk owl@5" is an elk at level 1 and an owl at level 5.
+pub fn player(id: Str, collection: Str, joined_on: Str = "2027-03-01") -> Text {
+  holdings = collection.words().map(word => {
+    (character, level) = word.cut('@')
+    "\{\"character\":\"{character}\",\"level\":{level else "1"}}"
+  })
+
+  "\{\"id\":\"{id}\",\"joined_on\":\"{joined_on}\",\"collection\":[{holdings.join(",")}]}"
+}
+
+pub fn supply(game: TestClient, players: [Text]) -> Reply {
+  game.post("/players", "\{\"players\":[{players.join(",")}]}")
 }
