@@ -1,0 +1,60 @@
+import random
+
+// Each slot is a row with an x for each character that suits it.
+fn formation(costs: [Cost], slots: [Str]) -> Formation {
+  needs = slots.map(row => Need { suits: row.bytes.map(mark => mark == 'x'), min_level: 1 })
+  Formation { costs: copy costs, needs }
+}
+
+test "a character who qualifies for two slots fills only one" {
+  two_slots = formation([1, 5], ["xx", "x."])
+  expect two_slots.cheapest_team([1, 0]) is none
+  expect two_slots.cheapest_team([1, 1]) == Team { members: [1, 0], cost: 6 }
+}
+
+test "members move along to make room for a cheaper character than the obvious one" {
+  chain = formation([1, 1, 2, 9], ["x.x.", "xx..", ".x.x"])
+  expect chain.cheapest_team([1, 1, 1, 1]) == Team { members: [2, 0, 1], cost: 4 }
+}
+
+test "the dearest possible team is still a team" {
+  largest = formation([1_000_000; 12], ["xxxxxxxxxxxx"; 12])
+  expect largest.cheapest_team([1; 12])?.cost == 12_000_000
+}
+
+test "the check refuses a repeat, a misfit, a gap and a character that isn't owned" {
+  two_slots = formation([1, 2, 3], ["xxx", "x.x"])
+  expect two_slots.is_filled_by([1, 1, 0], [1, 0])
+  illegal: List<List<Size>> = [[0, 0], [0, 1], [0], [0, 2], [0, 3]]
+  for members in illegal { expect not two_slots.is_filled_by([1, 1, 0], members) }
+}
+
+// Tries every character in every slot.
+fn cheapest_by_trial(formation: Formation, levels: [Int], chosen: List<Int>) -> Int? {
+  need = formation.needs.get(chosen.size) else return chosen.sum(member => formation.costs[member])
+  var costs = List<Int>()
+  for character, level in levels {
+    if chosen.has(character) or not need.suits[character] or level < need.min_level { continue }
+    if cheapest_by_trial(formation, levels, chosen + [character]) is some(cost) { costs.push(cost) }
+  }
+
+  costs.min()
+}
+
+test "the cheapest team costs what trying every team finds" {
+  var rng = random.new(1), found = 0
+  for _ in 0..20_000 {
+    size = rng.below(9)
+    costs = List.filled_by(size, _ => Cost(rng.below(6))).sorted()
+    needs = List.filled_by(rng.below(6), _ => {
+      Need { suits: List.filled_by(size, _ => rng.below(2) == 0), min_level: 1 + rng.below(2) }
+    })
+
+    (drawn, levels) = (Formation { costs, needs }, List.filled_by<Int>(size, _ => rng.below(5)))
+    team = drawn.cheapest_team(levels)
+    expect team?.cost == cheapest_by_trial(drawn, levels, [])
+    if team is not none { found += 1 }
+  }
+
+  expect 5_000 < found < 15_000  // Both answers were tried often.
+}
