@@ -54,6 +54,17 @@ pub GameServer is verbs.Caller<Text> {
   }
 }
 
+// Plans events. This is the role for live operations staff too.
+pub check Designer {}
+
+pub Designer is verbs.Caller<Text> {
+  checks = ["designer"]
+  fn admit(take by: SignedIn<Text>, _given: (), edit _tx: NoDatabase) -> Designer {
+    if not acts_as(by, :designer) { fail error.forbidden() }
+    Designer {}
+  }
+}
+
 // ## Tables
 // The service is for one game, so no row has an owner, and access goes by role.
 
@@ -79,3 +90,14 @@ Players is tables.Shared { name = "player" }
 pub fn players() -> sql.Rows<Players> { Players.rows().read_only() }
 
 pub fn players_to_supply(_: GameServer) -> sql.Writable<Players, sql.Everyone> { Players.rows() }
+
+pub type Events {}
+Events is tables.Shared { name = "event" }
+
+pub fn all_events(_: Designer) -> sql.Writable<Events, sql.Everyone> { Events.rows() }
+
+// The game server never sees a draft, so it can't show one to players.
+pub fn visible_events(caller: SignedIn<Text>) -> sql.Rows<Events> {
+  if acts_as(caller, :designer) { return Events.rows().read_only() }
+  Events.rows().where("published_at is not null").read_only()
+}

@@ -1,5 +1,6 @@
 // The tables. Every statement in the program is checked against them.
 import server/db
+import server/db_rules
 import server/idempotency_sql
 
 pub type Migrations {}
@@ -45,5 +46,18 @@ pub Migrations is db.Schema {
           constraint one_level_each check (cardinality(characters) = cardinality(levels)))
         """,
     ),
+    db.step(
+      "create_event",
+      """
+        create table event (
+          id bigserial primary key,
+          revision bigint not null default 1,
+          name text not null,
+          rules jsonb not null,
+          published_at timestamptz)
+        """,
+    ),
+    db_rules.on_update("published_event_is_final", "event", "old.published_at is null"),
+    db_rules.on_delete("published_event_is_kept", "event", "old.published_at is null"),
   ]
 }

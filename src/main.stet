@@ -14,11 +14,13 @@ import ./accounts
 import ./characters
 import ./database
 import ./players
+import ./events
 
 fn add_routes(edit router: http.Router<Text>) {
   accounts.add_routes(edit router)
   characters.add_routes(edit router)
   players.add_routes(edit router)
+  events.add_routes(edit router)
   router.health("/healthz", () => true)
 }
 

@@ -60,3 +60,21 @@ pub fn player(id: Str, collection: Str, joined_on: Str = "2027-03-01") -> Text {
 pub fn supply(game: TestClient, players: [Text]) -> Reply {
   game.post("/players", "\{\"players\":[{players.join(",")}]}")
 }
+
+// A healer, two forest characters and a flier of level 5.
+pub fn weekend_rules(cost_limit: Int = 12) -> Text {
+  forest = `{"all_of":["forest"]}`
+  slots = [`{"all_of":["healer"]}`, forest, forest, `{"all_of":["flier"],"min_level":5}`]
+  "\{\"slots\":[{slots.join(",")}],\"cost_limit\":{cost_limit}}"
+}
+
+pub fn post_event(designer: TestClient, rules: Str) -> Reply {
+  designer.post("/events", "\{\"name\":\"Weekend\",\"rules\":{rules}}")
+}
+
+// Drafts the weekend challenge as event 1, and returns its designer.
+pub fn set_up_weekend() -> TestClient {
+  ann = add_account("ann", :designer)
+  expect post_event(ann, weekend_rules()).body == `{"id":1,"revision":1}`
+  ann
+}

@@ -1,0 +1,105 @@
+// The routes by which designers draft and publish events.
+import error
+import json { Json }
+import sql { Row }
+import server/db { Page, Tx }
+import server/http { Created, SignedIn }
+import server/owned
+import server/row
+import server/verbs { Verbs }
+import ./access { Designer }
+import ./rules { Rules }
+
+pub fn add_routes(edit router: http.Router<Text>) {
+  router.read("GET /events", list_events)
+  router.change("POST /events", add_event)
+  router.read("GET /events/:id", show_event)
+  router.change("PUT /events/:id", replace_event)
+  router.change("DELETE /events/:id", delete_event)
+  router.change("POST /events/:id/publish", publish_event)
+}
+
+// It's a draft until it has a `published_at`. Each edit raises its `revision`.
+pub data Event is Json, Row {
+  id: Int,
+  revision: Int,
+  name: Text,
+  rules: json.AsText<Rules>,
+  published_at: Moment?,
+}
+
+fn list_events(caller: SignedIn<Text>, paging: owned.Wanted<100>) -> Page<Event> {
+  db.page<Event>(access.visible_events(caller), "id", paging.page())
+}
+
+fn show_event(caller: SignedIn<Text>, id: Int) -> Event {
+  error.found(db.find<Event>(access.visible_events(caller), id))
+}
+
+type Name = Text where 1 <= it.char_count() <= 200
+data NewEvent is Json { name: Name, rules: Rules }
+data Saved is Json, Row { id: Int, revision: Int }
+
+fn add_event(designer: Designer, edit tx: Tx, new: NewEvent) -> Created<Saved> {
+  validate_loans(edit tx, new.rules)
+  Created(row.required(tx.execute_one<Saved>("""
+    insert into {access.all_events(designer)} (name, rules)
+    values ({new.name}, {json.AsText(new.rules)}) returning *
+    """)))
+}
+
+fn validate_loans(edit tx: Tx, rules: Rules) {
+  lent = rules.loans.map(loan => copy loan.character)
+  known = tx.all<Text>("select id from {access.characters()} where id = any({lent})")
+  if not lent.all(id => known.has(id)) {
+    fail error.bad_request("a lent character isn't in the catalog", code: "unknown_character")
+  }
+
+  error.check(known.size == lent.size, "a character is lent twice", code: "duplicate")
+}
+
+fn find_draft(designer: Designer, edit tx: Tx, id: Int) -> Event {
+  event = error.found(tx.find_for_update<Event>(access.all_events(designer), id))
+  if event.published_at is not none {
+    fail error.conflict("the event is already published", code: "published")
+  }
+
+  event
+}
+
+// A designer says which revision they looked at, so that they can't act on one they haven't seen.
+fn find_seen_draft(designer: Designer, edit tx: Tx, id: Int, revision: Int) -> Event {
+  draft = find_draft(designer, edit tx, id)
+  if draft.revision != revision {
+    fail error.conflict("the event is at revision {draft.revision}", code: "stale_revision")
+  }
+
+  draft
+}
+
+fn revise(designer: Designer, edit tx: Tx, draft: Event, name: Str, rules: Rules) -> Saved {
+  validate_loans(edit tx, rules)
+  revised = Event { ..copy draft, revision: draft.revision + 1, name, rules: json.AsText(rules) }
+  tx.save(access.all_events(designer), draft, revised)
+  Saved { id: revised.id, revision: revised.revision }
+}
+
+data Replacement is Json { revision: Int, name: Name, rules: Rules }
+
+fn replace_event(designer: Designer, edit tx: Tx, id: Int, new: Replacement) -> Saved {
+  draft = find_seen_draft(designer, edit tx, id, new.revision)
+  revise(designer, edit tx, draft, new.name, new.rules)
+}
+
+fn delete_event(designer: Designer, edit tx: Tx, id: Int) {
+  draft = find_draft(designer, edit tx, id)
+  tx.delete(access.all_events(designer), draft)
+}
+
+data Approval is Json { revision: Int }
+
+fn publish_event(designer: Designer, edit tx: Tx, id: Int, approval: Approval) -> Saved {
+  draft = find_seen_draft(designer, edit tx, id, approval.revision)
+  tx.must_change("update {access.all_events(designer)} set published_at = now() where id = {id}")
+  Saved { id, revision: draft.revision }
+}

@@ -1,0 +1,88 @@
+import keys
+import tasks
+import server/scenarios { Reply, TestClient }
+import ./scenes {
+  add_account, admin, post_event, set_up_game, set_up_weekend, test_keys, weekend_rules,
+  with_server,
+}
+
+with scenarios
+with Keys, keys.KeyChecks = test_keys()
+
+fn set_limit(client: TestClient, revision: Int, cost_limit: Int) -> Reply {
+  new_rules = weekend_rules(cost_limit)
+  client.put("/events/1", "\{\"revision\":{revision},\"name\":\"Edited\",\"rules\":{new_rules}}")
+}
+
+fn publish(client: TestClient, revision: Int) -> Reply {
+  client.post("/events/1/publish", json.encode(Approval { revision }))
+}
+
+test "only the latest revision can be edited or published, and publishing is final" {
+  with_server(() => {
+    ann = set_up_weekend()
+    expect set_limit(ann, 1, 15).int_at("revision") == 2
+    expect set_limit(ann, 1, 16).text_at("code") == "stale_revision"
+    expect publish(ann, 1).text_at("code") == "stale_revision"
+    expect publish(ann, 2).status() == 200
+    for reply in [set_limit(ann, 2, 17), publish(ann, 2), ann.delete("/events/1")] {
+      expect reply.status() == 409 and reply.text_at("code") == "published"
+    }
+
+    expect ann.get("/events/1").int_at("rules.cost_limit") == 15
+  })
+}
+
+test "of an edit and a publication at the same time, only one happens" {
+  with_server(() => {
+    (ann, bo) = (set_up_weekend(), add_account("bo", :designer))
+    statuses = tasks.map_index(2, i => {
+      if i == 0 { publish(ann, 1).status() } else { set_limit(bo, 1, 99).status() }
+    })
+
+    expect statuses.sorted() == [200, 409]
+    event = json.decode<Event>(ann.get("/events/1").body)
+    expect (event.published_at is not none) == (statuses[0] == 200)
+    expect event.rules.value.cost_limit == if statuses[0] == 200 { 12 } else { 99 }
+  })
+}
+
+test "the game server sees only published events, and changes none" {
+  with_server(() => {
+    (game, ann) = (set_up_game(), set_up_weekend())
+    expect game.get("/events/1").status() == 404 and game.get("/events").int_at("items.size") == 0
+    expect post_event(game, weekend_rules()).status() == 403
+    for reply in [set_limit(game, 1, 9), publish(game, 1), game.delete("/events/1")] {
+      expect reply.status() == 403
+    }
+
+    expect publish(ann, 1).status() == 200
+    expect game.get("/events").json_at("items") == "[{game.get("/events/1").body}]"
+  })
+}
+
+test "rules that make no sense are refused" {
+  with_server(() => {
+    (elk, _) = (`{"character":"elk","level":1}`, set_up_game())
+    bad_rules: List<Text> = [
+      `{"slots":[],"cost_limit":5}`,
+      `{"slots":[{},{},{},{},{},{},{},{},{},{},{},{},{}],"cost_limit":5}`,
+      `{"slots":[{}],"cost_limit":-1}`,
+      `{"slots":[{"tags":["healer"]}],"cost_limit":5}`,
+      `{"slots":[{}],"cost_limit":5,"loans":[{"character":"yeti","level":1}]}`,
+      "\{\"slots\":[\{}],\"cost_limit\":5,\"loans\":[{elk},{elk}]}",
+    ]
+
+    for bad in bad_rules { expect post_event(admin(), bad).status() == 400 }
+  })
+}
+
+test "a retry doesn't draft twice, even if a reply is lost" {
+  with_server(() => {
+    client = admin().with_header("idempotency-key", "k")
+    _ = simulate(only: [:lost_reply], () => post_event(client, weekend_rules()))
+    id = post_event(client, weekend_rules()).int_at("id")
+    expect admin().delete("/events/{id}").status() == 204
+    expect admin().get("/events").int_at("items.size") == 0
+  })
+}

@@ -1,0 +1,16 @@
+// An event's team requirements, as designers write them.
+import json { Json }
+import ./catalog { Holding, Level, Tags }
+import ./search { above_any_team, max_slots }
+
+pub const max_loans = 100
+
+// A character needs every tag in `all_of`, and one in `any_of` unless that's empty.
+pub data Slot { all_of: Tags = [], any_of: Tags = [], min_level: Level = 1 }
+
+pub type Slots = List<Slot> where 1 <= it.size <= max_slots
+pub type CostLimit = Int where 0 <= it < above_any_team
+pub type Loans = List<Holding> where it.size <= max_loans
+
+pub data Rules { slots: Slots, cost_limit: CostLimit, loans: Loans = [] }
+pub Rules is Json { is_saved = true }
