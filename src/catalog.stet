@@ -26,3 +26,18 @@ pub data Character is Json, Row { id: GameId, cost: Cost, tags: Tags }
 
 // A character at a level, which a player owns or an event lends.
 pub data Holding is Json { character: GameId, level: Level }
+
+// Every character, cheapest first, which is the order that the search for a team needs.
+pub type Catalog { pub readonly characters: List<Character>, positions: Map<Text, Size> }
+
+pub fn Catalog.new(take characters: List<Character>) -> Catalog {
+  characters.sort_by(character => (character.cost, character.id[..]))
+  var positions = Map<Text, Size>()
+  for position, character in characters { positions[character.id] = position }
+  if positions.size != characters.size { panic("two characters have the same id") }
+  Catalog { characters, positions }
+}
+
+pub fn Catalog.position(self, id: Str) -> Size {
+  @positions.get(id) else panic("ids are checked as they come in, and no character is removed")
+}

@@ -7,13 +7,17 @@ import server/owned
 import server/row
 import server/verbs { Verbs }
 import ./access { GameServer }
-import ./catalog { Character, max_characters }
+import ./catalog { Catalog, Character, max_characters }
 
 pub fn add_routes(edit router: http.Router<Text>) {
   router.read("GET /characters", list_characters)
   router.with(http.Options { max_body: 4 << 20, cpu: 2s }, group => {
     group.change("POST /characters", save_characters)
   })
+}
+
+pub fn load_catalog(edit tx: Tx) -> Catalog {
+  Catalog(tx.all<Character>("select * from {access.characters()}"))
 }
 
 fn list_characters(_: SignedIn<Text>, paging: owned.Wanted<500>) -> Page<Character> {

@@ -15,12 +15,14 @@ import ./characters
 import ./database
 import ./players
 import ./events
+import ./entrants
 
 fn add_routes(edit router: http.Router<Text>) {
   accounts.add_routes(edit router)
   characters.add_routes(edit router)
   players.add_routes(edit router)
   events.add_routes(edit router)
+  entrants.add_routes(edit router)
   router.health("/healthz", () => true)
 }
 

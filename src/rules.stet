@@ -1,12 +1,17 @@
 // An event's team requirements, as designers write them.
 import json { Json }
-import ./catalog { Holding, Level, Tags }
+import ./catalog { Character, Holding, Level, Tags }
 import ./search { above_any_team, max_slots }
 
 pub const max_loans = 100
 
 // A character needs every tag in `all_of`, and one in `any_of` unless that's empty.
 pub data Slot { all_of: Tags = [], any_of: Tags = [], min_level: Level = 1 }
+
+pub fn Slot.suits(self, character: Character) -> Bool {
+  @all_of.all(tag => character.tags.has(tag))
+    and (@any_of.is_empty() or @any_of.any(tag => character.tags.has(tag)))
+}
 
 pub type Slots = List<Slot> where 1 <= it.size <= max_slots
 pub type CostLimit = Int where 0 <= it < above_any_team

@@ -78,3 +78,19 @@ pub fn set_up_weekend() -> TestClient {
   expect post_event(ann, weekend_rules()).body == `{"id":1,"revision":1}`
   ann
 }
+
+// Against the weekend challenge, only ada and bea can enter.
+pub fn set_up_players() -> TestClient {
+  game = set_up_game()
+  players = [
+    player("ada", "cleric elk wolf owl@5 dragon@9", "2020-01-01"),
+    player("bea", "dryad elk wolf owl@5", "2027-02-22"),      // Exactly at the cost limit.
+    player("cal", "dryad elk owl@5", "2027-02-23"),           // Three can't fill four slots.
+    player("dev", "cleric elk wolf dragon@5", "2026-12-01"),  // The team costs 17.
+    player("eli", "cleric elk wolf owl@4", "2027-03-01"),     // The flier is a level short.
+    player("fay", "cleric elk wolf frog@5", "2027-03-02"),    // There's no flier.
+  ]
+
+  expect supply(game, players).status() == 200
+  game
+}

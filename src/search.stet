@@ -69,6 +69,8 @@ fn seat(
     if has_bit(tried, slot) or not need.accepts(character, levels[character]) { continue }
 
     tried |= 1 << slot
+
+    // allow(may-not-terminate): each call adds a slot to `tried`, and there are at most 12.
     if members[slot] is some(member) and not seat(member, needs, levels, edit members, edit tried) {
       continue
     }
