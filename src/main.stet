@@ -16,6 +16,7 @@ import ./database
 import ./players
 import ./events
 import ./entrants
+import ./reports
 
 fn add_routes(edit router: http.Router<Text>) {
   accounts.add_routes(edit router)
@@ -23,6 +24,7 @@ fn add_routes(edit router: http.Router<Text>) {
   players.add_routes(edit router)
   events.add_routes(edit router)
   entrants.add_routes(edit router)
+  reports.add_routes(edit router)
   router.health("/healthz", () => true)
 }
 

@@ -2,6 +2,7 @@
 import error
 import json { Json }
 import sql { Row }
+import tasks
 import time { Date }
 import server/db { Tx }
 import server/http { SignedIn }
@@ -21,6 +22,28 @@ pub fn add_routes(edit router: http.Router<Text>) {
 // A player as the database has them. `characters[i]` is at `levels[i]`.
 pub data Player is Row { id: Text, joined_on: Date, characters: List<Text>, levels: List<Level> }
   where characters.size == levels.size
+
+// Few enough to fit in a request's memory, even if each owns the whole catalog.
+pub const batch_size = 200
+
+// Visits each player once, without holding them all in memory or keeping other requests waiting.
+pub fn visit_all(edit tx: Tx, visit: fn(Player)) {
+  var after = ""
+  loop {
+    batch = tx.all<Player>("""
+      select * from {access.players()} where id > {after} order by id limit {batch_size}
+      """)
+
+    after = batch.last()?.id else return
+    for player in batch {
+      if not tasks.yield_now() {
+        fail error.unavailable("stopped before every player was seen")
+      }
+
+      visit(player)
+    }
+  }
+}
 
 // A player as the API has them.
 data Profile is Json { id: GameId, joined_on: Date, collection: List<Holding> }

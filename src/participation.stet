@@ -1,0 +1,56 @@
+// Counts players by how long they have been playing.
+import json { Json }
+import time { Date }
+import ./eligibility { Verdict }
+
+pub type Tenure = days_0_to_6 | days_7_to_29 | days_30_to_89 | days_90_to_364 | days_365_and_up
+
+// The days are negative for someone who joined in a time zone where it's already tomorrow.
+table tenure_after(days: Int) -> Tenure {
+  ..7     => :days_0_to_6
+  7..30   => :days_7_to_29
+  30..90  => :days_30_to_89
+  90..365 => :days_90_to_364
+  else    => :days_365_and_up
+}
+
+pub fn tenure_on(today: Date, joined_on: Date) -> Tenure {
+  tenure_after(Int(today.day_number()) - joined_on.day_number())
+}
+
+pub type Counts {
+  pub readonly players: Int = 0,
+  pub readonly eligible: Int = 0,
+  pub readonly over_cost_limit: Int = 0,
+  pub readonly missing_characters: Int = 0,
+}
+  claim @players == @eligible + @over_cost_limit + @missing_characters
+
+pub Counts is Json
+
+fn Counts.add(edit self, verdict: Verdict) {
+  @players += 1
+  match verdict {
+    :eligible(_) => @eligible += 1
+    :over_cost_limit(_) => @over_cost_limit += 1
+    :missing_characters => @missing_characters += 1
+  }
+}
+
+// `by_tenure` is in the order of Tenure's cases.
+pub type Participation { pub readonly total: Counts, pub readonly by_tenure: List<Counts> }
+  claim @by_tenure.size == Tenure.all.size
+  claim @total.players == @by_tenure.sum(counts => counts.players)
+  claim @total.eligible == @by_tenure.sum(counts => counts.eligible)
+
+pub fn Participation.new() -> Participation {
+  Participation { total: Counts {}, by_tenure: List.filled(Tenure.all.size, Counts {}) }
+}
+
+pub fn Participation.add(edit self, tenure: Tenure, verdict: Verdict) {
+  claim @total.players == old @total.players + 1
+  claim @total.eligible == old @total.eligible + if verdict is :eligible(_) { 1 } else { 0 }
+
+  @total.add(verdict)
+  @by_tenure[Int(tenure)].add(verdict)
+}
