@@ -8,6 +8,7 @@ import server/owned
 import server/row
 import server/verbs { Verbs }
 import ./access { Designer }
+import ./changes { Change }
 import ./rules { Rules }
 
 pub fn add_routes(edit router: http.Router<Text>) {
@@ -16,6 +17,7 @@ pub fn add_routes(edit router: http.Router<Text>) {
   router.read("GET /events/:id", show_event)
   router.change("PUT /events/:id", replace_event)
   router.change("DELETE /events/:id", delete_event)
+  router.change("POST /events/:id/changes", apply_change)
   router.change("POST /events/:id/publish", publish_event)
 }
 
@@ -89,6 +91,13 @@ data Replacement is Json { revision: Int, name: Name, rules: Rules }
 fn replace_event(designer: Designer, edit tx: Tx, id: Int, new: Replacement) -> Saved {
   draft = find_seen_draft(designer, edit tx, id, new.revision)
   revise(designer, edit tx, draft, new.name, new.rules)
+}
+
+data ChosenChange is Json { revision: Int, change: Change }
+
+fn apply_change(designer: Designer, edit tx: Tx, id: Int, chosen: ChosenChange) -> Saved {
+  draft = find_seen_draft(designer, edit tx, id, chosen.revision)
+  revise(designer, edit tx, draft, draft.name, chosen.change.applied_to(draft.rules.value))
 }
 
 fn delete_event(designer: Designer, edit tx: Tx, id: Int) {

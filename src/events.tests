@@ -2,8 +2,8 @@ import keys
 import tasks
 import server/scenarios { Reply, TestClient }
 import ./scenes {
-  add_account, admin, post_event, set_up_game, set_up_weekend, test_keys, weekend_rules,
-  with_server,
+  add_account, admin, allow_jumpers, apply, lend_owl, post_event, set_up_game, set_up_weekend,
+  test_keys, weekend_rules, with_server,
 }
 
 with scenarios
@@ -84,5 +84,29 @@ test "a retry doesn't draft twice, even if a reply is lost" {
     id = post_event(client, weekend_rules()).int_at("id")
     expect admin().delete("/events/{id}").status() == 204
     expect admin().get("/events").int_at("items.size") == 0
+  })
+}
+
+test "a designer applies a loan or a loosening to a draft" {
+  with_server(() => {
+    (game, ann) = (set_up_game(), set_up_weekend())
+    for (change, code) in [
+      (`{"type":"lend","character":"yeti","level":1}`, "unknown_character"),
+      (`{"type":"loosen","slot":4,"to":{}}`, "unknown_slot"),
+      (`{"type":"loosen","slot":0,"to":{"min_level":2}}`, "not_looser"),
+    ] {
+      expect apply(ann, 1, change).text_at("code") == code
+    }
+
+    expect apply(game, 1, lend_owl).status() == 403
+    expect apply(ann, 1, lend_owl).int_at("revision") == 2
+    expect apply(ann, 1, allow_jumpers).text_at("code") == "stale_revision"
+    expect apply(ann, 2, allow_jumpers).int_at("revision") == 3
+    expect publish(ann, 3).status() == 200
+    expect apply(ann, 3, lend_owl).text_at("code") == "published"
+
+    event = game.get("/events/1")
+    expect event.json_at("rules.loans") == `[{"character":"owl","level":5}]`
+    expect event.json_at("rules.slots.3.any_of") == `["flier","jumper"]`
   })
 }

@@ -94,3 +94,12 @@ pub fn set_up_players() -> TestClient {
   expect supply(game, players).status() == 200
   game
 }
+
+pub const lend_owl: Str = `{"type":"lend","character":"owl","level":5}`
+
+pub const allow_jumpers: Str =
+  `{"type":"loosen","slot":3,"to":{"all_of":[],"any_of":["flier","jumper"],"min_level":5}}`
+
+pub fn apply(designer: TestClient, revision: Int, change: Str) -> Reply {
+  designer.post("/events/1/changes", "\{\"revision\":{revision},\"change\":{change}}")
+}

@@ -1,0 +1,28 @@
+test "a slot is loosened by dropping a tag, offering a choice or lowering its level" {
+  before = Slot { all_of: ["forest", "elite"], any_of: ["flier", "jumper"], min_level: 5 }
+  for after in [
+    before,
+    Slot {},
+    Slot { ..copy before, all_of: ["forest"] },
+    Slot { ..copy before, any_of: ["flier", "jumper", "swimmer"] },
+    Slot { ..copy before, min_level: 4 },
+    Slot { any_of: ["forest", "swamp"] },
+  ] {
+    expect is_as_loose(after, before)
+  }
+
+  for after in [Slot { all_of: ["flier"] }, Slot { any_of: ["flier"] }, Slot { min_level: 6 }] {
+    expect not is_as_loose(after, before) and not is_as_loose(after, Slot {})
+  }
+}
+
+test "lending a character again keeps the higher level, even when there's no room for another" {
+  loans = List.filled_by(max_loans, n => Holding { character: "c{n}", level: 5 })
+  full = Rules { slots: [Slot {}], cost_limit: 1, loans }
+  expect Change.lend(Holding { character: "c7", level: 2 }).applied_to(full) == full
+  expect Change.lend(Holding { character: "c7", level: 9 }).applied_to(full).loans[7].level == 9
+  expect Change.lend(Holding { character: "elk", level: 1 }).applied_to(full) fails error.Error {
+    status: 409,
+    ..,
+  }
+}
