@@ -38,6 +38,8 @@ pub fn Catalog.new(take characters: List<Character>) -> Catalog {
   Catalog { characters, positions }
 }
 
+pub fn Catalog.has(self, id: Str) -> Bool { @positions.has(id) }
+
 pub fn Catalog.position(self, id: Str) -> Size {
   @positions.get(id) else panic("ids are checked as they come in, and no character is removed")
 }

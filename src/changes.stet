@@ -11,7 +11,7 @@ pub type Change = lend(Holding) | loosen(Loosening)
 pub Change is Json { tag = :member("type") }
 
 // This goes by the slots' words alone, so it stays true whatever characters the game adds.
-fn is_as_loose(after: Slot, before: Slot) -> Bool {
+pub fn is_as_loose(after: Slot, before: Slot) -> Bool {
   claim if result {
     after.min_level <= before.min_level and every character: Character {
       if before.suits(character) { after.suits(character) }

@@ -30,8 +30,14 @@ pub fn need_of(catalog: Catalog, slot: Slot) -> Need {
 }
 
 // Someone who already has the character keeps one copy, at the higher level.
+pub spec fn granted(levels: [Int], character: Size, level: Level) -> [Int] {
+  is_raise = character < levels.size and levels[character] < level
+  if is_raise { levels.with_item_at(character, level) } else { levels }
+}
+
 pub fn grant(edit levels: List<Int>, character: Size, level: Level) {
   require character < levels.size
+  claim levels == granted(old levels, character, level)
 
   levels[character] = max(levels[character], level)
 }

@@ -8,30 +8,28 @@ import server/db
 import server/http
 import server/verbs { Verbs }
 import ./access { Designer }
+import ./catalog { Catalog }
+import ./changes { Change }
 import ./characters { load_catalog }
-import ./eligibility { Challenge, judge }
 import ./events { Event }
-import ./participation { Counts, Participation, Tenure, tenure_on }
+import ./participation { Counts, Participation, Tenure }
 import ./players
+import ./rules { Rules }
+import ./survey { Gain, Survey }
 
 pub fn add_routes(edit router: http.Router<Text>) {
   router.with(http.Options { time_limit: 10m, cpu: 2s }, group => {
     group.read("GET /events/:id/report", show_report)
+    group.read("POST /events/:id/comparison", compare)
   })
 }
 
-data Band { tenure: Tenure, counts: Flat<Counts> }
-data Report is Json { revision: Int, as_of: Date, total: Counts, by_tenure: List<Band> }
-
-fn Report.new(event: Event, today: Date, participation: Participation) -> Report {
-  by_tenure = Tenure.all.map(tenure => {
-    Band { tenure, counts: Flat(participation.by_tenure[Int(tenure)]) }
-  })
-
-  Report { revision: event.revision, as_of: today, total: participation.total, by_tenure }
-}
-
-fn show_report(designer: Designer, id: Int) -> Report {
+// Returns the revision that was surveyed, and what was found.
+fn run_survey(
+  designer: Designer,
+  id: Int,
+  changes_for: fn(Catalog, Rules) -> List<Change>,
+) -> (Int, Survey) {
   today = time.date(Clock.now())
 
   // Long snapshots share a quarter of the connections, so reports can't crowd out the uploads.
@@ -39,14 +37,55 @@ fn show_report(designer: Designer, id: Int) -> Report {
   db.long_snapshot(edit no_output, (tx, _) => {
     event = error.found(tx.find<Event>(access.all_events(designer), id))
     catalog = load_catalog(edit tx)
-    challenge = Challenge(catalog, event.rules.value)
-    var participation = Participation()
-    players.visit_all(edit tx, player => {
-      levels = challenge.collection(catalog, player.characters, player.levels)
-      verdict = judge(challenge.formation, challenge.cost_limit, levels)
-      participation.add(tenure_on(today, player.joined_on), verdict)
-    })
-
-    Report(event, today, participation)
+    changes = changes_for(catalog, event.rules.value)
+    var survey = Survey(catalog, event.rules.value, changes, today)
+    players.visit_all(edit tx, player => survey.add(player))
+    (event.revision, survey)
   })
+}
+
+data Band { tenure: Tenure, counts: Flat<Counts> }
+data Report is Json { revision: Int, as_of: Date, total: Counts, by_tenure: List<Band> }
+
+fn Report.new(revision: Int, survey: Survey) -> Report {
+  by_tenure = Tenure.all.map(tenure => {
+    Band { tenure, counts: Flat(survey.participation.by_tenure[Int(tenure)]) }
+  })
+
+  Report { revision, as_of: survey.today, total: survey.participation.total, by_tenure }
+}
+
+fn show_report(designer: Designer, id: Int) -> Report {
+  (revision, survey) = run_survey(designer, id, (_, _) => [])
+  Report(revision, survey)
+}
+
+data BandOutcome { tenure: Tenure, eligible: Int, gained: Int }
+data Outcome { change: Change, eligible: Int, gained: Int, by_tenure: List<BandOutcome> }
+
+fn Outcome.new(baseline: Participation, gain: Gain) -> Outcome {
+  claim result.eligible >= baseline.total.eligible
+
+  by_tenure = Tenure.all.map(tenure => {
+    gained = gain.by_tenure[Int(tenure)]
+    BandOutcome { tenure, eligible: baseline.by_tenure[Int(tenure)].eligible + gained, gained }
+  })
+
+  eligible = baseline.total.eligible + gain.total()
+  Outcome { change: gain.change, eligible, gained: gain.total(), by_tenure }
+}
+
+data Comparison is Json { baseline: Report, outcomes: List<Outcome> }
+
+fn Comparison.new(revision: Int, survey: Survey, shown: [Gain]) -> Comparison {
+  outcomes = shown.map(gain => Outcome(survey.participation, gain))
+  Comparison { baseline: Report(revision, survey), outcomes }
+}
+
+type Changes = List<Change> where 1 <= it.size <= 100
+data Candidates is Json { changes: Changes }
+
+fn compare(designer: Designer, id: Int, candidates: Candidates) -> Comparison {
+  (revision, survey) = run_survey(designer, id, (_, _) => candidates.changes)
+  Comparison(revision, survey, survey.ranking())
 }

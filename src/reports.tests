@@ -2,7 +2,8 @@ import keys
 import tasks
 import server/scenarios { TestClient, day, kill, start, wait }
 import ./scenes {
-  player, set_up_game, set_up_players, set_up_weekend, supply, test_keys, with_server,
+  allow_jumpers, apply, lend_owl, player, set_up_game, set_up_players, set_up_weekend, supply,
+  test_keys, with_server,
 }
 
 with scenarios
@@ -62,5 +63,41 @@ test "a report counts everyone once, at one moment, while uploads go on" {
         }
       }
     })
+  })
+}
+
+fn post_comparison(client: TestClient, changes: [Str]) -> scenarios.Reply {
+  client.post("/events/1/comparison", "\{\"changes\":[{changes.join(",")}]}")
+}
+
+test "a comparison ranks the changes, and applying one admits whom it said" {
+  with_server(() => {
+    (_, ann) = (set_up_players(), set_up_weekend())
+    lend_frog = `{"type":"lend","character":"frog","level":9}`
+    reply = post_comparison(ann, [lend_frog, allow_jumpers, lend_owl])
+    outcomes = json.decode<Comparison>(reply.body).outcomes
+    expect outcomes.map(outcome => json.encode(outcome.change))
+      == [lend_owl, allow_jumpers, lend_frog]
+    expect outcomes.map(outcome => (outcome.eligible, outcome.gained)) == [(5, 3), (3, 1), (2, 0)]
+    expect outcomes[0].by_tenure.map(band => band.eligible) == [2, 1, 0, 1, 1]
+    expect outcomes[0].by_tenure.map(band => band.gained) == [2, 0, 0, 1, 0]  // eli, fay and dev
+    expect reply.json_at("baseline") == ann.get("/events/1/report").body
+
+    expect apply(ann, reply.int_at("baseline.revision"), lend_owl).status() == 200
+    expect bands(ann) == "2/3 1/1 0/0 1/1 1/1"
+  })
+}
+
+test "a comparison refuses the game server, an unknown character and a tighter slot" {
+  with_server(() => {
+    (game, ann) = (set_up_game(), set_up_weekend())
+    expect post_comparison(game, [lend_owl]).status() == 403
+    for (change, code) in [
+      (`{"type":"lend","character":"yeti","level":1}`, "unknown_character"),
+      (`{"type":"loosen","slot":4,"to":{}}`, "unknown_slot"),
+      (`{"type":"loosen","slot":0,"to":{"all_of":["flier"]}}`, "not_looser"),
+    ] {
+      expect post_comparison(ann, [lend_owl, change]).text_at("code") == code
+    }
   })
 }

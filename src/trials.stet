@@ -1,0 +1,108 @@
+// Tries changes on one player, without applying them to the event.
+import error
+import ./catalog { Catalog, Level }
+import ./changes { Change, is_as_loose }
+import ./eligibility { Challenge, can_enter, grant, granted, is_legal, judge, need_of }
+import ./rules { Rules, Slot }
+import ./teams { Formation }
+
+// A change, worked out against the catalog. A loosening holds all of the slots as they would be.
+pub type Trial = lend(character: Size, level: Level) | loosen(Formation)
+
+pub fn Trial.new(catalog: Catalog, rules: Rules, change: Change) -> Trial {
+  match change {
+    :loosen(_) => :loosen(Challenge(catalog, change.applied_to(rules)).formation)
+    :lend(loan) => {
+      if not catalog.has(loan.character) {
+        fail error.bad_request("a lent character isn't in the catalog", code: "unknown_character")
+      }
+
+      :lend(catalog.position(loan.character), loan.level)
+    }
+  }
+}
+
+pub spec fn admits(trial: Trial, formation: Formation, cost_limit: Int, levels: [Int]) -> Bool {
+  match trial {
+    :lend(character, level) => can_enter(formation, cost_limit, granted(levels, character, level))
+    :loosen(looser) => can_enter(looser, cost_limit, levels)
+  }
+}
+
+// Says of each trial, by itself, whether the player could enter with it.
+pub fn try_each(
+  trials: [Trial],
+  formation: Formation,
+  cost_limit: Int,
+  levels: [Int],
+) -> List<Bool> {
+  claim result.size == trials.size
+  claim every i, trial in trials { result[i] == admits(trial, formation, cost_limit, levels) }
+
+  var answers = List<Bool>()
+  for trial in trials {
+    answers.push(match trial {
+      :loosen(looser) => judge(looser, cost_limit, levels) is :eligible(_)
+      :lend(character, level) => enters_with_loan(formation, cost_limit, levels, character, level)
+    })
+  }
+
+  answers
+}
+
+fn enters_with_loan(
+  formation: Formation,
+  cost_limit: Int,
+  levels: [Int],
+  character: Size,
+  level: Level,
+) -> Bool {
+  claim result == can_enter(formation, cost_limit, granted(levels, character, level))
+
+  var with_loan = copy levels
+  grant(edit with_loan, character, level)
+  judge(formation, cost_limit, with_loan) is :eligible(_)
+}
+
+// ## No change shuts anybody out
+// This is why a comparison only has to try its changes on the players who can't enter yet.
+
+pub proof fn lending_shuts_nobody_out(
+  formation: Formation,
+  cost_limit: Int,
+  levels: [Int],
+  character: Size,
+  level: Level,
+) {
+  claim if can_enter(formation, cost_limit, levels) {
+    can_enter(formation, cost_limit, granted(levels, character, level))
+  }
+
+  prove every members: List<Size> {
+    if is_legal(formation, cost_limit, levels, members) {
+      is_legal(formation, cost_limit, granted(levels, character, level), members)
+    }
+  }
+}
+
+pub proof fn loosening_shuts_nobody_out(
+  catalog: Catalog,
+  slot: Size,
+  before: Slot,
+  after: Slot,
+  formation: Formation,
+  looser: Formation,
+  cost_limit: Int,
+  levels: [Int],
+) {
+  require is_as_loose(after, before), slot < formation.needs.size
+  require formation.needs[slot] == need_of(catalog, before), looser.costs == formation.costs
+  require looser.needs == formation.needs.with_item_at(slot, need_of(catalog, after))
+  claim if can_enter(formation, cost_limit, levels) { can_enter(looser, cost_limit, levels) }
+
+  prove every members: List<Size> {
+    if is_legal(formation, cost_limit, levels, members) {
+      is_legal(looser, cost_limit, levels, members)
+    }
+  }
+}
