@@ -15,12 +15,14 @@ import ./events { Event }
 import ./participation { Counts, Participation, Tenure }
 import ./players
 import ./rules { Rules }
+import ./suggestions
 import ./survey { Gain, Survey }
 
 pub fn add_routes(edit router: http.Router<Text>) {
   router.with(http.Options { time_limit: 10m, cpu: 2s }, group => {
     group.read("GET /events/:id/report", show_report)
     group.read("POST /events/:id/comparison", compare)
+    group.read("GET /events/:id/suggestions", suggest)
   })
 }
 
@@ -88,4 +90,21 @@ data Candidates is Json { changes: Changes }
 fn compare(designer: Designer, id: Int, candidates: Candidates) -> Comparison {
   (revision, survey) = run_survey(designer, id, (_, _) => candidates.changes)
   Comparison(revision, survey, survey.ranking())
+}
+
+type PerKind = Int where 1 <= it <= catalog.max_characters
+data Shortlist is http.Query { per_kind: PerKind = 5 }
+
+// The limit is for each kind, so that a run of similar loans can't hide the best loosening.
+fn suggest(designer: Designer, id: Int, shortlist: Shortlist) -> Comparison {
+  (revision, survey) = run_survey(designer, id, suggestions.candidates)
+
+  var shown = List<Gain>(), loans = 0, loosenings = 0
+  for gain in survey.ranking() {
+    edit of_its_kind = if gain.change is :lend(_) { loans } else { loosenings }
+    of_its_kind += 1
+    if of_its_kind <= shortlist.per_kind and gain.total() > 0 { shown.push(gain) }
+  }
+
+  Comparison(revision, survey, shown)
 }

@@ -101,3 +101,19 @@ test "a comparison refuses the game server, an unknown character and a tighter s
     }
   })
 }
+
+test "the suggestions have the best of each kind of change, and none that is useless" {
+  with_server(() => {
+    (game, ann) = (set_up_players(), set_up_weekend())
+    best = ann.get("/events/1/suggestions?per_kind=1")
+    expect best.int_at("outcomes.size") == 2
+    expect best.json_at("outcomes.0.change") == lend_owl and best.int_at("outcomes.0.gained") == 3
+    expect best.json_at("outcomes.1.change")
+      == `{"type":"loosen","slot":3,"to":{"all_of":[],"any_of":[],"min_level":5}}`
+
+    // After the owl, a cleric or a wolf admits cal, and the flier's two loosenings fay and eli.
+    outcomes = json.decode<Comparison>(ann.get("/events/1/suggestions").body).outcomes
+    expect outcomes.map(outcome => outcome.gained) == [3, 1, 1, 1, 1]
+    expect game.get("/events/1/suggestions").status() == 403
+  })
+}
