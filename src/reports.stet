@@ -19,7 +19,7 @@ import ./suggestions
 import ./survey { Gain, Survey }
 
 pub fn add_routes(edit router: http.Router<Text>) {
-  router.with(http.Options { time_limit: 10m, cpu: 2s }, group => {
+  router.with(http.Options { time_limit: 10m, cpu: 5s, max_body: 256 << 10 }, group => {
     group.read("GET /events/:id/report", show_report)
     group.read("POST /events/:id/comparison", compare)
     group.read("GET /events/:id/suggestions", suggest)

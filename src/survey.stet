@@ -23,9 +23,10 @@ pub type Survey {
 }
 
 pub fn Survey.new(take catalog: Catalog, rules: Rules, changes: [Change], today: Date) -> Survey {
+  challenge = Challenge(catalog, rules)
   Survey {
-    challenge: Challenge(catalog, rules),
-    trials: changes.map(change => Trial(catalog, rules, change)),
+    trials: changes.map(change => Trial(catalog, rules, challenge.formation, change)),
+    challenge,
     catalog,
     today,
     participation: Participation(),

@@ -2,16 +2,21 @@
 import error
 import ./catalog { Catalog, Level }
 import ./changes { Change, is_as_loose }
-import ./eligibility { Challenge, can_enter, grant, granted, is_legal, judge, need_of }
+import ./eligibility { can_enter, grant, granted, is_legal, judge, need_of }
 import ./rules { Rules, Slot }
 import ./teams { Formation }
 
 // A change, worked out against the catalog. A loosening holds all of the slots as they would be.
 pub type Trial = lend(character: Size, level: Level) | loosen(Formation)
 
-pub fn Trial.new(catalog: Catalog, rules: Rules, change: Change) -> Trial {
+pub fn Trial.new(catalog: Catalog, rules: Rules, formation: Formation, change: Change) -> Trial {
   match change {
-    :loosen(_) => :loosen(Challenge(catalog, change.applied_to(rules)).formation)
+    :loosen(loosening) => {
+      loosening.validate(rules)
+      var needs = formation.needs
+      needs[loosening.slot] = need_of(catalog, loosening.to)
+      :loosen(Formation { costs: formation.costs, needs })
+    }
     :lend(loan) => {
       if not catalog.has(loan.character) {
         fail error.bad_request("a lent character isn't in the catalog", code: "unknown_character")

@@ -1,0 +1,54 @@
+#!/usr/bin/env python3
+"""Sends each route the largest input that its limits allow."""
+import os
+import random
+
+from support.service import call, running, timed
+
+PLAYERS = int(os.environ.get("PLAYERS", 16))  # Sixteen whole catalogs fill one upload.
+rng = random.Random(1)
+tags = [f"{n:032}" for n in range(18)]
+ids = [f"{n:064}" for n in range(5_000)]
+
+
+def player(n, owned):
+    collection = [{"character": each, "level": 1_000_000} for each in owned]
+    return {"id": f"{n:064}", "joined_on": "1970-01-01", "collection": collection}
+
+
+characters = [
+    {"id": each, "cost": rng.randint(500_000, 1_000_000), "tags": rng.sample(tags, 16)}
+    for each in ids
+]
+slots = [
+    {"all_of": rng.sample(tags, 16), "any_of": rng.sample(tags, 16), "min_level": 1_000_000}
+    for _ in range(12)
+]
+loans = [{"character": each, "level": 1_000_000} for each in ids[:100]]
+
+with running():
+    assert timed("POST", "/characters", {"characters": characters})["saved"] == 5_000
+    assert len(timed("GET", "/characters")["items"]) == 500
+    for first in range(0, PLAYERS, 16):
+        batch = [player(n, ids) for n in range(first, min(first + 16, PLAYERS))]
+        call("POST", "/players", {"players": batch})
+
+    # Nobody can afford the first event, so every change is tried on every player.
+    for cost_limit in [5_999_999] + [12_000_000] * 99:
+        rules = {"slots": slots, "cost_limit": cost_limit, "loans": loans}
+        call("POST", "/events", {"name": "\N{DRAGON}" * 200, "rules": rules})
+
+    assert len(timed("GET", "/events")["items"]) == 100
+    assert timed("GET", "/events/1/report")["total"]["over_cost_limit"] == PLAYERS
+    assert timed("GET", "/events/2/report")["total"]["eligible"] == PLAYERS
+    assert all(len(each["team"]) == 12 for each in timed("GET", "/events/2/players")["items"])
+    assert timed("GET", "/events/1/suggestions?per_kind=5000")["outcomes"] == []
+
+    changes = [
+        {"type": "loosen", "slot": n % 12, "to": {**slots[n % 12], "min_level": n + 1}}
+        for n in range(100)
+    ]
+    assert len(timed("POST", "/events/1/comparison", {"changes": changes})["outcomes"]) == 100
+
+    batch = [player(n, ids[:85]) for n in range(1_000)]
+    assert timed("POST", "/players", {"players": batch})["saved"] == 1_000
