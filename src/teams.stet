@@ -35,16 +35,22 @@ pub spec fn cost_of(costs: [Cost], members: [Size]) -> Int {
   members.sum(member => costs.get(member) else 0)
 }
 
+// The answer is a legal team that no other beats, and is none only if no team is legal.
+pub spec fn is_cheapest(costs: [Cost], needs: [Need], levels: [Int], answer: Team?) -> Bool {
+  match answer {
+    none => every other: List<Size> { not fills(needs, levels, other) }
+    some(team) => fills(needs, levels, team.members)
+      and team.cost == cost_of(costs, team.members)
+      and every other: List<Size> {
+        if fills(needs, levels, other) { team.cost <= cost_of(costs, other) }
+      }
+  }
+}
+
 // Returns none if the collection can't fill the slots at any cost.
 pub fn Formation.cheapest_team(self, levels: [Int]) -> Team? {
   require levels.size == @costs.size
-  claim if result is some(team) {
-    fills(@needs, levels, team.members) and team.cost == cost_of(@costs, team.members)
-  }
-
-  claim every other: List<Size> {
-    if fills(@needs, levels, other) { result is some(team) and team.cost <= cost_of(@costs, other) }
-  }
+  claim is_cheapest(@costs, @needs, levels, result)
 
   proposal = search.propose(@costs, @needs, levels)
   floor = @cost_floor(levels, proposal.prices)

@@ -2,7 +2,8 @@
 import error
 import ./catalog { Catalog, Level }
 import ./changes { Change, is_as_loose }
-import ./eligibility { can_enter, grant, granted, is_legal, judge, need_of }
+import ./eligibility { can_enter, granted, is_legal, judge, need_of }
+import ./loans { cheapest_rests, enters_with_loan }
 import ./rules { Rules, Slot }
 import ./teams { Formation }
 
@@ -34,39 +35,28 @@ pub spec fn admits(trial: Trial, formation: Formation, cost_limit: Int, levels: 
   }
 }
 
-// Says of each trial, by itself, whether the player could enter with it.
+// Says of each trial, by itself, whether it would admit a player who can't enter yet.
 pub fn try_each(
   trials: [Trial],
   formation: Formation,
   cost_limit: Int,
   levels: [Int],
 ) -> List<Bool> {
+  proved require not can_enter(formation, cost_limit, levels)
   claim result.size == trials.size
   claim every i, trial in trials { result[i] == admits(trial, formation, cost_limit, levels) }
 
+  rests = cheapest_rests(formation, levels)
   var answers = List<Bool>()
   for trial in trials {
     answers.push(match trial {
       :loosen(looser) => judge(looser, cost_limit, levels) is :eligible(_)
-      :lend(character, level) => enters_with_loan(formation, cost_limit, levels, character, level)
+      :lend(character, level) =>
+        enters_with_loan(formation, cost_limit, levels, rests, character, level)
     })
   }
 
   answers
-}
-
-fn enters_with_loan(
-  formation: Formation,
-  cost_limit: Int,
-  levels: [Int],
-  character: Size,
-  level: Level,
-) -> Bool {
-  claim result == can_enter(formation, cost_limit, granted(levels, character, level))
-
-  var with_loan = copy levels
-  grant(edit with_loan, character, level)
-  judge(formation, cost_limit, with_loan) is :eligible(_)
 }
 
 // ## No change shuts anybody out
