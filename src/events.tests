@@ -1,6 +1,7 @@
 import keys
 import tasks
 import server/scenarios { Reply, TestClient }
+import server/test_db
 import ./scenes {
   add_account, admin, allow_jumpers, apply, lend_owl, post_event, set_up_game, set_up_weekend,
   test_keys, weekend_rules, with_server,
@@ -108,5 +109,22 @@ test "a designer applies a loan or a loosening to a draft" {
     event = game.get("/events/1")
     expect event.json_at("rules.loans") == `[{"character":"owl","level":5}]`
     expect event.json_at("rules.slots.3.any_of") == `["flier","jumper"]`
+  })
+}
+
+test "the database itself refuses to change or delete a published event" {
+  with_server(() => {
+    expect publish(set_up_weekend(), 1).status() == 200
+    with db.Pool = db.new_pool(), db.Db = test_db.of_scene() {
+      expect db.execute(db.unchecked("update event set name = 'x'")) fails error.Error {
+        status: 500,
+        ..,
+      }
+
+      expect db.execute(db.unchecked("delete from event")) fails error.Error { status: 500, .. }
+
+      expect post_event(admin(), weekend_rules()).status() == 201
+      expect db.execute(db.unchecked("delete from event where published_at is null")) == 1
+    }
   })
 }
