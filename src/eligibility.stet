@@ -10,6 +10,11 @@ pub data Challenge { formation: Formation, cost_limit: Int, lent: List<Int> }
 
 pub fn Challenge.new(catalog: Catalog, rules: Rules) -> Challenge {
   claim result.cost_limit == rules.cost_limit and result.formation.needs.size == rules.slots.size
+  claim every position, character in catalog.characters {
+    result.formation.costs[position] == character.cost
+  }
+
+  claim every i, slot in rules.slots { stands_for(result.formation.needs[i], slot, catalog) }
 
   formation = Formation {
     costs: catalog.characters.map(character => character.cost),
@@ -24,7 +29,17 @@ pub fn Challenge.new(catalog: Catalog, rules: Rules) -> Challenge {
   Challenge { formation, cost_limit: rules.cost_limit, lent }
 }
 
+pub spec fn stands_for(need: Need, slot: Slot, catalog: Catalog) -> Bool {
+  need.min_level == slot.min_level
+    and need.suits.size == catalog.characters.size
+    and every position, character in catalog.characters {
+      need.suits[position] == slot.suits(character)
+    }
+}
+
 pub fn need_of(catalog: Catalog, slot: Slot) -> Need {
+  claim stands_for(result, slot, catalog)
+
   suits = catalog.characters.map(character => slot.suits(character))
   Need { suits, min_level: slot.min_level }
 }

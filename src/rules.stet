@@ -9,6 +9,10 @@ pub const max_loans = 100
 pub data Slot { all_of: Tags = [], any_of: Tags = [], min_level: Level = 1 }
 
 pub fn Slot.suits(self, character: Character) -> Bool {
+  claim result
+    == ((every tag in @all_of { character.tags.has(tag) })
+      and (@any_of.size == 0 or any tag in character.tags { @any_of.has(tag) }))
+
   @all_of.all(tag => character.tags.has(tag))
     and (@any_of.is_empty() or @any_of.any(tag => character.tags.has(tag)))
 }
