@@ -19,3 +19,26 @@ SPEC.md is silent on these. Each has the answer that the service uses today.
 5. A change admits just as many players as the comparison said it would.
 6. A report counts every player exactly once.
 7. What gets published is the draft that the designer looked at, and it never changes afterward.
+
+## Other rules
+- One deployment serves one game. Live operations staff use the `designer` role.
+- The tenure bands are 0 to 6 days, 7 to 29, 30 to 89, 90 to 364, and 365 and up.
+- A join date is from 1970 to tomorrow in UTC. Tomorrow's counts in the first band.
+- The last upload of a player wins. It may only name characters in the catalog, each once.
+- A character's cost and tags can be replaced, but a character is never removed.
+- Publishing freezes an event's name and rules. Its reports and teams still follow today's costs,
+  tags and collections.
+- A slot may name a tag that no character has yet. That tag matches nobody.
+- A loosening is refused unless its words accept all that the slot's did, whatever the catalog holds.
+- Lending a character that the event already lends keeps the higher level.
+- Suggestions try lending each character, at the highest level asked by a slot that it suits. They
+  also try dropping one demand from one slot: one tag of `all_of`, all of `any_of`, or the level. Of
+  identical slots only the first is loosened, and changes that admit nobody are left out.
+- Changes that tie stay in the order given. In suggestions, that's loans first, cheapest first.
+- Ids have up to 64 letters, digits, `_`, `-` or `:`. Tags have up to 32, with no capitals.
+- A game has at most 5,000 characters, and a list of tags at most 16. Costs are whole numbers from 0
+  to 1,000,000, and levels from 1 to 1,000,000.
+- An event has a name of up to 200 characters, 1 to 12 slots, up to 100 loans, and a cost limit of up
+  to 12,000,000. A comparison takes up to 100 changes.
+- An upload has at most 1,000 players and 8 MiB. A report that takes over 10 minutes fails, and never
+  gives a partial count.
