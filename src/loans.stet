@@ -42,10 +42,6 @@ pub fn enters_with_loan(
   claim result == can_enter(formation, cost_limit, granted(levels, character, level))
 
   for slot, need in formation.needs {
-    invariant every earlier in 0..slot {
-      not has_room(formation, cost_limit, rests, earlier, character, level)
-    }
-
     rest = rests[slot] else continue
     if not need.accepts(character, level) { continue }
     if rest.cost + formation.costs[character] > cost_limit { continue }

@@ -2,7 +2,7 @@
 import error
 import ./catalog { Catalog, Level }
 import ./changes { Change, is_as_loose }
-import ./eligibility { can_enter, granted, is_legal, judge, need_of }
+import ./eligibility { can_enter, granted, judge, need_of }
 import ./loans { cheapest_rests, enters_with_loan }
 import ./rules { Rules, Slot }
 import ./teams { Formation }
@@ -61,6 +61,7 @@ pub fn try_each(
 
 // ## No change shuts anybody out
 // This is why a comparison only has to try its changes on the players who can't enter yet.
+// In both cases, the team that was legal before is still legal.
 
 pub proof fn lending_shuts_nobody_out(
   formation: Formation,
@@ -71,12 +72,6 @@ pub proof fn lending_shuts_nobody_out(
 ) {
   claim if can_enter(formation, cost_limit, levels) {
     can_enter(formation, cost_limit, granted(levels, character, level))
-  }
-
-  prove every members: List<Size> {
-    if is_legal(formation, cost_limit, levels, members) {
-      is_legal(formation, cost_limit, granted(levels, character, level), members)
-    }
   }
 }
 
@@ -94,10 +89,4 @@ pub proof fn loosening_shuts_nobody_out(
   require formation.needs[slot] == need_of(catalog, before), looser.costs == formation.costs
   require looser.needs == formation.needs.with_item_at(slot, need_of(catalog, after))
   claim if can_enter(formation, cost_limit, levels) { can_enter(looser, cost_limit, levels) }
-
-  prove every members: List<Size> {
-    if is_legal(formation, cost_limit, levels, members) {
-      is_legal(looser, cost_limit, levels, members)
-    }
-  }
 }

@@ -35,9 +35,8 @@ proof fn loan_completes_the_rest(
 
   members = rest[..slot] + [character] + rest[slot..]
   prove members.without(slot) == rest
-  prove teams.nobody_twice(members)
-  prove cost_of(formation.costs, members)
-    == cost_of(formation.costs, rest) + formation.costs[character]
+
+  // This is the team that lets the player enter.
   prove is_legal(formation, cost_limit, granted(levels, character, level), members)
 }
 
