@@ -1,107 +1,52 @@
-// Compares a survey with a slow model of SPEC.md, which calls none of the program's code.
-import random { Rng }
-import ./catalog { Character, Holding, Tags }
-import ./changes { Loosening, is_as_loose }
-import ./rules { Slot }
+// Compares surveys of random games with the slow model.
+import random
+import ./catalog { Holding }
+import ./model { Tally, World, draw_changes, draw_world }
 import ./suggestions
 
-data World { characters: List<Character>, rules: Rules, collections: List<List<Holding>> }
-
-fn fits(slot: Slot, character: Character, level: Int) -> Bool {
-  (tags, choices) = (Set.of(character.tags), Set.of(slot.any_of))
-  level >= slot.min_level
-    and tags.has_all(Set.of(slot.all_of))
-    and (choices.size == 0 or tags.has_any(choices))
-}
-
-fn World.can_field(self, slots: [Slot], budget: Int, bench: [Holding]) -> Bool {
-  slot = slots.first() else return budget >= 0
-  bench.any(pick => {
-    character = @characters.first_where(each => each.id == pick.character) else panic("unknown id")
-    rest = bench.filter(other => other.character != pick.character)
-    fits(slot, character, pick.level) and @can_field(slots[1..], budget - character.cost, rest)
-  })
-}
-
-fn World.count_eligible(self, change: Change?) -> Int {
-  var slots: List<Slot> = copy @rules.slots, loans: List<Holding> = copy @rules.loans
-  match change {
-    none => {}
-    some(:lend(loan)) => loans.push(loan)
-    some(:loosen(loosening)) => slots[loosening.slot] = loosening.to
-  }
-
-  @collections.count(owned => @can_field(slots, @rules.cost_limit, owned + loans))
-}
-
-fn draw_tags(edit rng: Rng, one_in: Int) -> Tags {
-  tags: Tags = ["healer", "forest", "flier"]
-  tags.filter(_ => rng.below(one_in) == 0)
-}
-
-fn draw_slot(edit rng: Rng) -> Slot {
-  Slot {
-    all_of: draw_tags(edit rng, 4),
-    any_of: draw_tags(edit rng, 4),
-    min_level: 1 + rng.below(3),
-  }
-}
-
-fn draw_holdings(edit rng: Rng, characters: [Character], percent: Int) -> List<Holding> {
-  chosen = characters.filter(_ => rng.below(100) < percent)
-  chosen.map(character => Holding { character: character.id, level: 1 + rng.below(4) })
-}
-
-fn draw_world(edit rng: Rng) -> World {
-  characters = List.filled_by(rng.below(10), n => {
-    Character { id: "c{n}", cost: rng.below(6), tags: draw_tags(edit rng, 2) }
-  })
-
-  slots = List.filled_by(1 + rng.below(4), _ => draw_slot(edit rng))
-  loans = draw_holdings(edit rng, characters, 10)
-  World {
-    rules: Rules { cost_limit: rng.below(4 * slots.size), slots, loans },
-    collections: List.filled_by(6, _ => draw_holdings(edit rng, characters, 70)),
-    characters,
-  }
-}
-
-fn World.survey(self, rules: Rules, changes: [Change]) -> Survey {
-  today = Date { year: 2027, month: 3, day: 1 }
-  var survey = Survey(Catalog(@characters), rules, changes, today)
-  for n, owned in @collections {
-    characters = owned.map(holding => Text(holding.character))
-    levels = owned.map(holding => holding.level)
-    survey.add(Player { id: "p{n}", joined_on: today, characters, levels })
+fn survey_of(world: World, rules: Rules, changes: [Change]) -> Survey {
+  var survey = Survey(Catalog(world.characters), rules, changes, model.today)
+  for n, person in world.people {
+    characters = person.owned.map(holding => Text(holding.character))
+    levels = person.owned.map(holding => holding.level)
+    survey.add(Player { id: "p{n}", joined_on: person.joined_on(), characters, levels })
   }
 
   survey
 }
 
-test "each change admits as many as the model says, both when it's tried and once it's applied" {
-  var rng = random.new(2), useful = 0
+fn Survey.tallies(self) -> List<Tally> {
+  @participation.by_tenure.map(counts => Tally {
+    eligible: counts.eligible,
+    over_cost_limit: counts.over_cost_limit,
+    missing_characters: counts.missing_characters,
+  })
+}
+
+test "each band counts what the model does, both when a change is tried and once it's applied" {
+  var rng = random.new(2), useful = 0, over_cost_limit = 0, missing_characters = 0
   for _ in 0..1_500 {
     world = draw_world(edit rng)
-    var tried = draw_holdings(edit rng, world.characters, 100).map(loan => Change.lend(loan))
-    for slot, before in world.rules.slots {
-      for _ in 0..4 {
-        to = draw_slot(edit rng)
-        if is_as_loose(to, before) { tried.push(:loosen(Loosening { slot, to })) }
+    survey = survey_of(world, world.rules, draw_changes(edit rng, world))
+    baseline = survey.tallies()
+    expect baseline == world.by_tenure()
+    for gain in survey.gains {
+      applied = survey_of(world, gain.change.applied_to(world.rules), []).tallies()
+      expect applied == world.after(gain.change).by_tenure()
+      for band, tally in applied {
+        expect tally.eligible == baseline[band].eligible + gain.by_tenure[band]
       }
+
+      expect applied.sum(tally => tally.eligible)
+        == survey.participation.total.eligible + gain.total()
+      if gain.total() > 0 { useful += 1 }
     }
 
-    survey = world.survey(world.rules, tried)
-    baseline = survey.participation.total.eligible
-    expect baseline == world.count_eligible(none)
-    for gain in survey.gains {
-      applied = world.survey(gain.change.applied_to(world.rules), []).participation.total.eligible
-      expect applied == world.count_eligible(gain.change) and applied >= baseline
-      expect applied == baseline + gain.total()
-      if applied > baseline { useful += 1 }
-    }
+    over_cost_limit += survey.participation.total.over_cost_limit
+    missing_characters += survey.participation.total.missing_characters
   }
 
-  expect useful > 1_000
+  expect useful > 1_000 and over_cost_limit > 1_000 and missing_characters > 1_000
 }
 
 test "no loan at any level beats the first suggestion" {
@@ -109,12 +54,16 @@ test "no loan at any level beats the first suggestion" {
   for _ in 0..500 {
     world = draw_world(edit rng)
     tried = suggestions.candidates(Catalog(world.characters), world.rules)
-    ranking = world.survey(world.rules, tried).ranking()
-    best = world.count_eligible(ranking.first()?.change)
-    for change in tried { expect world.count_eligible(change) <= best }
+    best = match survey_of(world, world.rules, tried).ranking().first() {
+      some(gain) => world.after(gain.change).count_eligible()
+      none => world.count_eligible()
+    }
+
+    for change in tried { expect world.after(change).count_eligible() <= best }
     for character in world.characters {
       for level in 1..=4 {
-        expect world.count_eligible(:lend(Holding { character: character.id, level })) <= best
+        loan = Holding { character: character.id, level }
+        expect world.after(:lend(loan)).count_eligible() <= best
       }
     }
   }

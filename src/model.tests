@@ -1,0 +1,133 @@
+// A slow model of SPEC.md and NOTES.md, which calls none of the program's code, and small random
+// games to try it on.
+import random { Rng }
+import time { Date }
+import ./catalog { Character, Holding, Tags }
+import ./changes { Change, Loosening, is_as_loose }
+import ./rules { Rules, Slot }
+
+// The day on which a scene starts.
+pub const today = Date { year: 2027, month: 3, day: 1 }
+
+pub data Person { days_played: Int, owned: List<Holding> }
+pub data World { characters: List<Character>, rules: Rules, people: List<Person> }
+
+pub fn Person.joined_on(self) -> Date { Date.from_day_number(today.day_number() - @days_played) }
+
+fn Person.band(self) -> Int {
+  [7, 30, 90, 365].count(first_day => @days_played >= first_day)
+}
+
+pub fn fits(slot: Slot, character: Character, level: Int) -> Bool {
+  (tags, choices) = (Set.of(character.tags), Set.of(slot.any_of))
+  level >= slot.min_level
+    and tags.has_all(Set.of(slot.all_of))
+    and (choices.size == 0 or tags.has_any(choices))
+}
+
+pub fn World.character(self, id: Str) -> read Character {
+  @characters.first_where(each => each.id == id) else panic("unknown id")
+}
+
+// Tries everyone on the bench in every slot.
+fn World.cheapest(self, slots: [Slot], bench: [Holding]) -> Int? {
+  slot = slots.first() else return 0
+  var costs = List<Int>()
+  for pick in bench {
+    character = @character(pick.character)
+    if not fits(slot, character, pick.level) { continue }
+    rest = bench.filter(other => other.character != pick.character)
+    if @cheapest(slots[1..], rest) is some(cost) { costs.push(character.cost + cost) }
+  }
+
+  costs.min()
+}
+
+pub fn World.lowest_cost(self, person: Person) -> Int? {
+  @cheapest(@rules.slots, person.owned + @rules.loans)
+}
+
+pub fn World.after(self, change: Change) -> World {
+  var changed = self
+  match change {
+    :lend(loan) => changed.rules.loans.push(loan)
+    :loosen(loosening) => changed.rules.slots[loosening.slot] = loosening.to
+  }
+
+  changed
+}
+
+pub data Tally { eligible: Int = 0, over_cost_limit: Int = 0, missing_characters: Int = 0 }
+
+// The newest players come first.
+pub fn World.by_tenure(self) -> List<Tally> {
+  var tallies = List.filled(5, Tally {})
+  for person in @people {
+    edit tally = tallies[person.band()]
+    match @lowest_cost(person) {
+      none => tally.missing_characters += 1
+      some(cost) if cost > @rules.cost_limit => tally.over_cost_limit += 1
+      some(_) => tally.eligible += 1
+    }
+  }
+
+  tallies
+}
+
+pub fn World.count_eligible(self) -> Int { @by_tenure().sum(tally => tally.eligible) }
+
+// ## Random games
+
+fn draw_tags(edit rng: Rng, one_in: Int) -> Tags {
+  tags: Tags = ["healer", "forest", "flier"]
+  tags.filter(_ => rng.below(one_in) == 0)
+}
+
+fn draw_slot(edit rng: Rng) -> Slot {
+  Slot {
+    all_of: draw_tags(edit rng, 4),
+    any_of: draw_tags(edit rng, 4),
+    min_level: 1 + rng.below(3),
+  }
+}
+
+fn draw_holdings(edit rng: Rng, characters: [Character], percent: Int) -> List<Holding> {
+  var chosen = characters.filter(_ => rng.below(100) < percent)
+  rng.shuffle(edit chosen)
+  chosen.map(character => Holding { character: character.id, level: 1 + rng.below(4) })
+}
+
+fn draw_person(edit rng: Rng, characters: [Character]) -> Person {
+  band_edges = [-1, 0, 6, 7, 29, 30, 89, 90, 364, 365, 20_000]
+  Person {
+    days_played: band_edges[rng.below(band_edges.size)],
+    owned: draw_holdings(edit rng, characters, 70),
+  }
+}
+
+pub fn draw_world(edit rng: Rng) -> World {
+  characters = List.filled_by(rng.below(10), n => {
+    Character { id: "c{n}", cost: rng.below(6), tags: draw_tags(edit rng, 2) }
+  })
+
+  slots = List.filled_by(1 + rng.below(4), _ => draw_slot(edit rng))
+  loans = draw_holdings(edit rng, characters, 10)
+  World {
+    rules: Rules { cost_limit: rng.below(4 * slots.size), slots, loans },
+    people: List.filled_by(6, _ => draw_person(edit rng, characters)),
+    characters,
+  }
+}
+
+// A loan of each character, and some of the loosenings that the service accepts.
+pub fn draw_changes(edit rng: Rng, world: World) -> List<Change> {
+  var drawn = draw_holdings(edit rng, world.characters, 100).map(loan => Change.lend(loan))
+  for slot, before in world.rules.slots {
+    for _ in 0..4 {
+      to = draw_slot(edit rng)
+      if is_as_loose(to, before) { drawn.push(:loosen(Loosening { slot, to })) }
+    }
+  }
+
+  drawn
+}
