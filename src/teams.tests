@@ -58,3 +58,46 @@ test "the cheapest team costs what trying every team finds" {
 
   expect 5_000 < found < 15_000  // Both answers were tried often.
 }
+
+// Keeps the lowest cost of filling each set of slots, and takes the characters one at a time. It's
+// quick enough for twelve slots, and doesn't care what order the costs are in.
+fn cheapest_by_subsets(formation: Formation, levels: [Int]) -> Int? {
+  var lowest = List.filled<Int?>(1 << formation.needs.size, none)
+  lowest[0] = 0
+  for character, level in levels {
+    for filled in reverse 0..lowest.size {
+      cost = (lowest[filled] else continue) + formation.costs[character]
+      for slot, need in formation.needs {
+        with_slot = filled | (1 << slot)
+        if with_slot == filled or not need.suits[character] or level < need.min_level { continue }
+        lowest[with_slot] = min(cost, lowest[with_slot] else cost)
+      }
+    }
+  }
+
+  lowest[lowest.size - 1]
+}
+
+// Few characters suit each slot, so that a newcomer has to move a long chain of members along.
+test "the cheapest team for six to twelve slots costs what a table of every subset finds" {
+  var rng = random.new(4)
+  for slots in 6..=max_slots {
+    var found = 0
+    for round in 0..200 {
+      (size, one_in) = (slots + rng.below(slots), 2 + rng.below(4))
+      highest_cost = if round % 2 == 0 { 3 } else { catalog.max_cost }
+      costs = List.filled_by(size, _ => Cost(rng.below(highest_cost + 1))).sorted()
+      needs = List.filled_by(slots, _ => {
+        suits = List.filled_by(size, _ => rng.below(one_in) == 0)
+        Need { suits, min_level: 1 + rng.below(2) }
+      })
+
+      (drawn, levels) = (Formation { costs, needs }, List.filled_by<Int>(size, _ => rng.below(9)))
+      team = drawn.cheapest_team(levels)
+      expect team?.cost == cheapest_by_subsets(drawn, levels)
+      if team is not none { found += 1 }
+    }
+
+    expect 40 < found < 160  // Both answers were tried often.
+  }
+}
