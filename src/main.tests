@@ -1,5 +1,9 @@
-import server/scenarios { anonymous }
-import ./scenes { add_account, admin, test_keys, with_server }
+import json
+import random
+import server/scenarios { Reply, anonymous }
+import ./catalog { Holding }
+import ./model { Person, Tally, World, draw_changes, draw_world, fits }
+import ./scenes { add_account, admin, player, post_event, supply, test_keys, with_server }
 
 with scenarios
 with Keys, KeyChecks = test_keys()
@@ -13,5 +17,86 @@ test "only admins hand out tokens, and a new token ends the last one" {
     expect ann.post("/accounts/2/token", "").status() == 403
     expect admin().post("/accounts/2/token", "").status() == 201
     expect ann.get("/characters").status() == 401
+  })
+}
+
+// ## The whole service against the slow model
+// This covers what the proofs can't see: the SQL, the JSON, and what each route passes on.
+
+// Replaces the last world's players, and returns the path of a new draft.
+fn upload(world: World) -> Text {
+  characters = json.object().put("characters", world.characters).finish()
+  expect admin().post("/characters", characters).status() == 200
+  profiles = List.filled_by(world.people.size, n => {
+    owned = world.people[n].owned.map(holding => "{holding.character}@{holding.level}")
+    player("p{n}", owned.join(" "), "{world.people[n].joined_on()}")
+  })
+
+  expect supply(admin(), profiles).status() == 200
+  "/events/{post_event(admin(), json.encode(world.rules)).int_at("id")}"
+}
+
+fn expect_report(report: Reply, world: World) {
+  for band, tally in world.by_tenure() {
+    expect tally == Tally {
+      eligible: report.int_at("by_tenure.{band}.eligible"),
+      over_cost_limit: report.int_at("by_tenure.{band}.over_cost_limit"),
+      missing_characters: report.int_at("by_tenure.{band}.missing_characters"),
+    }
+  }
+}
+
+fn expect_entrant(entrant: Reply, world: World, person: Person) {
+  cost = world.lowest_cost(person) else {
+    expect entrant.text_at("status") == "missing_characters"
+    return
+  }
+
+  expect entrant.int_at("cost") == cost
+  if cost > world.rules.cost_limit {
+    expect entrant.text_at("status") == "over_cost_limit"
+    return
+  }
+
+  expect entrant.text_at("status") == "eligible"
+  ids = List.filled_by(entrant.int_at("team.size"), i => entrant.text_at("team.{i}.character"))
+  expect Set.of(ids).size == ids.size and ids.size == world.rules.slots.size
+  expect ids.sum(id => world.character(id).cost) == cost
+  for i, id in ids {
+    shown = Holding { character: id, level: entrant.int_at("team.{i}.level") }
+    expect fits(world.rules.slots[i], world.character(id), shown.level)
+    expect person.owned.has(shown) or world.rules.loans.has(shown)
+    expect entrant.json_at("team.{i}.is_lent") == "{not person.owned.has(shown)}"
+  }
+}
+
+test "reports, teams and the best change agree with the slow model, from upload to reply" {
+  with_server(() => {
+    var rng = random.new(5), useful = 0
+    for _ in 0..40 {
+      world = draw_world(edit rng)
+      event = upload(world)
+      expect_report(admin().get("{event}/report"), world)
+
+      tried = draw_changes(edit rng, world)
+      best = tried.min_by(change => -world.after(change).count_eligible()) else continue
+      changed = world.after(best)
+      compared = admin().post("{event}/comparison", json.object().put("changes", tried).finish())
+      expect compared.json_at("outcomes.0.change") == json.encode(best)
+      for band, tally in changed.by_tenure() {
+        expect compared.int_at("outcomes.0.by_tenure.{band}.eligible") == tally.eligible
+      }
+
+      chosen = json.object().put("revision", 1).put("change", best).finish()
+      expect admin().post("{event}/changes", chosen).status() == 200
+      expect_report(admin().get("{event}/report"), changed)
+      for n, person in changed.people {
+        expect_entrant(admin().get("{event}/players/p{n}"), changed, person)
+      }
+
+      if changed.count_eligible() > world.count_eligible() { useful += 1 }
+    }
+
+    expect useful >= 10
   })
 }
