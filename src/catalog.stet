@@ -29,17 +29,37 @@ pub data Holding is Json { character: GameId, level: Level }
 
 // Every character, cheapest first, which is the order that the search for a team needs.
 pub type Catalog { pub readonly characters: List<Character>, positions: Map<Text, Size> }
+  claim every i in 1..@characters.size { @characters[i - 1].cost <= @characters[i].cost }
+  claim every position, character in @characters { @positions.get(character.id) == position }
+  claim every id, position in @positions {
+    position < @characters.size and @characters[position].id == id
+  }
 
 pub fn Catalog.new(take characters: List<Character>) -> Catalog {
+  claim is_permutation(result.characters, old characters)
+
   characters.sort_by(character => (character.cost, character.id[..]))
   var positions = Map<Text, Size>()
-  for position, character in characters { positions[character.id] = position }
-  if positions.size != characters.size { panic("two characters have the same id") }
+  for position, character in characters {
+    invariant every i in 0..position { positions.get(characters[i].id) == i }
+    invariant every id, i in positions { i < position and characters[i].id == id }
+
+    if positions.has(character.id) { panic("two characters have the same id") }
+    positions[character.id] = position
+  }
+
   Catalog { characters, positions }
 }
 
-pub fn Catalog.has(self, id: Str) -> Bool { @positions.has(id) }
+pub fn Catalog.has(self, id: Str) -> Bool {
+  claim result == any character in @characters { character.id == id }
+
+  @positions.has(id)
+}
 
 pub fn Catalog.position(self, id: Str) -> Size {
+  claim result < @characters.size
+  claim every position, character in @characters { (character.id == id) == (position == result) }
+
   @positions.get(id) else panic("ids are checked as they come in, and no character is removed")
 }

@@ -9,6 +9,7 @@ import ./teams { Formation, Team, cost_of, fills }
 pub data Challenge { formation: Formation, cost_limit: Int, lent: List<Int> }
 
 pub fn Challenge.new(catalog: Catalog, rules: Rules) -> Challenge {
+  claim never panics except [Catalog.position]
   claim result.cost_limit == rules.cost_limit and result.formation.needs.size == rules.slots.size
   claim every position, character in catalog.characters {
     result.formation.costs[position] == character.cost

@@ -10,6 +10,9 @@ import ./catalog { Cost, Level, max_cost }
 pub const max_slots = 12
 pub const above_any_team = max_slots * max_cost + 1
 
+// What each character costs. The search would miss the cheapest team if they were out of order.
+pub type Costs = List<Cost> where it.is_sorted()
+
 // What one slot asks for. `suits` says of each character whether it has the right tags.
 pub data Need { suits: List<Bool>, min_level: Level }
 
@@ -29,7 +32,7 @@ pub data Proposal {
   prices: List<Price>,
 }
 
-pub fn propose(costs: [Cost], needs: [Need], levels: [Int]) -> Proposal {
+pub fn propose(costs: Costs, needs: [Need], levels: [Int]) -> Proposal {
   require needs.size <= max_slots
   claim result.prices.size == needs.size
 

@@ -3,10 +3,10 @@
 part proofs/teams
 
 import ./catalog { Cost }
-import ./search { Need, Price, above_any_team, max_slots }
+import ./search { Costs, Need, Price, above_any_team, max_slots }
 
 // The slots to fill, and what each character costs, cheapest first.
-pub data Formation { costs: List<Cost>, needs: List<Need> }
+pub data Formation { costs: Costs, needs: List<Need> }
   where needs.size <= max_slots and every need in needs { need.suits.size == costs.size }
 
 // `members` has the character in each slot.
