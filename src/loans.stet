@@ -6,6 +6,7 @@ part proofs/loans
 
 import ./catalog { Level }
 import ./eligibility { can_enter, grant, granted, is_legal, judge }
+import ./search { qualifies }
 import ./teams { Formation, Team, cost_of, fills }
 
 // For each slot, `rests` has the cheapest team for the other slots, if there's one.

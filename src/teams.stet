@@ -3,7 +3,7 @@
 part proofs/teams
 
 import ./catalog { Cost }
-import ./search { Costs, Need, Price, above_any_team, max_slots }
+import ./search { Costs, Need, Price, Proposal, above_any_team, max_slots, qualifies }
 
 // The slots to fill, and what each character costs, cheapest first.
 pub data Formation { costs: Costs, needs: List<Need> }
@@ -11,13 +11,6 @@ pub data Formation { costs: Costs, needs: List<Need> }
 
 // `members` has the character in each slot.
 pub data Team { members: List<Size>, cost: Int }
-
-pub spec fn qualifies(need: Need, levels: [Int], character: Int) -> Bool {
-  0 <= character < levels.size
-    and character < need.suits.size
-    and need.suits[character]
-    and levels[character] >= need.min_level
-}
 
 pub spec fn nobody_twice(members: [Size]) -> Bool {
   every slot in 0..members.size {
@@ -52,10 +45,15 @@ pub fn Formation.cheapest_team(self, levels: [Int]) -> Team? {
   require levels.size == @costs.size
   claim is_cheapest(@costs, @needs, levels, result)
 
+  // The search always passes the check. It recurses at most once for each slot.
+  claim never panics except ["deep recursion"]
+  claim terminates
+
   proposal = search.propose(@costs, @needs, levels)
-  floor = @cost_floor(levels, proposal.prices)
+  floor = @cost_floor(levels, proposal)
   if floor >= above_any_team { return none }
 
+  proof low_bill_has_no_gaps(@costs, proposal.members)
   members = proposal.members.filter_map(member => member)
   if not @is_filled_by(levels, members) { panic("the search didn't find a legal team") }
 
@@ -80,18 +78,22 @@ fn Formation.is_filled_by(self, levels: [Int], members: [Size]) -> Bool {
 // Returns a cost that no team can beat, whatever the prices are. Suppose that each slot cost its
 // price. A character can save on that in at most one slot, so no team saves more than all of the
 // characters' best savings together. This is the dual of the assignment problem.
-fn Formation.cost_floor(self, levels: [Int], prices: [Price]) -> Int {
-  require levels.size == @costs.size, prices.size == @needs.size
+fn Formation.cost_floor(self, levels: [Int], proposal: Proposal) -> i128 {
+  require levels.size == @costs.size, proposal.prices.size == @needs.size
   claim every members: List<Size> {
     if fills(@needs, levels, members) { result <= cost_of(@costs, members) < above_any_team }
   }
 
+  claim if proposal.is_stable(@costs, @needs, levels) { result >= bill(@costs, proposal.members) }
+
+  prices = proposal.prices
   highest_price = prices.max() else 0
-  var total_saving = 0
+  var total_saving: i128 = 0
   spec var savings: List<Int> = []
   for character, level in levels {
     invariant savings.size == character and total_saving == savings.sum()
     invariant are_best_savings(self, levels, prices, savings)
+    invariant 0 <= total_saving <= character * above_any_team
 
     is_useful = level > 0 and @costs[character] < highest_price
     saving = if is_useful { @best_saving(levels, prices, character) } else { 0 }
@@ -107,6 +109,12 @@ fn Formation.cost_floor(self, levels: [Int], prices: [Price]) -> Int {
     no_team_beats_the_floor(@costs, prices, savings, members)
   }
 
+  prove if proposal.is_stable(@costs, @needs, levels) {
+    prices.sum() - savings.sum() >= bill(@costs, proposal.members)
+  } by {
+    floor_reaches_the_bill(@costs, prices, savings, proposal.members)
+  }
+
   prices.sum(price => Int(price)) - total_saving
 }
 
@@ -114,6 +122,10 @@ fn Formation.best_saving(self, levels: [Int], prices: [Price], character: Size) 
   require levels.size == @costs.size, prices.size == @needs.size, character < levels.size
   claim result >= 0 and every slot in 0..prices.size {
     if qualifies(@needs[slot], levels, character) { result >= prices[slot] - @costs[character] }
+  }
+
+  claim result == 0 or any slot in 0..prices.size {
+    qualifies(@needs[slot], levels, character) and result == prices[slot] - @costs[character]
   }
 
   var best = 0

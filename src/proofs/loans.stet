@@ -61,7 +61,7 @@ proof fn no_room_means_no_team(
   if is_legal(formation, cost_limit, granted(levels, character, level), members) {
     prove not is_legal(formation, cost_limit, levels, members)
     prove every slot in 0..members.size {
-      teams.qualifies(formation.needs[slot], levels, members[slot])
+      qualifies(formation.needs[slot], levels, members[slot])
     } by {
       rest = members.without(slot)
       prove not has_room(formation, cost_limit, rests, slot, character, level)
