@@ -1,8 +1,14 @@
 // Decides whether one player can enter an event.
-import ./catalog { Catalog, Level }
+part proofs/eligibility
+
+import ./catalog { Catalog, Holding, Level }
+import ./meaning {
+  Status, can_field, is_eligible, is_lowest_cost, is_team, lends, status_of, team_cost,
+}
+import ./players { Player }
 import ./rules { Rules, Slot }
 import ./search { Need }
-import ./teams { Formation, Team, cost_of, fills }
+import ./teams { Formation, Team, cost_of, fills, is_cheapest }
 
 // An event's rules, worked out against the catalog once so that each player is quick to judge.
 // `lent` is a collection that has only the event's loans.
@@ -10,12 +16,7 @@ pub data Challenge { formation: Formation, cost_limit: Int, lent: List<Int> }
 
 pub fn Challenge.new(catalog: Catalog, rules: Rules) -> Challenge {
   claim never panics except [Catalog.position]
-  claim result.cost_limit == rules.cost_limit and result.formation.needs.size == rules.slots.size
-  claim every position, character in catalog.characters {
-    result.formation.costs[position] == character.cost
-  }
-
-  claim every i, slot in rules.slots { stands_for(result.formation.needs[i], slot, catalog) }
+  claim result.is_for(catalog, rules)
 
   formation = Formation {
     costs: catalog.characters.map(character => character.cost),
@@ -23,11 +24,36 @@ pub fn Challenge.new(catalog: Catalog, rules: Rules) -> Challenge {
   }
 
   var lent = List.filled(catalog.characters.size, 0)
-  for loan in rules.loans {
+  for done, loan in rules.loans {
+    invariant is_lent_by(lent, rules.loans[..done], catalog)
+
     grant(edit lent, catalog.position(loan.character), loan.level)
   }
 
   Challenge { formation, cost_limit: rules.cost_limit, lent }
+}
+
+pub spec fn Challenge.is_for(self, catalog: Catalog, rules: Rules) -> Bool {
+  is_formation_of(@formation, rules.slots, catalog)
+    and @cost_limit == rules.cost_limit
+    and is_lent_by(@lent, rules.loans, catalog)
+}
+
+spec fn is_lent_by(levels: [Int], loans: [Holding], catalog: Catalog) -> Bool {
+  levels.size == catalog.characters.size and every position, character in catalog.characters {
+    every level: Level {
+      (levels[position] >= level) == lends(loans, character.id, level)
+    }
+  }
+}
+
+pub spec fn is_formation_of(formation: Formation, slots: [Slot], catalog: Catalog) -> Bool {
+  formation.costs.size == catalog.characters.size
+    and formation.needs.size == slots.size
+    and (every position, character in catalog.characters {
+      formation.costs[position] == character.cost
+    })
+    and every i, slot in slots { stands_for(formation.needs[i], slot, catalog) }
 }
 
 pub spec fn stands_for(need: Need, slot: Slot, catalog: Catalog) -> Bool {
@@ -59,17 +85,41 @@ pub fn grant(edit levels: List<Int>, character: Size, level: Level) {
 }
 
 // Returns what a player can choose from, which is the characters that they own and the loans.
-pub fn Challenge.collection(
-  self,
-  catalog: Catalog,
-  owned: [Text],
-  owned_levels: [Level],
-) -> List<Int> {
-  require owned.size == owned_levels.size
+pub fn Challenge.collection(self, catalog: Catalog, player: Player) -> List<Int> {
+  claim every rules: Rules {
+    if @is_for(catalog, rules) { is_collection_of(result, player, rules.loans, catalog) }
+  }
 
   var levels = @lent
-  for i, id in owned { grant(edit levels, catalog.position(id), owned_levels[i]) }
+  for i, id in player.characters {
+    invariant levels.size == @lent.size
+    invariant every position in 0..min(levels.size, catalog.characters.size) {
+      every level: Level {
+        (levels[position] >= level)
+          == (@lent[position] >= level or any j in 0..i {
+            player.characters[j] == catalog.characters[position].id and player.levels[j] >= level
+          })
+      }
+    }
+
+    grant(edit levels, catalog.position(id), player.levels[i])
+  }
+
   levels
+}
+
+// Each character is at the highest level at which it's owned or lent.
+pub spec fn is_collection_of(
+  levels: [Int],
+  player: Player,
+  loans: [Holding],
+  catalog: Catalog,
+) -> Bool {
+  levels.size == catalog.characters.size and every position, character in catalog.characters {
+    every level: Level {
+      (levels[position] >= level) == can_field(player, loans, character.id, level)
+    }
+  }
 }
 
 pub spec fn is_legal(
@@ -87,6 +137,14 @@ pub spec fn can_enter(formation: Formation, cost_limit: Int, levels: [Int]) -> B
 
 pub type Verdict = eligible(Team) | over_cost_limit(lowest_cost: Int) | missing_characters
 
+pub spec fn Verdict.status(self) -> Status {
+  match self {
+    :eligible(_) => :eligible
+    :over_cost_limit(_) => :over_cost_limit
+    :missing_characters => :missing_characters
+  }
+}
+
 pub fn judge(formation: Formation, cost_limit: Int, levels: [Int]) -> Verdict {
   require levels.size == formation.costs.size
   claim if result is :eligible(team) {
@@ -94,7 +152,36 @@ pub fn judge(formation: Formation, cost_limit: Int, levels: [Int]) -> Verdict {
   }
 
   claim (result is :eligible(_)) == can_enter(formation, cost_limit, levels)
+  claim match result {
+    :eligible(team) => is_cheapest(formation.costs, formation.needs, levels, team)
+    :over_cost_limit(lowest_cost) => any team: Team {
+      is_cheapest(formation.costs, formation.needs, levels, team) and team.cost == lowest_cost
+    }
+    :missing_characters => is_cheapest(formation.costs, formation.needs, levels, none)
+  }
 
   team = formation.cheapest_team(levels) else return :missing_characters
   if team.cost > cost_limit { :over_cost_limit(team.cost) } else { :eligible(team) }
+}
+
+// A verdict on a player's collection is true of that player and the saved rules.
+pub proof fn verdict_is_true(
+  catalog: Catalog,
+  rules: Rules,
+  player: Player,
+  challenge: Challenge,
+  levels: [Int],
+  verdict: Verdict,
+) {
+  require challenge.is_for(catalog, rules), is_collection_of(levels, player, rules.loans, catalog)
+  require verdict == judge(challenge.formation, challenge.cost_limit, levels)
+  claim verdict.status() == status_of(catalog, rules, player)
+  claim if verdict is :over_cost_limit(cost) { is_lowest_cost(catalog, rules, player, cost) }
+  claim if verdict is :eligible(team) {
+    is_team(catalog, rules, player, team.members)
+      and team_cost(catalog, team.members) == team.cost
+      and is_lowest_cost(catalog, rules, player, team.cost)
+  }
+
+  teams_are_the_same(catalog, rules, player, challenge.formation, levels)
 }

@@ -10,6 +10,7 @@ import ./catalog { Catalog, GameId }
 import ./characters { load_catalog }
 import ./eligibility { Challenge, judge }
 import ./events { Event }
+import ./meaning { Status }
 import ./players { Player }
 
 pub fn add_routes(edit router: http.Router<Text>) {
@@ -19,8 +20,6 @@ pub fn add_routes(edit router: http.Router<Text>) {
   })
 }
 
-type Status = eligible | over_cost_limit | missing_characters
-
 // `is_lent` is true if the player doesn't own the character at this level.
 data Member { character: Text, level: Int, cost: Int, is_lent: Bool }
 
@@ -28,7 +27,7 @@ data Member { character: Text, level: Int, cost: Int, is_lent: Bool }
 data Entrant is Json { player: Text, status: Status, cost: Int? = none, team: List<Member>? = none }
 
 fn Entrant.new(catalog: Catalog, challenge: Challenge, player: Player) -> Entrant {
-  levels = challenge.collection(catalog, player.characters, player.levels)
+  levels = challenge.collection(catalog, player)
   match judge(challenge.formation, challenge.cost_limit, levels) {
     :missing_characters => Entrant { player: player.id, status: :missing_characters }
     :over_cost_limit(cost) => Entrant { player: player.id, status: :over_cost_limit, cost }

@@ -36,7 +36,7 @@ pub fn Survey.new(take catalog: Catalog, rules: Rules, changes: [Change], today:
 }
 
 pub fn Survey.add(edit self, player: Player) {
-  levels = @challenge.collection(@catalog, player.characters, player.levels)
+  levels = @challenge.collection(@catalog, player)
   @count(tenure_on(@today, player.joined_on), levels)
 }
 
