@@ -12,11 +12,16 @@ import ./teams { Formation, Team, cost_of, fills, is_cheapest }
 
 // An event's rules, worked out against the catalog once so that each player is quick to judge.
 // `lent` is a collection that has only the event's loans.
-pub data Challenge { formation: Formation, cost_limit: Int, lent: List<Int> }
+pub data Challenge {
+  formation: Formation,
+  cost_limit: Int,
+  lent: List<Int>,
+  rules: ProofOnly<Rules>,
+}
 
 pub fn Challenge.new(catalog: Catalog, rules: Rules) -> Challenge {
   claim never panics except [Catalog.position]
-  claim result.is_for(catalog, rules)
+  claim result.rules == rules and result.is_for(catalog)
 
   formation = Formation {
     costs: catalog.characters.map(character => character.cost),
@@ -30,13 +35,13 @@ pub fn Challenge.new(catalog: Catalog, rules: Rules) -> Challenge {
     grant(edit lent, catalog.position(loan.character), loan.level)
   }
 
-  Challenge { formation, cost_limit: rules.cost_limit, lent }
+  Challenge { formation, cost_limit: rules.cost_limit, lent, rules: proof_only(rules) }
 }
 
-pub spec fn Challenge.is_for(self, catalog: Catalog, rules: Rules) -> Bool {
-  is_formation_of(@formation, rules.slots, catalog)
-    and @cost_limit == rules.cost_limit
-    and is_lent_by(@lent, rules.loans, catalog)
+pub spec fn Challenge.is_for(self, catalog: Catalog) -> Bool {
+  is_formation_of(@formation, @rules.slots, catalog)
+    and @cost_limit == @rules.cost_limit
+    and is_lent_by(@lent, @rules.loans, catalog)
 }
 
 spec fn is_lent_by(levels: [Int], loans: [Holding], catalog: Catalog) -> Bool {
@@ -86,9 +91,7 @@ pub fn grant(edit levels: List<Int>, character: Size, level: Level) {
 
 // Returns what a player can choose from, which is the characters that they own and the loans.
 pub fn Challenge.collection(self, catalog: Catalog, player: Player) -> List<Int> {
-  claim every rules: Rules {
-    if @is_for(catalog, rules) { is_collection_of(result, player, rules.loans, catalog) }
-  }
+  claim if @is_for(catalog) { is_collection_of(result, player, @rules.loans, catalog) }
 
   var levels = @lent
   for i, id in player.characters {
@@ -167,14 +170,18 @@ pub fn judge(formation: Formation, cost_limit: Int, levels: [Int]) -> Verdict {
 // A verdict on a player's collection is true of that player and the saved rules.
 pub proof fn verdict_is_true(
   catalog: Catalog,
-  rules: Rules,
   player: Player,
   challenge: Challenge,
   levels: [Int],
   verdict: Verdict,
 ) {
-  require challenge.is_for(catalog, rules), is_collection_of(levels, player, rules.loans, catalog)
+  require challenge.is_for(catalog),
+    is_collection_of(levels, player, challenge.rules.loans, catalog)
+
+  spec rules = challenge.rules
+
   require verdict == judge(challenge.formation, challenge.cost_limit, levels)
+
   claim verdict.status() == status_of(catalog, rules, player)
   claim if verdict is :over_cost_limit(cost) { is_lowest_cost(catalog, rules, player, cost) }
   claim if verdict is :eligible(team) {
