@@ -31,6 +31,8 @@ SPEC.md is silent on these. Each has the answer that the service uses today.
 - A slot may name a tag that no character has yet. That tag matches nobody.
 - A loosening is refused unless its words accept all that the slot's did, whatever the catalog holds.
 - Lending a character that the event already lends keeps the higher level.
+- A change that can't be applied is refused by a comparison too, and is never suggested. So an event
+  with 100 loans is only offered higher levels of those, and loosenings.
 - Suggestions try lending each character, at the highest level asked by a slot that it suits. They
   also try dropping one demand from one slot: one tag of `all_of`, all of `any_of`, or the level. Of
   identical slots only the first is loosened, and changes that admit nobody are left out.

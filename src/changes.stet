@@ -27,27 +27,30 @@ pub fn is_as_loose(after: Slot, before: Slot) -> Bool {
     and after.min_level <= before.min_level
 }
 
-pub fn Loosening.validate(self, rules: Rules) {
-  before = rules.slots.get(@slot)
-    else fail error.bad_request("there's no slot {@slot}, counting from 0", code: "unknown_slot")
-  if not is_as_loose(@to, before) {
-    fail error.bad_request("slot {@slot} would ask for something new", code: "not_looser")
+// Trying a change and applying it both start here, so nothing is promised that can't be applied.
+pub fn Change.validate(self, rules: Rules) {
+  match self {
+    :loosen(Loosening { slot, to }) => {
+      before = rules.slots.get(slot)
+        else fail error.bad_request("there's no slot {slot}, counting from 0", code: "unknown_slot")
+      if not is_as_loose(to, before) {
+        fail error.bad_request("slot {slot} would ask for something new", code: "not_looser")
+      }
+    }
+    :lend(loan) => if not rules.has_room_to_lend(loan.character) {
+      fail error.conflict("an event lends at most {max_loans} characters", code: "too_many_loans")
+    }
   }
 }
 
 pub fn Change.applied_to(self, rules: Rules) -> Rules {
+  @validate(rules)
   var changed = rules
   match self {
-    :loosen(loosening) => {
-      loosening.validate(rules)
-      changed.slots[loosening.slot] = loosening.to
-    }
-    :lend(loan) => if rules.loans.find_where(each => each.character == loan.character) is some(i) {
-      changed.loans[i].level = max(rules.loans[i].level, loan.level)
-    } else if rules.loans.size < max_loans {
-      changed.loans.push(loan)
-    } else {
-      fail error.conflict("an event lends at most {max_loans} characters", code: "too_many_loans")
+    :loosen(loosening) => changed.slots[loosening.slot] = loosening.to
+    :lend(loan) => match rules.loans.find_where(each => each.character == loan.character) {
+      some(i) => changed.loans[i].level = max(rules.loans[i].level, loan.level)
+      none => changed.loans.push(loan)
     }
   }
 

@@ -1,9 +1,11 @@
 import keys
 import tasks
 import server/scenarios { TestClient, day, kill, start, wait }
+import ./catalog { Character, Holding }
+import ./rules { max_loans }
 import ./scenes {
-  allow_jumpers, apply, lend_owl, player, set_up_game, set_up_players, set_up_weekend, supply,
-  test_keys, with_server,
+  add_account, allow_jumpers, apply, lend_owl, player, post_event, set_up_game, set_up_players,
+  set_up_weekend, supply, test_keys, weekend_rules, with_server,
 }
 
 with scenarios
@@ -115,5 +117,31 @@ test "the suggestions have the best of each kind of change, and none that is use
     outcomes = json.decode<Comparison>(ann.get("/events/1/suggestions").body).outcomes
     expect outcomes.map(outcome => outcome.gained) == [3, 1, 1, 1, 1]
     expect game.get("/events/1/suggestions").status() == 403
+  })
+}
+
+test "a loan that the event has no room for is neither compared nor suggested" {
+  with_server(() => {
+    (game, ann) = (set_up_players(), add_account("ann", :designer))
+    extras = List.filled_by(max_loans - 1, n => Character { id: "c{n}", cost: 1, tags: [] })
+    expect game.post("/characters", json.object().put("characters", extras).finish()).status()
+      == 200
+
+    var full = json.decode<Rules>(weekend_rules())
+    full.loans = extras.map(extra => Holding { character: extra.id, level: 1 })
+    full.loans.push(Holding { character: "owl", level: 1 })
+    expect post_event(ann, json.encode(full)).status() == 201
+
+    // A wolf would admit cal.
+    lend_wolf = `{"type":"lend","character":"wolf","level":1}`
+    for reply in [apply(ann, 1, lend_wolf), post_comparison(ann, [lend_wolf])] {
+      expect reply.status() == 409 and reply.text_at("code") == "too_many_loans"
+    }
+
+    // Raising a loan's level needs no room.
+    suggested = json.decode<Comparison>(ann.get("/events/1/suggestions").body).outcomes
+    loans = suggested.filter(outcome => outcome.change is :lend(_))
+    expect loans.map(outcome => json.encode(outcome.change)) == [lend_owl]
+    expect apply(ann, 1, lend_owl).status() == 200
   })
 }

@@ -23,3 +23,8 @@ pub type Loans = List<Holding> where it.size <= max_loans
 
 pub data Rules { slots: Slots, cost_limit: CostLimit, loans: Loans = [] }
 pub Rules is Json { is_saved = true }
+
+// Lending a character again only raises its level.
+pub fn Rules.has_room_to_lend(self, id: Str) -> Bool {
+  @loans.size < max_loans or @loans.any(loan => loan.character == id)
+}

@@ -7,6 +7,8 @@ import ./rules { Rules, Slot }
 pub fn candidates(catalog: Catalog, rules: Rules) -> List<Change> {
   var found = List<Change>()
   for character in catalog.characters {
+    if not rules.has_room_to_lend(character.id) { continue }
+
     // At this level it qualifies wherever its tags do, so a higher one would admit nobody more.
     levels = rules.slots.filter(slot => slot.suits(character)).map(slot => slot.min_level)
     level = levels.max() else continue

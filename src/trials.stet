@@ -11,9 +11,9 @@ import ./teams { Formation }
 pub type Trial = lend(character: Size, level: Level) | loosen(Formation)
 
 pub fn Trial.new(catalog: Catalog, rules: Rules, formation: Formation, change: Change) -> Trial {
+  change.validate(rules)
   match change {
     :loosen(loosening) => {
-      loosening.validate(rules)
       var needs = formation.needs
       needs[loosening.slot] = need_of(catalog, loosening.to)
       :loosen(Formation { costs: formation.costs, needs })

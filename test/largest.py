@@ -33,9 +33,10 @@ with running():
         batch = [player(n, ids) for n in range(first, min(first + 16, PLAYERS))]
         call("POST", "/players", {"players": batch})
 
-    # Nobody can afford the first event, so every change is tried on every player.
-    for cost_limit in [5_999_999] + [12_000_000] * 99:
-        rules = {"slots": slots, "cost_limit": cost_limit, "loans": loans}
+    # Nobody can afford the first event, and it has room for a loan, so every change is tried on
+    # every player.
+    for cost_limit, lent in [(5_999_999, 99)] + [(12_000_000, 100)] * 99:
+        rules = {"slots": slots, "cost_limit": cost_limit, "loans": loans[:lent]}
         call("POST", "/events", {"name": "\N{DRAGON}" * 200, "rules": rules})
 
     assert len(timed("GET", "/events")["items"]) == 100
