@@ -1,7 +1,9 @@
 // The two ways in which a designer can open an event to more players.
 import error
 import json { Json }
-import ./catalog { Character, Holding }
+import ./catalog { Catalog, Character, Holding, Level }
+import ./meaning { is_eligible, is_team, lends }
+import ./players { Player }
 import ./rules { Rules, Slot, max_loans }
 
 // `slot` counts from 0.
@@ -18,6 +20,14 @@ pub fn is_as_loose(after: Slot, before: Slot) -> Bool {
     }
   }
 
+  // Dropping tags, adding choices and lowering the level are always accepted.
+  spec has_no_new_tag = every tag in after.all_of { before.all_of.has(tag) }
+  spec has_every_choice = before.any_of.size > 0
+    and every tag in before.any_of { after.any_of.has(tag) }
+  claim if has_no_new_tag and (after.any_of.size == 0 or has_every_choice) {
+    result == (after.min_level <= before.min_level)
+  }
+
   keeps_choices = after.any_of.is_empty()
     or after.any_of.any(tag => before.all_of.has(tag))
     or (not before.any_of.is_empty() and before.any_of.all(tag => after.any_of.has(tag)))
@@ -27,8 +37,18 @@ pub fn is_as_loose(after: Slot, before: Slot) -> Bool {
     and after.min_level <= before.min_level
 }
 
+pub spec fn Change.is_valid_for(self, rules: Rules) -> Bool {
+  match self {
+    :lend(loan) => rules.loans.size < max_loans or lends(rules.loans, loan.character, 1)
+    :loosen(Loosening { slot, to }) =>
+      slot < rules.slots.size and is_as_loose(to, rules.slots[slot])
+  }
+}
+
 // Trying a change and applying it both start here, so nothing is promised that can't be applied.
 pub fn Change.validate(self, rules: Rules) {
+  claim succeeds == @is_valid_for(rules)
+
   match self {
     :loosen(Loosening { slot, to }) => {
       before = rules.slots.get(slot)
@@ -43,7 +63,30 @@ pub fn Change.validate(self, rules: Rules) {
   }
 }
 
+// `after` lends all that `before` does, and the loan, and nothing else.
+pub spec fn adds_loan(before: [Holding], after: [Holding], loan: Holding) -> Bool {
+  every id: Text {
+    every level: Level {
+      lends(after, id, level)
+        == (lends(before, id, level) or (id == loan.character and level <= loan.level))
+    }
+  }
+}
+
+// The two differ by this change alone.
+pub spec fn Change.turns(self, before: Rules, after: Rules) -> Bool {
+  @is_valid_for(before) and after.cost_limit == before.cost_limit and match self {
+    :lend(loan) => after.slots == before.slots and adds_loan(before.loans, after.loans, loan)
+    :loosen(Loosening { slot, to }) =>
+      after.slots == before.slots.with_item_at(slot, to) and after.loans == before.loans
+  }
+}
+
 pub fn Change.applied_to(self, rules: Rules) -> Rules {
+  claim never panics
+  claim succeeds == @is_valid_for(rules)
+  claim if succeeds { @turns(rules, result) }
+
   @validate(rules)
   var changed = rules
   match self {
@@ -55,4 +98,21 @@ pub fn Change.applied_to(self, rules: Rules) -> Rules {
   }
 
   changed
+}
+
+// Whatever a designer applies, each player keeps every team that they had. This is why a comparison
+// only has to try its changes on the players who can't enter yet.
+pub proof fn no_change_shuts_anybody_out(
+  catalog: Catalog,
+  player: Player,
+  change: Change,
+  before: Rules,
+  after: Rules,
+) {
+  require change.turns(before, after)
+  claim every members: List<Size> {
+    if is_team(catalog, before, player, members) { is_team(catalog, after, player, members) }
+  }
+
+  claim if is_eligible(catalog, before, player) { is_eligible(catalog, after, player) }
 }

@@ -58,35 +58,3 @@ pub fn try_each(
 
   answers
 }
-
-// ## No change shuts anybody out
-// This is why a comparison only has to try its changes on the players who can't enter yet.
-// In both cases, the team that was legal before is still legal.
-
-pub proof fn lending_shuts_nobody_out(
-  formation: Formation,
-  cost_limit: Int,
-  levels: [Int],
-  character: Size,
-  level: Level,
-) {
-  claim if can_enter(formation, cost_limit, levels) {
-    can_enter(formation, cost_limit, granted(levels, character, level))
-  }
-}
-
-pub proof fn loosening_shuts_nobody_out(
-  catalog: Catalog,
-  slot: Size,
-  before: Slot,
-  after: Slot,
-  formation: Formation,
-  looser: Formation,
-  cost_limit: Int,
-  levels: [Int],
-) {
-  require is_as_loose(after, before), slot < formation.needs.size
-  require formation.needs[slot] == need_of(catalog, before), looser.costs == formation.costs
-  require looser.needs == formation.needs.with_item_at(slot, need_of(catalog, after))
-  claim if can_enter(formation, cost_limit, levels) { can_enter(looser, cost_limit, levels) }
-}
