@@ -2,15 +2,37 @@
 import error
 import ./catalog { Catalog, Level }
 import ./changes { Change, is_as_loose }
-import ./eligibility { can_enter, granted, judge, need_of }
+import ./eligibility {
+  Challenge, can_enter, granted, is_collection_of, is_formation_of, judge, need_of,
+  teams_are_the_same,
+}
 import ./loans { cheapest_rests, enters_with_loan }
+import ./meaning { is_eligible }
+import ./players { Player }
 import ./rules { Rules, Slot }
 import ./teams { Formation }
 
 // A change, worked out against the catalog. A loosening holds all of the slots as they would be.
 pub type Trial = lend(character: Size, level: Level) | loosen(Formation)
 
+pub spec fn Trial.is_of(self, change: Change, catalog: Catalog, rules: Rules) -> Bool {
+  change.is_valid_for(rules) and match change {
+    :lend(loan) => self is :lend(character, level)
+      and character < catalog.characters.size
+      and catalog.characters[character].id == loan.character
+      and level == loan.level
+    :loosen(loosening) => self is :loosen(looser)
+      and is_formation_of(looser, rules.slots.with_item_at(loosening.slot, loosening.to), catalog)
+  }
+}
+
 pub fn Trial.new(catalog: Catalog, rules: Rules, formation: Formation, change: Change) -> Trial {
+  proved require is_formation_of(formation, rules.slots, catalog)
+  claim never panics
+  claim succeeds
+    == (change.is_valid_for(rules) and if change is :lend(loan) { catalog.has(loan.character) })
+  claim if succeeds { result.is_of(change, catalog, rules) }
+
   change.validate(rules)
   match change {
     :loosen(loosening) => {
@@ -57,4 +79,32 @@ pub fn try_each(
   }
 
   answers
+}
+
+// A trial admits just the players who will be eligible once its change has been applied.
+pub proof fn trial_is_true(
+  catalog: Catalog,
+  player: Player,
+  challenge: Challenge,
+  levels: [Int],
+  trial: Trial,
+  change: Change,
+  applied: Rules,
+) {
+  require challenge.is_for(catalog),
+    is_collection_of(levels, player, challenge.rules.loans, catalog)
+  require trial.is_of(change, catalog, challenge.rules), change.turns(challenge.rules, applied)
+  claim admits(trial, challenge.formation, challenge.cost_limit, levels)
+    == is_eligible(catalog, applied, player)
+
+  match trial {
+    :lend(character, level) => teams_are_the_same(
+      catalog,
+      applied,
+      player,
+      challenge.formation,
+      granted(levels, character, level),
+    )
+    :loosen(looser) => teams_are_the_same(catalog, applied, player, looser, levels)
+  }
 }
