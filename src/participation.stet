@@ -2,6 +2,7 @@
 import json { Json }
 import time { Date }
 import ./eligibility { Verdict }
+import ./meaning { Status }
 
 pub type Tenure = days_0_to_6 | days_7_to_29 | days_30_to_89 | days_90_to_364 | days_365_and_up
 
@@ -15,6 +16,15 @@ table tenure_after(days: Int) -> Tenure {
 }
 
 pub fn tenure_on(today: Date, joined_on: Date) -> Tenure {
+  spec days = today.day_number() - joined_on.day_number()
+  claim match result {
+    :days_0_to_6 => days <= 6
+    :days_7_to_29 => 7 <= days <= 29
+    :days_30_to_89 => 30 <= days <= 89
+    :days_90_to_364 => 90 <= days <= 364
+    :days_365_and_up => 365 <= days
+  }
+
   tenure_after(Int(today.day_number()) - joined_on.day_number())
 }
 
@@ -27,6 +37,14 @@ pub type Counts {
   claim @players == @eligible + @over_cost_limit + @missing_characters
 
 pub Counts is Json
+
+pub spec fn Counts.with_status(self, status: Status) -> Int {
+  match status {
+    :eligible => @eligible
+    :over_cost_limit => @over_cost_limit
+    :missing_characters => @missing_characters
+  }
+}
 
 fn Counts.add(edit self, verdict: Verdict) {
   @players += 1
@@ -49,7 +67,14 @@ pub fn Participation.new() -> Participation {
 
 pub fn Participation.add(edit self, tenure: Tenure, verdict: Verdict) {
   claim @total.players == old @total.players + 1
-  claim @total.eligible == old @total.eligible + if verdict is :eligible(_) { 1 } else { 0 }
+  claim every status: Status {
+    is_counted = status == verdict.status()
+    @total.with_status(status) == (old @total).with_status(status) + Int(is_counted)
+      and every band: Tenure {
+        @by_tenure[Int(band)].with_status(status)
+          == (old @by_tenure)[Int(band)].with_status(status) + Int(is_counted and band == tenure)
+      }
+  }
 
   @total.add(verdict)
   @by_tenure[Int(tenure)].add(verdict)

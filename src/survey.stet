@@ -1,29 +1,97 @@
 // One pass over the players, which counts who can enter and whom each change would add.
+part proofs/survey
+
 import time { Date }
 import ./catalog { Catalog }
-import ./changes { Change }
-import ./eligibility { Challenge, can_enter, judge }
+import ./changes { Change, no_change_shuts_anybody_out }
+import ./eligibility { Challenge, is_collection_of, judge, verdict_is_true }
+import ./meaning { Status, is_eligible, status_of }
 import ./participation { Participation, Tenure, tenure_on }
 import ./players { Player }
 import ./rules { Rules }
-import ./trials { Trial, admits, try_each }
+import ./trials { Trial, admits, trial_is_true, try_each }
 
 // The players whom a change would add, in the order of Tenure's cases.
 pub data Gain { change: Change, by_tenure: List<Size> }
 
 pub fn Gain.total(self) -> Int { @by_tenure.sum() }
 
-pub type Survey {
+pub spec fn count_in_all(players: [Player], catalog: Catalog, rules: Rules, status: Status) -> Int {
+  players.count(player => status_of(catalog, rules, player) == status)
+}
+
+pub spec fn count_in_band(
+  players: [Player],
   catalog: Catalog,
-  challenge: Challenge,
+  rules: Rules,
+  status: Status,
+  today: Date,
+  band: Tenure,
+) -> Int {
+  players.count(
+    player => status_of(catalog, rules, player) == status
+      and tenure_on(today, player.joined_on) == band
+  )
+}
+
+// In all and in each band, the gain is how many more would be eligible if its change were applied.
+pub spec fn Gain.is_true_of(
+  self,
+  players: [Player],
+  catalog: Catalog,
+  rules: Rules,
+  today: Date,
+) -> Bool {
+  @change.is_valid_for(rules) and @by_tenure.size == Tenure.all.size and every applied: Rules {
+    if @change.turns(rules, applied) {
+      @by_tenure.sum()
+          == count_in_all(players, catalog, applied, :eligible)
+            - count_in_all(players, catalog, rules, :eligible)
+        and every band: Tenure {
+          @by_tenure[Int(band)]
+            == count_in_band(players, catalog, applied, :eligible, today, band)
+              - count_in_band(players, catalog, rules, :eligible, today, band)
+        }
+    }
+  }
+}
+
+// `seen` is the players who have been added.
+pub type Survey {
+  pub readonly catalog: Catalog,
+  pub readonly challenge: Challenge,
   trials: List<Trial>,
   pub readonly today: Date,
   pub readonly participation: Participation,
   pub readonly gains: List<Gain>,
+  pub readonly seen: ProofOnly<List<Player>>,
 }
+  claim @challenge.is_for(@catalog)
   claim @trials.size == @gains.size
+  claim every i, trial in @trials { trial.is_of(@gains[i].change, @catalog, @challenge.rules) }
+  // Each player is counted once, under their own status and in their own band.
+  claim @participation.total.players == @seen.size
+  claim every status: Status {
+    @participation.total.with_status(status)
+      == count_in_all(@seen, @catalog, @challenge.rules, status)
+  }
+  claim every status: Status {
+    every band: Tenure {
+      @participation.by_tenure[Int(band)].with_status(status)
+        == count_in_band(@seen, @catalog, @challenge.rules, status, @today, band)
+    }
+  }
+  claim every gain in @gains { gain.is_true_of(@seen, @catalog, @challenge.rules, @today) }
 
 pub fn Survey.new(take catalog: Catalog, rules: Rules, changes: [Change], today: Date) -> Survey {
+  claim if succeeds {
+    identical(result.catalog, old catalog)
+      and result.challenge.rules == rules
+      and result.today == today
+      and result.seen.size == 0
+      and result.gains.map(gain => gain.change) == changes
+  }
+
   challenge = Challenge(catalog, rules)
   Survey {
     trials: changes.map(change => Trial(catalog, rules, challenge.formation, change)),
@@ -32,31 +100,44 @@ pub fn Survey.new(take catalog: Catalog, rules: Rules, changes: [Change], today:
     today,
     participation: Participation(),
     gains: changes.map(change => Gain { change, by_tenure: List.filled(Tenure.all.size, 0) }),
+    seen: proof_only([]),
   }
 }
 
 pub fn Survey.add(edit self, player: Player) {
-  levels = @challenge.collection(@catalog, player)
-  @count(tenure_on(@today, player.joined_on), levels)
-}
+  claim @seen == old @seen + [player]
+  claim identical(@catalog, old @catalog)
+    and @challenge.rules == (old @challenge).rules
+    and @today == old @today
+  claim @gains.map(gain => gain.change) == (old @gains).map(gain => gain.change)
 
-fn Survey.count(edit self, tenure: Tenure, levels: [Int]) {
-  spec challenge = old @challenge
-  spec is_eligible = can_enter(challenge.formation, challenge.cost_limit, levels)
-  claim @participation.total.players == old @participation.total.players + 1
-  claim @participation.total.eligible
-    == old @participation.total.eligible + if is_eligible { 1 } else { 0 }
-  claim @gains.size == old @gains.size and every i, trial in old @trials {
-    is_gained = not is_eligible and admits(trial, challenge.formation, challenge.cost_limit, levels)
-    @gains[i].by_tenure.sum() == (old @gains)[i].by_tenure.sum() + if is_gained { 1 } else { 0 }
+  tenure = tenure_on(@today, player.joined_on)
+  levels = @challenge.collection(@catalog, player)
+  verdict = judge(@challenge.formation, @challenge.cost_limit, levels)
+  proof verdict_is_true(@catalog, player, @challenge, levels, verdict)
+  @participation.add(tenure, verdict)
+  if verdict is not :eligible(_) and not @trials.is_empty() {
+    admitted = try_each(@trials, @challenge.formation, @challenge.cost_limit, levels)
+    credit(edit @gains, tenure, admitted)
   }
 
-  verdict = judge(@challenge.formation, @challenge.cost_limit, levels)
-  @participation.add(tenure, verdict)
-  if verdict is :eligible(_) or @trials.is_empty() { return }
+  prove every i, gain in @gains {
+    gain.is_true_of(@seen + [player], @catalog, @challenge.rules, @today)
+  } by {
+    gain_stays_true(old self, i, gain, player, levels)
+  }
 
-  for i, is_admitted in try_each(@trials, @challenge.formation, @challenge.cost_limit, levels) {
-    if is_admitted { @gains[i].by_tenure[Int(tenure)] += 1 }
+  @seen = proof_only(@seen + [player])
+}
+
+fn credit(edit gains: List<Gain>, tenure: Tenure, admitted: [Bool]) {
+  proved require admitted.size == gains.size,
+    every gain in gains { gain.by_tenure.size == Tenure.all.size }
+  claim gains.size == admitted.size
+    and every i, gain in gains { gain.is_raised_from((old gains)[i], tenure, admitted[i]) }
+
+  for i, is_admitted in admitted {
+    if is_admitted { gains[i].by_tenure[Int(tenure)] += 1 }
   }
 }
 
