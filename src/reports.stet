@@ -12,11 +12,12 @@ import ./catalog { Catalog }
 import ./changes { Change }
 import ./characters { load_catalog }
 import ./events { Event }
+import ./meaning { Status }
 import ./participation { Counts, Participation, Tenure }
 import ./players
 import ./rules { Rules }
 import ./suggestions
-import ./survey { Gain, Survey }
+import ./survey { Gain, Survey, count_in_all, count_in_band, is_best_first }
 
 pub fn add_routes(edit router: http.Router<Text>) {
   router.with(http.Options { time_limit: 10m, cpu: 5s, max_body: 256 << 10 }, group => {
@@ -50,6 +51,17 @@ data Band { tenure: Tenure, counts: Flat<Counts> }
 data Report is Json { revision: Int, as_of: Date, total: Counts, by_tenure: List<Band> }
 
 fn Report.new(revision: Int, survey: Survey) -> Report {
+  spec rules = survey.challenge.rules
+  claim result.revision == revision and result.total.players == survey.seen.size
+  claim result.as_of == survey.today and result.by_tenure.map(band => band.tenure) == Tenure.all
+  claim every status: Status {
+    result.total.with_status(status) == count_in_all(survey.seen, survey.catalog, rules, status)
+      and every band in result.by_tenure {
+        band.counts.value.with_status(status)
+          == count_in_band(survey.seen, survey.catalog, rules, status, survey.today, band.tenure)
+      }
+  }
+
   by_tenure = Tenure.all.map(tenure => {
     Band { tenure, counts: Flat(survey.participation.by_tenure[Int(tenure)]) }
   })
@@ -65,9 +77,25 @@ fn show_report(designer: Designer, id: Int) -> Report {
 data BandOutcome { tenure: Tenure, eligible: Int, gained: Int }
 data Outcome { change: Change, eligible: Int, gained: Int, by_tenure: List<BandOutcome> }
 
-fn Outcome.new(baseline: Participation, gain: Gain) -> Outcome {
-  claim result.eligible >= baseline.total.eligible
+fn Outcome.new(survey: Survey, gain: Gain) -> Outcome {
+  proved require survey.gains.has(gain)
+  spec players = survey.seen
+  spec rules = survey.challenge.rules
+  claim result.change == gain.change and result.gained == gain.by_tenure.sum()
+  claim result.by_tenure.map(band => band.tenure) == Tenure.all
+  claim result.eligible >= survey.participation.total.eligible
 
+  // The change can be applied, and a report on the same players would then have these numbers.
+  claim result.change.applied_to(rules) returns applied
+    and result.eligible == count_in_all(players, survey.catalog, applied, :eligible)
+    and result.gained == result.eligible - count_in_all(players, survey.catalog, rules, :eligible)
+    and every band in result.by_tenure {
+      before = count_in_band(players, survey.catalog, rules, :eligible, survey.today, band.tenure)
+      after = count_in_band(players, survey.catalog, applied, :eligible, survey.today, band.tenure)
+      band.eligible == after and band.gained == after - before
+    }
+
+  baseline = survey.participation
   by_tenure = Tenure.all.map(tenure => {
     gained = gain.by_tenure[Int(tenure)]
     BandOutcome { tenure, eligible: baseline.by_tenure[Int(tenure)].eligible + gained, gained }
@@ -80,7 +108,12 @@ fn Outcome.new(baseline: Participation, gain: Gain) -> Outcome {
 data Comparison is Json { baseline: Report, outcomes: List<Outcome> }
 
 fn Comparison.new(revision: Int, survey: Survey, shown: [Gain]) -> Comparison {
-  outcomes = shown.map(gain => Outcome(survey.participation, gain))
+  proved require is_best_first(shown), every gain in shown { survey.gains.has(gain) }
+  claim result.baseline == Report(revision, survey) and result.outcomes.size == shown.size
+  claim every i, outcome in result.outcomes { outcome == Outcome(survey, shown[i]) }
+  claim every i in 1..shown.size { result.outcomes[i - 1].gained >= result.outcomes[i].gained }
+
+  outcomes = shown.map(gain => Outcome(survey, gain))
   Comparison { baseline: Report(revision, survey), outcomes }
 }
 
@@ -95,16 +128,36 @@ fn compare(designer: Designer, id: Int, candidates: Candidates) -> Comparison {
 type PerKind = Int where 1 <= it <= catalog.max_characters
 data Shortlist is http.Query { per_kind: PerKind = 5 }
 
-// The limit is for each kind, so that a run of similar loans can't hide the best loosening.
 fn suggest(designer: Designer, id: Int, shortlist: Shortlist) -> Comparison {
   (revision, survey) = run_survey(designer, id, suggestions.candidates)
+  Comparison(revision, survey, best_of_each_kind(survey.ranking(), shortlist.per_kind))
+}
 
-  var shown = List<Gain>(), loans = 0, loosenings = 0
-  for gain in survey.ranking() {
-    edit of_its_kind = if gain.change is :lend(_) { loans } else { loosenings }
-    of_its_kind += 1
-    if of_its_kind <= shortlist.per_kind and gain.total() > 0 { shown.push(gain) }
+// The limit is for each kind, so that a run of similar loans can't hide the best loosening.
+fn best_of_each_kind(ranking: [Gain], per_kind: PerKind) -> List<Gain> {
+  proved require is_best_first(ranking)
+  claim is_best_first(result)
+  claim every gain in result { ranking.has(gain) and gain.by_tenure.sum() > 0 }
+
+  // Nothing that was tried beats the first suggestion.
+  claim every gain in ranking {
+    gain.by_tenure.sum() <= if result.first() is some(best) { best.by_tenure.sum() } else { 0 }
   }
 
-  Comparison(revision, survey, shown)
+  var shown = List<Gain>(), loans = 0, loosenings = 0
+  for done, gain in ranking {
+    invariant is_best_first(shown)
+    invariant every kept in shown { ranking[..done].has(kept) and kept.by_tenure.sum() > 0 }
+    invariant if done == 0 {
+      loans == 0 and loosenings == 0 and shown.size == 0
+    } else {
+      ranking[0].by_tenure.sum() <= 0 or shown.first() == ranking[0]
+    }
+
+    edit of_its_kind = if gain.change is :lend(_) { loans } else { loosenings }
+    of_its_kind += 1
+    if of_its_kind <= per_kind and gain.total() > 0 { shown.push(gain) }
+  }
+
+  shown
 }

@@ -142,4 +142,14 @@ fn credit(edit gains: List<Gain>, tenure: Tenure, admitted: [Bool]) {
 }
 
 // The change that admits the most players comes first. Ties keep their order.
-pub fn Survey.ranking(self) -> List<Gain> { @gains.sorted_by(gain => -gain.total()) }
+pub fn Survey.ranking(self) -> List<Gain> {
+  claim is_permutation(result, @gains) and is_best_first(result)
+
+  @gains.sorted_by(gain => -gain.total())
+}
+
+pub spec fn is_best_first(gains: [Gain]) -> Bool {
+  every i in 0..gains.size {
+    every earlier in 0..i { gains[earlier].by_tenure.sum() >= gains[i].by_tenure.sum() }
+  }
+}
