@@ -45,6 +45,10 @@ pub spec fn Change.is_valid_for(self, rules: Rules) -> Bool {
   }
 }
 
+pub spec fn Change.can_be_tried(self, catalog: Catalog, rules: Rules) -> Bool {
+  @is_valid_for(rules) and if self is :lend(loan) { catalog.has(loan.character) }
+}
+
 // Trying a change and applying it both start here, so nothing is promised that can't be applied.
 pub fn Change.validate(self, rules: Rules) {
   claim succeeds == @is_valid_for(rules)

@@ -44,8 +44,13 @@ pub spec fn Challenge.is_for(self, catalog: Catalog) -> Bool {
     and is_lent_by(@lent, @rules.loans, catalog)
 }
 
+spec fn has_level_for_each(levels: [Int], catalog: Catalog) -> Bool {
+  levels.size == catalog.characters.size
+    and every level in levels { level == 0 or Level.of(level) is not none }
+}
+
 spec fn is_lent_by(levels: [Int], loans: [Holding], catalog: Catalog) -> Bool {
-  levels.size == catalog.characters.size and every position, character in catalog.characters {
+  has_level_for_each(levels, catalog) and every position, character in catalog.characters {
     every level: Level {
       (levels[position] >= level) == lends(loans, character.id, level)
     }
@@ -91,12 +96,13 @@ pub fn grant(edit levels: List<Int>, character: Size, level: Level) {
 
 // Returns what a player can choose from, which is the characters that they own and the loans.
 pub fn Challenge.collection(self, catalog: Catalog, player: Player) -> List<Int> {
-  claim if @is_for(catalog) { is_collection_of(result, player, @rules.loans, catalog) }
+  proved require @is_for(catalog)
+  claim is_collection_of(result, player, @rules.loans, catalog)
 
   var levels = @lent
   for i, id in player.characters {
-    invariant levels.size == @lent.size
-    invariant every position in 0..min(levels.size, catalog.characters.size) {
+    invariant has_level_for_each(levels, catalog)
+    invariant every position in 0..levels.size {
       every level: Level {
         (levels[position] >= level)
           == (@lent[position] >= level or any j in 0..i {
@@ -118,7 +124,7 @@ pub spec fn is_collection_of(
   loans: [Holding],
   catalog: Catalog,
 ) -> Bool {
-  levels.size == catalog.characters.size and every position, character in catalog.characters {
+  has_level_for_each(levels, catalog) and every position, character in catalog.characters {
     every level: Level {
       (levels[position] >= level) == can_field(player, loans, character.id, level)
     }

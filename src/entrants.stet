@@ -69,6 +69,7 @@ spec fn shows_team(
 fn Entrant.new(catalog: Catalog, challenge: Challenge, player: Player) -> Entrant {
   spec rules = challenge.rules
   proved require challenge.is_for(catalog)
+  claim never panics except [Catalog.position, "deep recursion"]
   claim result.player == player.id and result.status == status_of(catalog, rules, player)
   claim (result.cost is none) == (result.status is :missing_characters)
   claim if result.cost is some(cost) { is_lowest_cost(catalog, rules, player, cost) }

@@ -17,6 +17,7 @@ pub spec fn are_cheapest_rests(formation: Formation, levels: [Int], rests: [Team
 }
 
 pub fn cheapest_rests(formation: Formation, levels: [Int]) -> List<Team?> {
+  require levels.size == formation.costs.size
   claim are_cheapest_rests(formation, levels, result)
 
   var rests = List<Team?>()

@@ -1,10 +1,13 @@
 // The changes that the service tries when a designer names none.
 import ./catalog { Catalog, Holding }
-import ./changes { Change, Loosening }
+import ./changes { Change, Loosening, is_as_loose }
 import ./rules { Rules, Slot }
 
 // The loans come first, cheapest first, and then the loosenings in the slots' order.
 pub fn candidates(catalog: Catalog, rules: Rules) -> List<Change> {
+  // One that was refused would fail the whole request.
+  claim every change in result { change.can_be_tried(catalog, rules) }
+
   var found = List<Change>()
   for character in catalog.characters {
     if not rules.has_room_to_lend(character.id) { continue }
@@ -24,6 +27,8 @@ pub fn candidates(catalog: Catalog, rules: Rules) -> List<Change> {
 }
 
 fn with_one_demand_dropped(slot: Slot) -> List<Slot> {
+  claim every to in result { is_as_loose(to, slot) }
+
   var looser = List<Slot>()
   for dropped in slot.all_of {
     looser.push_unique(Slot { ..copy slot, all_of: slot.all_of.filter(tag => tag != dropped) })

@@ -84,6 +84,8 @@ pub type Survey {
   claim every gain in @gains { gain.is_true_of(@seen, @catalog, @challenge.rules, @today) }
 
 pub fn Survey.new(take catalog: Catalog, rules: Rules, changes: [Change], today: Date) -> Survey {
+  claim never panics except [Catalog.position]
+  claim succeeds == every change in changes { change.can_be_tried(old catalog, rules) }
   claim if succeeds {
     identical(result.catalog, old catalog)
       and result.challenge.rules == rules
@@ -105,6 +107,9 @@ pub fn Survey.new(take catalog: Catalog, rules: Rules, changes: [Change], today:
 }
 
 pub fn Survey.add(edit self, player: Player) {
+  // No collection of known characters can fail a report. The last two only add 1 to a count.
+  claim never panics except [Catalog.position, "deep recursion", participation.Counts.add, credit]
+  claim terminates
   claim @seen == old @seen + [player]
   claim identical(@catalog, old @catalog)
     and @challenge.rules == (old @challenge).rules

@@ -29,8 +29,7 @@ pub spec fn Trial.is_of(self, change: Change, catalog: Catalog, rules: Rules) ->
 pub fn Trial.new(catalog: Catalog, rules: Rules, formation: Formation, change: Change) -> Trial {
   proved require is_formation_of(formation, rules.slots, catalog)
   claim never panics
-  claim succeeds
-    == (change.is_valid_for(rules) and if change is :lend(loan) { catalog.has(loan.character) })
+  claim succeeds == change.can_be_tried(catalog, rules)
   claim if succeeds { result.is_of(change, catalog, rules) }
 
   change.validate(rules)
@@ -64,6 +63,14 @@ pub fn try_each(
   cost_limit: Int,
   levels: [Int],
 ) -> List<Bool> {
+  proved require levels.size == formation.costs.size
+  proved require every trial in trials {
+    match trial {
+      :lend(character, _) => character < levels.size
+      :loosen(looser) => looser.costs.size == levels.size
+    }
+  }
+
   proved require not can_enter(formation, cost_limit, levels)
   claim result.size == trials.size
   claim every i, trial in trials { result[i] == admits(trial, formation, cost_limit, levels) }
