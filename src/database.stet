@@ -59,5 +59,14 @@ pub Migrations is db.Schema {
     ),
     db_rules.on_update("published_event_is_final", "event", "old.published_at is null"),
     db_rules.on_delete("published_event_is_kept", "event", "old.published_at is null"),
+    // So a revision's number always stands for the same draft.
+    db_rules.on_update(
+      "edit_raises_revision",
+      "event",
+      """
+        (new.revision = old.revision and new.name = old.name and new.rules = old.rules)
+          or (new.revision > old.revision and new.published_at is null)
+        """,
+    ),
   ]
 }

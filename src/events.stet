@@ -71,6 +71,8 @@ fn find_draft(designer: Designer, edit tx: Tx, id: Int) -> Event {
 
 // A designer says which revision they looked at, so that they can't act on one they haven't seen.
 fn find_seen_draft(designer: Designer, edit tx: Tx, id: Int, revision: Int) -> Event {
+  claim if succeeds { result.revision == revision and result.published_at is none }
+
   draft = find_draft(designer, edit tx, id)
   if draft.revision != revision {
     fail error.conflict("the event is at revision {draft.revision}", code: "stale_revision")
@@ -96,6 +98,13 @@ fn replace_event(designer: Designer, edit tx: Tx, id: Int, new: Replacement) -> 
 data ChosenChange is Json { revision: Int, change: Change }
 
 fn apply_change(designer: Designer, edit tx: Tx, id: Int, chosen: ChosenChange) -> Saved {
+  // What's saved is the revision that the designer named, with their change and no other.
+  claim before Tx.save<access.Events, sql.Everyone, Event>(_, _, draft, saved) {
+    draft.revision == chosen.revision
+      and saved.revision == draft.revision + 1
+      and chosen.change.turns(draft.rules.value, saved.rules.value)
+  }
+
   draft = find_seen_draft(designer, edit tx, id, chosen.revision)
   revise(designer, edit tx, draft, draft.name, chosen.change.applied_to(draft.rules.value))
 }
@@ -108,6 +117,10 @@ fn delete_event(designer: Designer, edit tx: Tx, id: Int) {
 data Approval is Json { revision: Int }
 
 fn publish_event(designer: Designer, edit tx: Tx, id: Int, approval: Approval) -> Saved {
+  claim before Tx.must_change {
+    find_seen_draft(id: id, revision: approval.revision) returned _
+  }
+
   draft = find_seen_draft(designer, edit tx, id, approval.revision)
   tx.must_change("update {access.all_events(designer)} set published_at = now() where id = {id}")
   Saved { id, revision: draft.revision }

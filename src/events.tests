@@ -128,3 +128,26 @@ test "the database itself refuses to change or delete a published event" {
     }
   })
 }
+
+test "the database itself refuses an edit that keeps its revision, or is published unseen" {
+  with_server(() => {
+    ann = set_up_weekend()
+    with db.Pool = db.new_pool(), db.Db = test_db.of_scene() {
+      for edit_made in [
+        "name = 'x'",
+        "rules = jsonb_set(rules, array['cost_limit'], '1')",
+        "revision = 0",
+        "name = 'x', revision = 2, published_at = now()",
+      ] {
+        expect db.execute(db.unchecked("update event set {edit_made}")) fails error.Error {
+          status: 500,
+          ..,
+        }
+      }
+
+      expect db.execute(db.unchecked("update event set name = 'x', revision = 2")) == 1
+    }
+
+    expect publish(ann, 1).text_at("code") == "stale_revision"
+  })
+}
