@@ -2,9 +2,10 @@ import keys
 import tasks
 import server/scenarios { Reply, TestClient }
 import server/test_db
+import server/two_worlds
 import ./scenes {
-  add_account, admin, allow_jumpers, apply, lend_owl, post_event, set_up_game, set_up_weekend,
-  test_keys, weekend_rules, with_server,
+  add_account, admin, allow_jumpers, apply, lend_owl, post_event, set_up_game, set_up_players,
+  set_up_weekend, test_keys, weekend_rules, with_server,
 }
 
 with scenarios
@@ -149,5 +150,17 @@ test "the database itself refuses an edit that keeps its revision, or is publish
     }
 
     expect publish(ann, 1).text_at("code") == "stale_revision"
+  })
+}
+
+test "no reply to the game server depends on a draft" {
+  set_time_limit(120s)
+  two_worlds.run(with_server, worlds => {
+    (game, ann) = (set_up_players(), set_up_weekend())
+    expect publish(ann, 1).status() == 200
+    _ = worlds.secretly(owner: ann, outsiders: [game], () => post_event(ann, weekend_rules(99)))
+    _ = game.put("/events/2", "\{\"revision\":1,\"name\":\"Mine\",\"rules\":{weekend_rules()}}")
+    _ = game.post("/events/2/changes", "\{\"revision\":1,\"change\":{lend_owl}}")
+    worlds.also_get(["/events?limit=1", "/events/2/players/ada", "/events/2/players/nobody"])
   })
 }

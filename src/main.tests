@@ -1,9 +1,14 @@
 import json
 import random
+import server/access_test { Customer }
 import server/scenarios { Reply, anonymous }
+import server/test_db
 import ./catalog { Holding }
 import ./model { Person, Tally, World, draw_changes, draw_world, fits }
-import ./scenes { add_account, admin, player, post_event, supply, test_keys, with_server }
+import ./scenes {
+  add_account, admin, allow_jumpers, lend_owl, player, post_event, set_up_players, supply,
+  test_keys, weekend_rules, with_server,
+}
 
 with scenarios
 with Keys, KeyChecks = test_keys()
@@ -18,6 +23,44 @@ test "only admins hand out tokens, and a new token ends the last one" {
     expect admin().post("/accounts/2/token", "").status() == 201
     expect ann.get("/characters").status() == 401
   })
+}
+
+// This finds the routes by itself, so it covers any that are added later.
+test "on every route, a role changes only its own tables" {
+  set_time_limit(5m)
+  access_test.run(with_server, set_up_roles, [:shared("/*")], read_rows: test_db.rows)
+}
+
+fn set_up_roles(name: Str) -> Customer {
+  (game, designer) = (set_up_players(), add_account(name, :designer))
+  loans = `[{"character":"elk","level":1},{"character":"frog","level":1}]`
+  rules = weekend_rules().replace(`"cost_limit"`, "\"loans\":{loans},\"cost_limit\"")
+  for is_published in [true, false] {
+    event = "/events/{post_event(designer, rules).int_at("id")}"
+    for reply in [
+      designer.put(event, "\{\"revision\":1,\"name\":\"{name}\",\"rules\":{rules}}"),
+      designer.post("{event}/comparison", "\{\"changes\":[{lend_owl},{allow_jumpers}]}"),
+      designer.post("{event}/changes", "\{\"revision\":2,\"change\":{lend_owl}}"),
+    ] {
+      expect reply.status() == 200
+    }
+
+    if is_published {
+      expect designer.post("{event}/publish", `{"revision":3}`).status() == 200
+    }
+  }
+
+  Customer {
+    people: [designer, game],
+    staff: [admin()],
+    staff_only: ["/accounts/*"],
+    never_changes: [
+      ([designer, game], "select account::text from account"),
+      ([designer], "select game_character::text from game_character"),
+      ([designer], "select player::text from player"),
+      ([game], "select event::text from event"),
+    ],
+  }
 }
 
 // ## The whole service against the slow model
