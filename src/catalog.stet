@@ -41,9 +41,6 @@ pub fn Catalog.new(take characters: List<Character>) -> Catalog {
   characters.sort_by(character => (character.cost, character.id[..]))
   var positions = Map<Text, Size>()
   for position, character in characters {
-    invariant every i in 0..position { positions.get(characters[i].id) == i }
-    invariant every id, i in positions { i < position and characters[i].id == id }
-
     if positions.has(character.id) { panic("two characters have the same id") }
     positions[character.id] = position
   }

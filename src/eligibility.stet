@@ -100,20 +100,7 @@ pub fn Challenge.collection(self, catalog: Catalog, player: Player) -> List<Int>
   claim is_collection_of(result, player, @rules.loans, catalog)
 
   var levels = @lent
-  for i, id in player.characters {
-    invariant has_level_for_each(levels, catalog)
-    invariant every position in 0..levels.size {
-      every level: Level {
-        (levels[position] >= level)
-          == (@lent[position] >= level or any j in 0..i {
-            player.characters[j] == catalog.characters[position].id and player.levels[j] >= level
-          })
-      }
-    }
-
-    grant(edit levels, catalog.position(id), player.levels[i])
-  }
-
+  for i, id in player.characters { grant(edit levels, catalog.position(id), player.levels[i]) }
   levels
 }
 

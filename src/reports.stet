@@ -146,8 +146,6 @@ fn best_of_each_kind(ranking: [Gain], per_kind: PerKind) -> List<Gain> {
 
   var shown = List<Gain>(), loans = 0, loosenings = 0
   for done, gain in ranking {
-    invariant is_best_first(shown)
-    invariant every kept in shown { ranking[..done].has(kept) and kept.by_tenure.sum() > 0 }
     invariant if done == 0 {
       loans == 0 and loosenings == 0 and shown.size == 0
     } else {

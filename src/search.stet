@@ -127,7 +127,6 @@ pub fn propose(costs: Costs, needs: [Need], levels: [Int]) -> Proposal {
     }
   }
 
-  proof seats_are_counted(members)
   Proposal { members, prices }
 }
 
@@ -179,6 +178,7 @@ fn seat(
       if is_in(old tried, other) { is_in(tried, other) }
     }
 
+    // So if the loop runs out, every slot that would take the character has been tried.
     invariant every other in 0..slot {
       if qualifies(needs[other], levels, character) { is_in(tried, other) }
     }

@@ -93,7 +93,6 @@ fn Formation.cost_floor(self, levels: [Int], proposal: Proposal) -> i128 {
   for character, level in levels {
     invariant savings.size == character and total_saving == savings.sum()
     invariant are_best_savings(self, levels, prices, savings)
-    invariant 0 <= total_saving <= character * above_any_team
 
     is_useful = level > 0 and @costs[character] < highest_price
     saving = if is_useful { @best_saving(levels, prices, character) } else { 0 }

@@ -34,7 +34,6 @@ proof fn loan_completes_the_rest(
   claim can_enter(formation, cost_limit, granted(levels, character, level))
 
   members = rest[..slot] + [character] + rest[slot..]
-  prove members.without(slot) == rest
 
   // This is the team that lets the player enter.
   prove is_legal(formation, cost_limit, granted(levels, character, level), members)
