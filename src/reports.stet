@@ -13,7 +13,7 @@ import ./changes { Change }
 import ./characters { load_catalog }
 import ./events { Event }
 import ./meaning { Status }
-import ./participation { Counts, Participation, Tenure }
+import ./participation { Counts, Tenure }
 import ./players
 import ./rules { Rules }
 import ./suggestions

@@ -1,7 +1,7 @@
 // Tries changes on one player, without applying them to the event.
 import error
 import ./catalog { Catalog, Level }
-import ./changes { Change, is_as_loose }
+import ./changes { Change }
 import ./eligibility {
   Challenge, can_enter, granted, is_collection_of, is_formation_of, judge, need_of,
   teams_are_the_same,
@@ -9,7 +9,7 @@ import ./eligibility {
 import ./loans { cheapest_rests, enters_with_loan }
 import ./meaning { is_eligible }
 import ./players { Player }
-import ./rules { Rules, Slot }
+import ./rules { Rules }
 import ./teams { Formation }
 
 // A change, worked out against the catalog. A loosening holds all of the slots as they would be.
