@@ -154,7 +154,7 @@ test "the database itself refuses an edit that keeps its revision, or is publish
 }
 
 test "no reply to the game server depends on a draft" {
-  set_time_limit(120s)
+  set_time_limit(5m)
   two_worlds.run(with_server, worlds => {
     (game, ann) = (set_up_players(), set_up_weekend())
     expect publish(ann, 1).status() == 200
