@@ -13,12 +13,14 @@ SPEC.md is silent on these. Each has the answer that the service uses today.
 
 ## Rules that must always hold
 1. One character fills only one slot, even when it qualifies for several.
-2. Every player counted as eligible has a sample team within the cost limit.
+2. Every player counted as eligible has a sample team within the cost limit, of characters that they
+   own or are lent. The cost shown for a player is their lowest.
 3. Nobody who could form a legal team is counted out.
 4. Lending a character never lowers the number of eligible players, and nor does loosening a slot.
 5. A change admits just as many players as the comparison said it would.
-6. A report counts every player exactly once.
+6. A report counts every player exactly once, under the right status and in the right tenure band.
 7. What gets published is the draft that the designer looked at, and it never changes afterward.
+8. The game server never sees a draft.
 
 ## Other rules
 - One deployment serves one game. Live operations staff use the `designer` role.
