@@ -25,6 +25,14 @@ test "only admins hand out tokens, and a new token ends the last one" {
   })
 }
 
+test "the first admin is issued no token, since that couldn't end ADMIN_TOKEN" {
+  with_server(() => {
+    reply = admin().post("/accounts/1/token", "")
+    expect reply.status() == 409 and reply.text_at("code") == "token_is_a_setting"
+    expect admin().get("/characters").status() == 200
+  })
+}
+
 // This finds the routes by itself, so it covers any that are added later.
 test "on every route, a role changes only its own tables" {
   set_time_limit(5m)
