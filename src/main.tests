@@ -1,13 +1,13 @@
 import json
 import random
 import server/access_test { Customer }
-import server/scenarios { Reply, anonymous }
+import server/scenarios { Reply, TestClient, anonymous }
 import server/test_db
 import ./catalog { Holding }
 import ./model { Person, Tally, World, draw_changes, draw_world, fits }
 import ./scenes {
   add_account, admin, allow_jumpers, lend_owl, player, post_event, set_up_players, supply,
-  test_keys, weekend_rules, with_server,
+  test_keys, weekend_rules, with_server, with_token,
 }
 
 with scenarios
@@ -30,6 +30,27 @@ test "the first admin is issued no token, since that couldn't end ADMIN_TOKEN" {
     reply = admin().post("/accounts/1/token", "")
     expect reply.status() == 409 and reply.text_at("code") == "token_is_a_setting"
     expect admin().get("/characters").status() == 200
+  })
+}
+
+test "whichever accounts ask for new tokens, each is left with just one that works" {
+  with_server(() => {
+    var held: List<List<TestClient>> = [[admin()]]
+    for role in Role.all { held.push([add_account("{role}", role)]) }
+    for _ in 0..2 {
+      for n in 0..held.size {
+        reply = admin().post("/accounts/{n + 1}/token", "")
+        if reply.status() == 201 { held[n].push(with_token("{n + 1}", reply.text_at("token"))) }
+        for clients in held {
+          for i, client in clients {
+            expect client.get("/characters").status()
+              == if i == clients.size - 1 { 200 } else { 401 }
+          }
+        }
+      }
+    }
+
+    expect held[1..].all(clients => clients.size == 3)
   })
 }
 
