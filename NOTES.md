@@ -21,6 +21,7 @@ SPEC.md is silent on these. Each has the answer that the service uses today.
 6. A report counts every player exactly once, under the right status and in the right tenure band.
 7. What gets published is the draft that the designer looked at, and it never changes afterward.
 8. The game server never sees a draft.
+9. An account has at most one token that works.
 
 ## Other rules
 - One deployment serves one game. Live operations staff use the `designer` role.

@@ -68,5 +68,14 @@ pub Migrations is db.Schema {
           or (new.revision > old.revision and new.published_at is null)
         """,
     ),
+    // The first admin's token is ADMIN_TOKEN, and a stored one would outlive a change of that.
+    db.step(
+      "first_admin_has_no_stored_token",
+      """
+        update account set token_hash = null where id = 1;
+        alter table account add constraint first_admin_has_no_stored_token
+          check (id <> 1 or token_hash is null)
+        """,
+    ),
   ]
 }

@@ -1,5 +1,6 @@
 import json
 import random
+import sql
 import server/access_test { Customer }
 import server/scenarios { Reply, TestClient, anonymous }
 import server/test_db
@@ -51,6 +52,19 @@ test "whichever accounts ask for new tokens, each is left with just one that wor
     }
 
     expect held[1..].all(clients => clients.size == 3)
+  })
+}
+
+test "an upgrade ends a token that the first admin was issued, and no other" {
+  issued: [Sql] = [
+    "update account set token_hash = sha256('first')",
+    "insert into account (name, role, token_hash) values ('bo', 'admin', sha256('second'))",
+  ]
+
+  test_db.run(main, database.Migrations.steps[..9], inserts: issued, scene: () => {
+    expect with_token("first", "first").get("/characters").status() == 401
+    expect with_token("bo", "second").get("/characters").status() == 200
+    expect admin().get("/characters").status() == 200
   })
 }
 
