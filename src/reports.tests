@@ -104,6 +104,17 @@ test "a comparison refuses the game server, an unknown character and a tighter s
   })
 }
 
+test "a slot's only choice can be written as all_of when its level is lowered" {
+  with_server(() => {
+    (_, ann) = (set_up_players(), add_account("ann", :designer))
+    _ = post_event(ann, `{"slots":[{"any_of":["flier"],"min_level":5}],"cost_limit":12}`)
+    lower = `{"type":"loosen","slot":0,"to":{"all_of":["flier"],"min_level":4}}`
+    compared = post_comparison(ann, [lower])
+    expect compared.status() == 200 and compared.int_at("outcomes.0.gained") == 1  // eli
+    expect apply(ann, 1, lower).status() == 200
+  })
+}
+
 test "the suggestions have the best of each kind of change, and none that is useless" {
   with_server(() => {
     (game, ann) = (set_up_players(), set_up_weekend())
