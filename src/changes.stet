@@ -1,7 +1,7 @@
 // The two ways in which a designer can open an event to more players.
 import error
 import json { Json }
-import ./catalog { Catalog, Character, Holding, Level }
+import ./catalog { Catalog, Character, Holding, Level, Tag }
 import ./meaning { is_eligible, is_team, lends }
 import ./players { Player }
 import ./rules { Rules, Slot, max_loans }
@@ -14,11 +14,10 @@ pub Change is Json { tag = :member("type") }
 
 // This goes by the slots' words alone, so it stays true whatever characters the game adds.
 pub fn is_as_loose(after: Slot, before: Slot) -> Bool {
-  claim if result {
-    after.min_level <= before.min_level and every character: Character {
-      if before.suits(character) { after.suits(character) }
-    }
-  }
+  claim result
+    == (after.min_level <= before.min_level and every tags: List<Tag> {
+      if before.suits(tags) { after.suits(tags) }
+    })
 
   // Dropping tags, adding choices and lowering the level are always accepted.
   spec has_no_new_tag = every tag in after.all_of { before.all_of.has(tag) }

@@ -70,14 +70,14 @@ pub spec fn stands_for(need: Need, slot: Slot, catalog: Catalog) -> Bool {
   need.min_level == slot.min_level
     and need.suits.size == catalog.characters.size
     and every position, character in catalog.characters {
-      need.suits[position] == slot.suits(character)
+      need.suits[position] == slot.suits(character.tags)
     }
 }
 
 pub fn need_of(catalog: Catalog, slot: Slot) -> Need {
   claim stands_for(result, slot, catalog)
 
-  suits = catalog.characters.map(character => slot.suits(character))
+  suits = catalog.characters.map(character => slot.suits(character.tags))
   Need { suits, min_level: slot.min_level }
 }
 

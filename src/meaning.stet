@@ -22,7 +22,7 @@ pub spec fn can_field(player: Player, loans: [Holding], id: Str, level: Int) -> 
 pub spec fn is_team(catalog: Catalog, rules: Rules, player: Player, members: [Size]) -> Bool {
   members.size == rules.slots.size and every i, slot in rules.slots {
     catalog.characters.get(members[i]) is some(character)
-      and slot.suits(character)
+      and slot.suits(character.tags)
       and can_field(player, rules.loans, character.id, slot.min_level)
       and every earlier in 0..i { members[earlier] != members[i] }
   }

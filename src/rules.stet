@@ -1,6 +1,6 @@
 // An event's team requirements, as designers write them.
 import json { Json }
-import ./catalog { Character, Holding, Level, Tags }
+import ./catalog { Holding, Level, Tag, Tags }
 import ./search { above_any_team, max_slots }
 
 pub const max_loans = 100
@@ -8,13 +8,12 @@ pub const max_loans = 100
 // A character needs every tag in `all_of`, and one in `any_of` unless that's empty.
 pub data Slot { all_of: Tags = [], any_of: Tags = [], min_level: Level = 1 }
 
-pub fn Slot.suits(self, character: Character) -> Bool {
+pub fn Slot.suits(self, tags: [Tag]) -> Bool {
   claim result
-    == ((every tag in @all_of { character.tags.has(tag) })
-      and (@any_of.size == 0 or any tag in character.tags { @any_of.has(tag) }))
+    == ((every tag in @all_of { tags.has(tag) })
+      and (@any_of.size == 0 or any tag in tags { @any_of.has(tag) }))
 
-  @all_of.all(tag => character.tags.has(tag))
-    and (@any_of.is_empty() or @any_of.any(tag => character.tags.has(tag)))
+  @all_of.all(tag => tags.has(tag)) and (@any_of.is_empty() or @any_of.any(tag => tags.has(tag)))
 }
 
 pub type Slots = List<Slot> where 1 <= it.size <= max_slots

@@ -13,7 +13,7 @@ pub fn candidates(catalog: Catalog, rules: Rules) -> List<Change> {
     if not rules.has_room_to_lend(character.id) { continue }
 
     // At this level it qualifies wherever its tags do, so a higher one would admit nobody more.
-    levels = rules.slots.filter(slot => slot.suits(character)).map(slot => slot.min_level)
+    levels = rules.slots.filter(slot => slot.suits(character.tags)).map(slot => slot.min_level)
     level = levels.max() else continue
     found.push(:lend(Holding { character: character.id, level }))
   }
