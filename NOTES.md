@@ -32,7 +32,6 @@ SPEC.md is silent on these. Each has the answer that the service uses today.
 - Publishing freezes an event's name and rules. Its reports and teams still follow today's costs,
   tags and collections.
 - A slot may name a tag that no character has yet. That tag matches nobody.
-- A loosening is refused unless its words accept all that the slot's did, whatever the catalog holds.
 - Lending a character that the event already lends keeps the higher level.
 - A change that can't be applied is refused by a comparison too, and is never suggested. So an event
   with 100 loans is only offered higher levels of those, and loosenings.

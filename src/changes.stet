@@ -27,13 +27,10 @@ pub fn is_as_loose(after: Slot, before: Slot) -> Bool {
     result == (after.min_level <= before.min_level)
   }
 
-  keeps_choices = after.any_of.is_empty()
-    or after.any_of.any(tag => before.all_of.has(tag))
-    or (not before.any_of.is_empty() and before.any_of.all(tag => after.any_of.has(tag)))
-
-  keeps_choices
-    and after.all_of.all(tag => before.all_of.has(tag))
-    and after.min_level <= before.min_level
+  // Another tag never counts against a character, so it's enough to try the fewest that suit.
+  if after.min_level > before.min_level { return false }
+  if before.any_of.is_empty() { return after.suits(before.all_of) }
+  before.any_of.all(choice => after.suits((copy before.all_of) + [choice]))
 }
 
 pub spec fn Change.is_valid_for(self, rules: Rules) -> Bool {
