@@ -46,10 +46,21 @@ narrow = [
     {"all_of": [role, home], "min_level": 20}
     for role, home in zip(roles * 2, homes + homes[::-1])
 ]
+broad = [{"all_of": [tag], "min_level": 20} for tag in roles + homes]
+
+# Each keeps most players out, for a different reason.
+events = [
+    ("narrow slots", narrow, 160),
+    ("six narrow slots", narrow[:6], 80),
+    ("high levels", [{**slot, "min_level": 46} for slot in broad], 360),
+    ("a tag that nobody has", broad[:11] + [{"all_of": ["flier"]}], 360),
+    ("a limit that is just too low", broad, 45),
+    ("a limit that is far too low", broad, 12),
+]
 
 with running():
     call("POST", "/characters", {"characters": [draw_character(each) for each in ids]})
     for first in range(0, 3_000, 1_000):
         call("POST", "/players", {"players": [draw_player(first + n) for n in range(1_000)]})
 
-    assert times_a_report("narrow slots", narrow, 160) <= MOST_TIMES_A_REPORT
+    assert max(times_a_report(*event) for event in events) <= MOST_TIMES_A_REPORT
