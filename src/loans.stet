@@ -6,29 +6,9 @@ part proofs/loans
 
 import ./catalog { Level }
 import ./eligibility { can_enter, grant, granted, is_legal, judge }
+import ./rests { are_cheapest_rests }
 import ./search { qualifies }
 import ./teams { Formation, Team, cost_of, fills }
-
-// For each slot, `rests` has the cheapest team for the other slots, if there's one.
-pub spec fn are_cheapest_rests(formation: Formation, levels: [Int], rests: [Team?]) -> Bool {
-  rests.size == formation.needs.size and every slot, rest in rests {
-    teams.is_cheapest(formation.costs, formation.needs.without(slot), levels, rest)
-  }
-}
-
-pub fn cheapest_rests(formation: Formation, levels: [Int]) -> List<Team?> {
-  require levels.size == formation.costs.size
-  claim are_cheapest_rests(formation, levels, result)
-
-  var rests = List<Team?>()
-  for slot in 0..formation.needs.size {
-    var needs = formation.needs
-    _ = needs.remove(slot)
-    rests.push(Formation { costs: copy formation.costs, needs }.cheapest_team(levels))
-  }
-
-  rests
-}
 
 pub fn enters_with_loan(
   formation: Formation,
@@ -40,7 +20,7 @@ pub fn enters_with_loan(
 ) -> Bool {
   require character < levels.size, levels.size == formation.costs.size
   proved require not can_enter(formation, cost_limit, levels)
-  proved require are_cheapest_rests(formation, levels, rests)
+  proved require are_cheapest_rests(formation, cost_limit, levels, rests)
   claim result == can_enter(formation, cost_limit, granted(levels, character, level))
 
   for slot, need in formation.needs {

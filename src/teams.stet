@@ -62,6 +62,20 @@ pub fn Formation.cheapest_team(self, levels: [Int]) -> Team? {
   Team { members, cost }
 }
 
+// In one search, finds for each slot a cost that no team for the other slots can beat.
+pub fn Formation.floors_without_each_slot(self, levels: [Int]) -> List<i128> {
+  require levels.size == @costs.size
+  claim result.size == @needs.size and every slot, floor in result {
+    every members: List<Size> {
+      if fills(@needs.without(slot), levels, members) { floor <= cost_of(@costs, members) }
+    }
+  }
+
+  proposal = search.propose(@costs, @needs, levels)
+  floor = @cost_floor(levels, proposal)
+  proposal.prices.map(price => floor - price)
+}
+
 fn Formation.is_filled_by(self, levels: [Int], members: [Size]) -> Bool {
   require levels.size == @costs.size
   claim result == fills(@needs, levels, members)
@@ -82,6 +96,13 @@ fn Formation.cost_floor(self, levels: [Int], proposal: Proposal) -> i128 {
   require levels.size == @costs.size, proposal.prices.size == @needs.size
   claim every members: List<Size> {
     if fills(@needs, levels, members) { result <= cost_of(@costs, members) < above_any_team }
+  }
+
+  // The same goes for fewer slots, with only their prices.
+  claim every slot, price in proposal.prices {
+    every members: List<Size> {
+      if fills(@needs.without(slot), levels, members) { result - price <= cost_of(@costs, members) }
+    }
   }
 
   claim if proposal.is_stable(@costs, @needs, levels) { result >= bill(@costs, proposal.members) }
@@ -106,6 +127,16 @@ fn Formation.cost_floor(self, levels: [Int], proposal: Proposal) -> i128 {
     }
   } by {
     no_team_beats_the_floor(@costs, prices, savings, members)
+  }
+
+  prove every slot, price in prices {
+    every members: List<Size> {
+      if fills(@needs.without(slot), levels, members) {
+        prices.sum() - savings.sum() - price <= cost_of(@costs, members)
+      }
+    }
+  } by {
+    no_team_beats_the_floor(@costs, prices.without(slot), savings, members)
   }
 
   prove if proposal.is_stable(@costs, @needs, levels) {

@@ -6,14 +6,15 @@ import ./eligibility {
   Challenge, can_enter, granted, is_collection_of, is_formation_of, judge, need_of,
   teams_are_the_same,
 }
-import ./loans { cheapest_rests, enters_with_loan }
+import ./loans { enters_with_loan }
 import ./meaning { is_eligible }
 import ./players { Player }
+import ./rests { cheapest_rests, differs_only_in, enters_if_loosened }
 import ./rules { Rules }
 import ./teams { Formation }
 
 // A change, worked out against the catalog. A loosening holds all of the slots as they would be.
-pub type Trial = lend(character: Size, level: Level) | loosen(Formation)
+pub type Trial = lend(character: Size, level: Level) | loosen(slot: Size, looser: Formation)
 
 pub spec fn Trial.is_of(self, change: Change, catalog: Catalog, rules: Rules) -> Bool {
   change.is_valid_for(rules) and match change {
@@ -21,7 +22,8 @@ pub spec fn Trial.is_of(self, change: Change, catalog: Catalog, rules: Rules) ->
       and character < catalog.characters.size
       and catalog.characters[character].id == loan.character
       and level == loan.level
-    :loosen(loosening) => self is :loosen(looser)
+    :loosen(loosening) => self is :loosen(slot, looser)
+      and slot == loosening.slot
       and is_formation_of(looser, rules.slots.with_item_at(loosening.slot, loosening.to), catalog)
   }
 }
@@ -37,7 +39,7 @@ pub fn Trial.new(catalog: Catalog, rules: Rules, formation: Formation, change: C
     :loosen(loosening) => {
       var needs = formation.needs
       needs[loosening.slot] = need_of(catalog, loosening.to)
-      :loosen(Formation { costs: formation.costs, needs })
+      :loosen(loosening.slot, Formation { costs: formation.costs, needs })
     }
     :lend(loan) => {
       if not catalog.has(loan.character) {
@@ -52,7 +54,7 @@ pub fn Trial.new(catalog: Catalog, rules: Rules, formation: Formation, change: C
 pub spec fn admits(trial: Trial, formation: Formation, cost_limit: Int, levels: [Int]) -> Bool {
   match trial {
     :lend(character, level) => can_enter(formation, cost_limit, granted(levels, character, level))
-    :loosen(looser) => can_enter(looser, cost_limit, levels)
+    :loosen(_, looser) => can_enter(looser, cost_limit, levels)
   }
 }
 
@@ -67,7 +69,7 @@ pub fn try_each(
   proved require every trial in trials {
     match trial {
       :lend(character, _) => character < levels.size
-      :loosen(looser) => looser.costs.size == levels.size
+      :loosen(slot, looser) => differs_only_in(slot, formation, looser)
     }
   }
 
@@ -75,11 +77,12 @@ pub fn try_each(
   claim result.size == trials.size
   claim every i, trial in trials { result[i] == admits(trial, formation, cost_limit, levels) }
 
-  rests = cheapest_rests(formation, levels)
+  rests = cheapest_rests(formation, cost_limit, levels)
   var answers = List<Bool>()
   for trial in trials {
     answers.push(match trial {
-      :loosen(looser) => judge(looser, cost_limit, levels) is :eligible(_)
+      :loosen(slot, looser) =>
+        enters_if_loosened(formation, cost_limit, levels, rests, slot, looser)
       :lend(character, level) =>
         enters_with_loan(formation, cost_limit, levels, rests, character, level)
     })
@@ -112,6 +115,6 @@ pub proof fn trial_is_true(
       challenge.formation,
       granted(levels, character, level),
     )
-    :loosen(looser) => teams_are_the_same(catalog, applied, player, looser, levels)
+    :loosen(_, looser) => teams_are_the_same(catalog, applied, player, looser, levels)
   }
 }

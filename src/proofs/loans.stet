@@ -50,7 +50,8 @@ proof fn no_room_means_no_team(
   members: [Size],
 ) {
   require character < levels.size, levels.size == formation.costs.size
-  require not can_enter(formation, cost_limit, levels), are_cheapest_rests(formation, levels, rests)
+  require not can_enter(formation, cost_limit, levels),
+    are_cheapest_rests(formation, cost_limit, levels, rests)
   require every slot in 0..rests.size {
     not has_room(formation, cost_limit, rests, slot, character, level)
   }
