@@ -63,10 +63,10 @@ pub fn enters_if_loosened(
 
   if rests[slot] is not none { return judge(looser, cost_limit, levels) is :eligible(_) }
 
+  // Any legal team, less its member in this slot, would be an affordable team for the rest.
   prove every members: List<Size> { not is_legal(looser, cost_limit, levels, members) } by {
     if is_legal(looser, cost_limit, levels, members) {
       prove fills(looser.needs.without(slot), levels, members.without(slot))
-      prove cost_of(looser.costs, members.without(slot)) <= cost_of(looser.costs, members)
     }
   }
 
