@@ -10,6 +10,19 @@ SPEC.md is silent on these. Each has the answer that the service uses today.
   the two levels. It still fills only one slot.
 - **Does a lent character count toward the cost limit?** Yes, but nobody has to use it.
 - **Is a team that costs exactly the limit legal?** Yes. SPEC.md says both "under" and "within".
+- **Should publishing freeze the characters' costs and tags?** No, only the event's name and rules.
+  Its reports and teams follow today's catalog and collections, so a dearer character can shut players
+  out of a published event, with no warning.
+- **Can changes be compared and suggested for a published event?** Yes, though applying one gets 409.
+- **Should suggestions drop several demands at once?** No. If a slot keeps players out by both its tag
+  and its level, they may be empty, though a comparison would show that dropping both admits some.
+- **Which of two uploads of a player wins?** The last to arrive, since they carry no version. So a late
+  one can undo a newer one, or bring back a player who was deleted.
+- **Does deleting a draft name its revision?** No, so it can discard an edit that the caller never saw.
+- **Is a slot refused for a tag that no character has yet?** No. That tag matches nobody, so a
+  misspelled one shows only as a low count.
+- **May the game server learn that a draft exists?** Yes, from a gap in the ids of published events.
+  Random ids would hide that. It never learns what the draft says.
 
 ## Rules that must always hold
 1. One character fills only one slot, even when it qualifies for several.
@@ -27,14 +40,11 @@ SPEC.md is silent on these. Each has the answer that the service uses today.
 - One deployment serves one game. Live operations staff use the `designer` role.
 - The tenure bands are 0 to 6 days, 7 to 29, 30 to 89, 90 to 364, and 365 and up.
 - A join date is from 1970 to tomorrow in UTC. Tomorrow's counts in the first band.
-- The last upload of a player wins. It may only name characters in the catalog, each once.
+- An upload of a player may only name characters in the catalog, each once.
 - A character's cost and tags can be replaced, but a character is never removed.
-- Publishing freezes an event's name and rules. Its reports and teams still follow today's costs,
-  tags and collections.
-- A slot may name a tag that no character has yet. That tag matches nobody.
 - Lending a character that the event already lends keeps the higher level.
-- A change that can't be applied is refused by a comparison too, and is never suggested. So an event
-  with 100 loans is only offered higher levels of those, and loosenings.
+- A change that an event's rules can't take is refused by a comparison too, and is never suggested.
+  So an event with 100 loans is only offered higher levels of those, and loosenings.
 - Suggestions try lending each character, at the highest level asked by a slot that it suits. They
   also try dropping one demand from one slot: one tag of `all_of`, all of `any_of`, or the level. Of
   identical slots only the first is loosened, and changes that admit nobody are left out.
