@@ -2,27 +2,11 @@
 
 ## Open questions
 SPEC.md is silent on these. Each has the answer that the service uses today.
-- **Does a character cost more at a higher level?** No. A character has one cost, and a level only
-  matters to a slot that asks for a minimum.
-- **Is tenure counted today, or on the event's day?** Today, in UTC, since the collections are
-  today's too.
-- **What if a player already owns the character that is lent?** They have one copy, at the higher of
-  the two levels. It still fills only one slot.
-- **Does a lent character count toward the cost limit?** Yes, but nobody has to use it.
-- **Is a team that costs exactly the limit legal?** Yes. SPEC.md says both "under" and "within".
-- **Should publishing freeze the characters' costs and tags?** No, only the event's name and rules.
-  Its reports and teams follow today's catalog and collections, so a dearer character can shut players
-  out of a published event, with no warning.
-- **Can changes be compared and suggested for a published event?** Yes, though applying one gets 409.
 - **Should suggestions drop several demands at once?** No. If a slot keeps players out by both its tag
   and its level, they may be empty, though a comparison would show that dropping both admits some.
-- **Which of two uploads of a player wins?** The last to arrive, since they carry no version. So a late
-  one can undo a newer one, or bring back a player who was deleted.
 - **Does deleting a draft name its revision?** No, so it can discard an edit that the caller never saw.
 - **Is a slot refused for a tag that no character has yet?** No. That tag matches nobody, so a
   misspelled one shows only as a low count.
-- **May the game server learn that a draft exists?** Yes, from a gap in the ids of published events.
-  Random ids would hide that. It never learns what the draft says.
 
 ## Rules that must always hold
 1. One character fills only one slot, even when it qualifies for several.
@@ -56,3 +40,16 @@ SPEC.md is silent on these. Each has the answer that the service uses today.
   to 12,000,000. A comparison takes up to 100 changes.
 - An upload has at most 1,000 players and 8 MiB. A report that takes over 10 minutes fails, and never
   gives a partial count.
+
+The owner has settled these:
+- A character has one cost at every level. A level only matters to a slot that asks for a minimum.
+- Tenure is counted today, in UTC, and not on the event's day.
+- A player who owns a lent character has one copy, at the higher of the two levels. It still fills
+  only one slot.
+- A lent character counts toward the cost limit, but nobody has to use it.
+- A team that costs exactly the limit is legal.
+- Publishing freezes only the event's name and rules, and not the characters' costs and tags.
+- Changes can be compared and suggested for a published event, though applying one gets 409.
+- Of two uploads of a player, the last to arrive wins.
+- The game server may learn that a draft exists, from a gap in the ids of published events. It never
+  learns what the draft says.
