@@ -5,7 +5,7 @@ import ./catalog { Character, Holding }
 import ./rules { max_loans }
 import ./scenes {
   add_account, allow_jumpers, apply, lend_owl, player, post_event, set_up_game, set_up_players,
-  set_up_weekend, supply, test_keys, weekend_rules, with_server,
+  set_up_pond, set_up_weekend, supply, test_keys, weekend_rules, with_server,
 }
 
 with scenarios
@@ -128,6 +128,46 @@ test "the suggestions have the best of each kind of change, and none that is use
     outcomes = json.decode<Comparison>(ann.get("/events/1/suggestions").body).outcomes
     expect outcomes.map(outcome => outcome.gained) == [3, 1, 1, 1, 1]
     expect game.get("/events/1/suggestions").status() == 403
+  })
+}
+
+// Each suggestion's change, and how many it admits.
+fn suggested_to(designer: TestClient, query: Str = "") -> List<(Text, Int)> {
+  reply = json.decode<Comparison>(designer.get("/events/1/suggestions{query}").body)
+  reply.outcomes.map(outcome => (json.encode(outcome.change), outcome.gained))
+}
+
+fn no_tags_at(level: Int) -> Text {
+  `{"type":"loosen","slot":0,"to":{"all_of":[],"any_of":[],"min_level":N}}`.replace("N", "{level}")
+}
+
+test "a slot that keeps players out by both its tag and its level is opened" {
+  with_server(() => {
+    (_, ann) = set_up_pond([`{"all_of":["flier"],"min_level":6}`])
+    expect suggested_to(ann) == [(no_tags_at(1), 2)]
+  })
+}
+
+test "opening a slot is first if it admits the most, and counts as a loosening" {
+  with_server(() => {
+    (_, ann) = set_up_pond([`{"all_of":["flier"],"min_level":5}`])
+    expect suggested_to(ann) == [(no_tags_at(1), 2), (no_tags_at(5), 1)]
+    expect suggested_to(ann, "?per_kind=1") == [(no_tags_at(1), 2)]
+  })
+}
+
+test "a slot with one demand is opened just once" {
+  with_server(() => {
+    (_, ann) = set_up_pond([`{"all_of":["flier"],"min_level":1}`])
+    expect suggested_to(ann) == [(no_tags_at(1), 2)]
+  })
+}
+
+test "opening a slot comes after the smaller changes that admit as many" {
+  with_server(() => {
+    (_, ann) = set_up_pond([`{"all_of":["flier"],"min_level":2}`], cost_limit: 9)
+    loan: Text = `{"type":"lend","character":"owl","level":2}`
+    expect suggested_to(ann) == [(loan, 2), (no_tags_at(2), 2), (no_tags_at(1), 2)]
   })
 }
 

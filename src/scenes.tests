@@ -30,6 +30,10 @@ pub fn add_account(name: Str, role: Role) -> TestClient {
   with_token(name, admin().post("/accounts/{id}/token", "").text_at("token"))
 }
 
+pub fn supply_characters(game: TestClient, characters: [Str]) {
+  expect game.post("/characters", "\{\"characters\":[{characters.join(",")}]}").status() == 200
+}
+
 // Supplies a small catalog, and returns the game server.
 pub fn set_up_game() -> TestClient {
   game = add_account("game", :game_server)
@@ -43,7 +47,7 @@ pub fn set_up_game() -> TestClient {
     `{"id":"frog","cost":1,"tags":["jumper"]}`,
   ]
 
-  expect game.post("/characters", "\{\"characters\":[{characters.join(",")}]}").status() == 200
+  supply_characters(game, characters)
   game
 }
 
@@ -93,6 +97,21 @@ pub fn set_up_players() -> TestClient {
 
   expect supply(game, players).status() == 200
   game
+}
+
+// A game of an owl and a frog, in which ada and bea own only the frog. Drafts event 1 with these
+// slots, and returns the game server and the designer.
+pub fn set_up_pond(slots: [Str], cost_limit: Int = 5) -> (TestClient, TestClient) {
+  (game, ann) = (add_account("game", :game_server), add_account("ann", :designer))
+  characters = [
+    `{"id":"owl","cost":9,"tags":["flier"]}`,
+    `{"id":"frog","cost":1,"tags":["jumper"]}`,
+  ]
+  supply_characters(game, characters)
+  expect supply(game, [player("ada", "frog@2"), player("bea", "frog@5")]).status() == 200
+  rules = "\{\"slots\":[{slots.join(",")}],\"cost_limit\":{cost_limit}}"
+  expect post_event(ann, rules).status() == 201
+  (game, ann)
 }
 
 pub const lend_owl: Str = `{"type":"lend","character":"owl","level":5}`
