@@ -132,6 +132,15 @@ fn expect_report(report: Reply, world: World) {
   }
 }
 
+fn expect_best_is_first(suggested: Reply, world: World) {
+  most = world.most_after_one_change()
+  if most == world.count_eligible() {
+    expect suggested.int_at("outcomes.size") == 0
+  } else {
+    expect suggested.int_at("outcomes.0.eligible") == most
+  }
+}
+
 fn expect_entrant(entrant: Reply, world: World, person: Person) {
   cost = world.lowest_cost(person) else {
     expect entrant.text_at("status") == "missing_characters"
@@ -163,6 +172,7 @@ test "reports, teams and the best change agree with the slow model, from upload 
       world = draw_world(edit rng)
       event = upload(world)
       expect_report(admin().get("{event}/report"), world)
+      expect_best_is_first(admin().get("{event}/suggestions?per_kind=1"), world)
 
       tried = draw_changes(edit rng, world)
       best = tried.min_by(change => -world.after(change).count_eligible()) else continue

@@ -2,7 +2,7 @@
 // games to try it on.
 import random { Rng }
 import time { Date }
-import ./catalog { Character, Holding, Tags }
+import ./catalog { Character, Holding, Tag, Tags }
 import ./changes { Change, Loosening, is_as_loose }
 import ./rules { Rules, Slot }
 
@@ -78,10 +78,9 @@ pub fn World.count_eligible(self) -> Int { @by_tenure().sum(tally => tally.eligi
 
 // ## Random games
 
-fn draw_tags(edit rng: Rng, one_in: Int) -> Tags {
-  tags: Tags = ["healer", "forest", "flier"]
-  tags.filter(_ => rng.below(one_in) == 0)
-}
+const game_tags: List<Tag> = ["healer", "forest", "flier"]
+
+fn draw_tags(edit rng: Rng, one_in: Int) -> Tags { game_tags.filter(_ => rng.below(one_in) == 0) }
 
 fn draw_slot(edit rng: Rng) -> Slot {
   Slot {
@@ -130,4 +129,25 @@ pub fn draw_changes(edit rng: Rng, world: World) -> List<Change> {
   }
 
   drawn
+}
+
+// Tries every loan and every loosening that can be written with these games' tags and levels.
+pub fn World.most_after_one_change(self) -> Int {
+  var tag_lists: List<List<Tag>> = [[]]
+  for tag in game_tags { tag_lists.append(tag_lists.map(tags => (copy tags) + [tag])) }
+
+  var all = List<Change>()
+  for level in 1..=4 {
+    for each in @characters { all.push(:lend(Holding { character: each.id, level })) }
+    for all_of in tag_lists {
+      for any_of in tag_lists {
+        to = Slot { all_of, any_of, min_level: level }
+        for slot, before in @rules.slots {
+          if is_as_loose(to, before) { all.push(:loosen(Loosening { slot, to })) }
+        }
+      }
+    }
+  }
+
+  all.map(change => @after(change).count_eligible()).max() else panic("any slot can be loosened")
 }

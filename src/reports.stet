@@ -1,5 +1,7 @@
 // The routes that test an event against every player. Each reads the database as it was at one
 // moment, however long it takes.
+part proofs/reports
+
 import error
 import format { Flat }
 import json { Json }
@@ -16,7 +18,7 @@ import ./meaning { Status }
 import ./participation { Counts, Tenure }
 import ./players
 import ./rules { Rules }
-import ./suggestions
+import ./suggestions { admits_all_of, can_match }
 import ./survey { Gain, Survey, count_in_all, count_in_band, is_best_first }
 
 pub fn add_routes(edit router: http.Router<Text>) {
@@ -130,7 +132,33 @@ data Shortlist is http.Query { per_kind: PerKind = 5 }
 
 fn suggest(designer: Designer, id: Int, shortlist: Shortlist) -> Comparison {
   (revision, survey) = run_survey(designer, id, suggestions.candidates)
-  Comparison(revision, survey, best_of_each_kind(survey.ranking(), shortlist.per_kind))
+  Comparison.of_best(revision, survey, shortlist.per_kind)
+}
+
+fn Comparison.of_best(revision: Int, survey: Survey, per_kind: PerKind) -> Comparison {
+  spec rules = survey.challenge.rules
+  spec tried = survey.gains.map(gain => gain.change)
+  claim every outcome in result.outcomes { outcome.gained > 0 }
+
+  // No single change admits more than the first suggestion, or admits anybody if there's none.
+  claim if tried == suggestions.candidates(survey.catalog, rules) {
+    most = result.outcomes.first()?.eligible else result.baseline.total.eligible
+    every change: Change {
+      every rival: Rules {
+        if change.turns(rules, rival) {
+          count_in_all(survey.seen, survey.catalog, rival, :eligible) <= most
+        }
+      }
+    }
+  }
+
+  prove every rival: Rules {
+    if can_match(tried, survey.catalog, rules, rival) { has_as_large_a_gain(survey, rival) }
+  } by {
+    a_match_counts_as_many(survey, rival)
+  }
+
+  Comparison(revision, survey, best_of_each_kind(survey.ranking(), per_kind))
 }
 
 // The limit is for each kind, so that a run of similar loans can't hide the best loosening.

@@ -1,12 +1,58 @@
 // The changes that the service tries when a designer names none.
-import ./catalog { Catalog, Holding }
+part proofs/suggestions
+
+import ./catalog { Catalog, Character, Holding }
 import ./changes { Change, Loosening, is_as_loose }
+import ./meaning { is_eligible, is_team, team_cost }
+import ./players { Player }
 import ./rules { Rules, Slot }
+
+pub spec fn admits_all_of(catalog: Catalog, wider: Rules, other: Rules) -> Bool {
+  every player: Player {
+    if is_eligible(catalog, other, player) { is_eligible(catalog, wider, player) }
+  }
+}
+
+// The rival rules add nobody, or else one of the changes admits everybody whom they do.
+pub spec fn can_match(tried: [Change], catalog: Catalog, rules: Rules, rival: Rules) -> Bool {
+  admits_all_of(catalog, rules, rival) or any change in tried {
+    every applied: Rules {
+      if change.turns(rules, applied) { admits_all_of(catalog, applied, rival) }
+    }
+  }
+}
 
 // The loans come first, cheapest first, and then the loosenings in the slots' order.
 pub fn candidates(catalog: Catalog, rules: Rules) -> List<Change> {
   // One that was refused would fail the whole request.
   claim every change in result { change.can_be_tried(catalog, rules) }
+
+  // No change that a designer could think of does better, whatever the players own.
+  claim every change: Change {
+    every rival: Rules {
+      if change.turns(rules, rival) { can_match(result, catalog, rules, rival) }
+    }
+  } by {
+    no_change_is_better(result, catalog, rules, change, rival)
+  }
+
+  var found = best_loans(catalog, rules)
+  for index, slot in rules.slots {
+    invariant has_best_loans(found, catalog, rules)
+    invariant every done in 0..index { opens(found, rules, rules.slots[done]) }
+
+    if rules.slots[..index].has(slot) { continue }  // Its twin would give the same numbers.
+    looser = with_one_demand_dropped(slot)
+    for to in looser { found.push(:loosen(Loosening { slot: index, to })) }
+  }
+
+  found
+}
+
+// The cheapest comes first.
+fn best_loans(catalog: Catalog, rules: Rules) -> List<Change> {
+  claim every change in result { change.can_be_tried(catalog, rules) }
+  claim has_best_loans(result, catalog, rules)
 
   var found = List<Change>()
   for character in catalog.characters {
@@ -16,11 +62,6 @@ pub fn candidates(catalog: Catalog, rules: Rules) -> List<Change> {
     levels = rules.slots.filter(slot => slot.suits(character.tags)).map(slot => slot.min_level)
     level = levels.max() else continue
     found.push(:lend(Holding { character: character.id, level }))
-  }
-
-  for index, slot in rules.slots {
-    if rules.slots[..index].has(slot) { continue }  // Its twin would give the same numbers.
-    for to in with_one_demand_dropped(slot) { found.push(:loosen(Loosening { slot: index, to })) }
   }
 
   found

@@ -49,7 +49,7 @@ test "each band counts what the model does, both when a change is tried and once
   expect useful > 1_000 and over_cost_limit > 1_000 and missing_characters > 1_000
 }
 
-test "no loan at any level beats the first suggestion" {
+test "no loan or loosening beats the first suggestion" {
   var rng = random.new(3)
   for _ in 0..500 {
     world = draw_world(edit rng)
@@ -60,11 +60,6 @@ test "no loan at any level beats the first suggestion" {
     }
 
     for change in tried { expect world.after(change).count_eligible() <= best }
-    for character in world.characters {
-      for level in 1..=4 {
-        loan = Holding { character: character.id, level }
-        expect world.after(:lend(loan)).count_eligible() <= best
-      }
-    }
+    expect best == world.most_after_one_change()
   }
 }

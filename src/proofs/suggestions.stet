@@ -1,0 +1,87 @@
+part of suggestions
+
+spec fn is_best_loan(change: Change, rules: Rules, character: Character) -> Bool {
+  change is :lend(loan) and loan.character == character.id and every slot in rules.slots {
+    if slot.suits(character.tags) { slot.min_level <= loan.level }
+  }
+}
+
+spec fn has_best_loans(tried: [Change], catalog: Catalog, rules: Rules) -> Bool {
+  every character in catalog.characters {
+    if rules.has_room_to_lend(character.id)
+        and any slot in rules.slots { slot.suits(character.tags) } {
+      any change in tried { is_best_loan(change, rules, character) }
+    }
+  }
+}
+
+// The slot is open already, or one of the changes opens it or its twin.
+spec fn opens(tried: [Change], rules: Rules, slot: Slot) -> Bool {
+  slot == Slot {} or any change in tried {
+    change is :loosen(loosening)
+      and loosening.to == Slot {}
+      and rules.slots.get(loosening.slot) == slot
+  }
+}
+
+proof fn no_change_is_better(
+  tried: [Change],
+  catalog: Catalog,
+  rules: Rules,
+  change: Change,
+  rival: Rules,
+) {
+  require has_best_loans(tried, catalog, rules),
+    every slot in rules.slots { opens(tried, rules, slot) }
+  require change.turns(rules, rival)
+  claim can_match(tried, catalog, rules, rival)
+
+  match change {
+    :lend(loan) => no_loan_is_better(tried, catalog, rules, loan, rival)
+    :loosen(loosening) => no_loosening_is_better(tried, catalog, rules, loosening, rival)
+  }
+}
+
+proof fn no_loan_is_better(
+  tried: [Change],
+  catalog: Catalog,
+  rules: Rules,
+  loan: Holding,
+  rival: Rules,
+) {
+  require has_best_loans(tried, catalog, rules), Change.lend(loan).turns(rules, rival)
+  claim can_match(tried, catalog, rules, rival)
+}
+
+proof fn no_loosening_is_better(
+  tried: [Change],
+  catalog: Catalog,
+  rules: Rules,
+  loosening: Loosening,
+  rival: Rules,
+) {
+  require Change.loosen(loosening).turns(rules, rival),
+    opens(tried, rules, rules.slots[loosening.slot])
+  claim can_match(tried, catalog, rules, rival)
+
+  prove every twin: Size {
+    every opened: Rules {
+      every player: Player {
+        every members: List<Size> {
+          if rules.slots.get(twin) == rules.slots[loosening.slot]
+              and Change.loosen(Loosening { slot: twin, to: Slot {} }).turns(rules, opened)
+              and is_team(catalog, rival, player, members)
+              and team_cost(catalog, members) <= rival.cost_limit {
+            is_eligible(catalog, opened, player)
+          }
+        }
+      }
+    }
+  } by {
+    swapped = members
+      .with_item_at(twin, members[loosening.slot])
+      .with_item_at(loosening.slot, members[twin])
+    prove is_team(catalog, opened, player, swapped)
+    prove team_cost(catalog, swapped) == team_cost(catalog, members)
+  }
+}
