@@ -2,8 +2,6 @@
 
 ## Open questions
 SPEC.md is silent on these. Each has the answer that the service uses today.
-- **Should suggestions drop several demands at once?** No. If a slot keeps players out by both its tag
-  and its level, they may be empty, though a comparison would show that dropping both admits some.
 - **Does deleting a draft name its revision?** No, so it can discard an edit that the caller never saw.
 - **Is a slot refused for a tag that no character has yet?** No. That tag matches nobody, so a
   misspelled one shows only as a low count.
@@ -19,6 +17,8 @@ SPEC.md is silent on these. Each has the answer that the service uses today.
 7. What gets published is the draft that the designer looked at, and it never changes afterward.
 8. The game server never sees a draft.
 9. An account has at most one token that works.
+10. No single loan or loosening that a comparison accepts admits more players than the first
+    suggestion. Suggestions are empty only when none admits anybody.
 
 ## Other rules
 - One deployment serves one game. Live operations staff use the `designer` role.
@@ -30,9 +30,12 @@ SPEC.md is silent on these. Each has the answer that the service uses today.
 - A change that an event's rules can't take is refused by a comparison too, and is never suggested.
   So an event with 100 loans is only offered higher levels of those, and loosenings.
 - Suggestions try lending each character, at the highest level asked by a slot that it suits. They
-  also try dropping one demand from one slot: one tag of `all_of`, all of `any_of`, or the level. Of
+  also try dropping one demand from one slot: one tag of `all_of`, all of `any_of`, or the level. Last,
+  they try opening each slot to no tags and level 1, which counts as a loosening for `per_kind`. Of
   identical slots only the first is loosened, and changes that admit nobody are left out.
-- Changes that tie stay in the order given. In suggestions, that's loans first, cheapest first.
+- Changes that tie stay in the order given. In suggestions, that's loans, cheapest first, then dropped
+  demands, and then opened slots, both in slot order. Where dropping one demand opens the slot, that
+  change is listed once, as a dropped demand.
 - Ids have up to 64 letters, digits, `_`, `-` or `:`. Tags have up to 32, with no capitals.
 - A game has at most 5,000 characters, and a list of tags at most 16. Costs are whole numbers from 0
   to 1,000,000, and levels from 1 to 1,000,000.

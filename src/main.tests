@@ -4,7 +4,7 @@ import sql
 import server/access_test { Customer }
 import server/scenarios { Reply, TestClient, anonymous }
 import server/test_db
-import ./catalog { Holding }
+import ./catalog { Character, Holding }
 import ./model { Person, Tally, World, draw_changes, draw_world, fits }
 import ./scenes {
   add_account, admin, allow_jumpers, lend_owl, player, post_event, set_up_players, supply,
@@ -167,12 +167,16 @@ fn expect_entrant(entrant: Reply, world: World, person: Person) {
 
 test "reports, teams and the best change agree with the slow model, from upload to reply" {
   with_server(() => {
-    var rng = random.new(5), useful = 0
+    var rng = random.new(5), useful = 0, supplied = Map<Text, Character>()
     for _ in 0..40 {
       world = draw_world(edit rng)
       event = upload(world)
       expect_report(admin().get("{event}/report"), world)
-      expect_best_is_first(admin().get("{event}/suggestions?per_kind=1"), world)
+
+      // No character is removed, so those of earlier games can still be lent.
+      for character in world.characters { supplied[character.id] = character }
+      whole_game = World { ..copy world, characters: supplied.values() }
+      expect_best_is_first(admin().get("{event}/suggestions?per_kind=1"), whole_game)
 
       tried = draw_changes(edit rng, world)
       best = tried.min_by(change => -world.after(change).count_eligible()) else continue

@@ -122,11 +122,12 @@ test "the suggestions have the best of each kind of change, and none that is use
     expect best.int_at("outcomes.size") == 2
     expect best.json_at("outcomes.0.change") == lend_owl and best.int_at("outcomes.0.gained") == 3
     expect best.json_at("outcomes.1.change")
-      == `{"type":"loosen","slot":3,"to":{"all_of":[],"any_of":[],"min_level":5}}`
+      == `{"type":"loosen","slot":3,"to":{"all_of":[],"any_of":[],"min_level":1}}`
 
-    // After the owl, a cleric or a wolf admits cal, and the flier's two loosenings fay and eli.
+    // After the owl, opening the flier's slot admits fay and eli, and dropping either of its
+    // demands admits one of them. A cleric or a wolf admits cal.
     outcomes = json.decode<Comparison>(ann.get("/events/1/suggestions").body).outcomes
-    expect outcomes.map(outcome => outcome.gained) == [3, 1, 1, 1, 1]
+    expect outcomes.map(outcome => outcome.gained) == [3, 2, 1, 1, 1, 1]
     expect game.get("/events/1/suggestions").status() == 403
   })
 }

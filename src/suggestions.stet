@@ -22,7 +22,8 @@ pub spec fn can_match(tried: [Change], catalog: Catalog, rules: Rules, rival: Ru
   }
 }
 
-// The loans come first, cheapest first, and then the loosenings in the slots' order.
+// The loans come first, then dropping one demand, and then opening a slot to everyone. Ties keep
+// this order, so the smaller change is suggested first.
 pub fn candidates(catalog: Catalog, rules: Rules) -> List<Change> {
   // One that was refused would fail the whole request.
   claim every change in result { change.can_be_tried(catalog, rules) }
@@ -36,17 +37,22 @@ pub fn candidates(catalog: Catalog, rules: Rules) -> List<Change> {
     no_change_is_better(result, catalog, rules, change, rival)
   }
 
-  var found = best_loans(catalog, rules)
+  var found = best_loans(catalog, rules), openings = List<Change>()
   for index, slot in rules.slots {
     invariant has_best_loans(found, catalog, rules)
-    invariant every done in 0..index { opens(found, rules, rules.slots[done]) }
+    invariant every done in 0..index {
+      opens(found, rules, rules.slots[done]) or opens(openings, rules, rules.slots[done])
+    }
 
     if rules.slots[..index].has(slot) { continue }  // Its twin would give the same numbers.
     looser = with_one_demand_dropped(slot)
     for to in looser { found.push(:loosen(Loosening { slot: index, to })) }
+    if slot != Slot {} and not looser.has(Slot {}) {
+      openings.push(:loosen(Loosening { slot: index, to: Slot {} }))
+    }
   }
 
-  found
+  found + openings
 }
 
 // The cheapest comes first.
