@@ -4,7 +4,7 @@
 SPEC.md is silent on these. Each has the answer that the service uses today.
 - **Does deleting a draft name its revision?** No, so it can discard an edit that the caller never saw.
 - **Is a slot refused for a tag that no character has yet?** No. That tag matches nobody, so a
-  misspelled one shows only as a low count.
+  misspelled one can be published, though reports list it.
 
 ## Rules that must always hold
 1. One character fills only one slot, even when it qualifies for several.

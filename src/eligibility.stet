@@ -12,12 +12,7 @@ import ./teams { Formation, Team, cost_of, fills, is_cheapest }
 
 // An event's rules, worked out against the catalog once so that each player is quick to judge.
 // `lent` is a collection that has only the event's loans.
-pub data Challenge {
-  formation: Formation,
-  cost_limit: Int,
-  lent: List<Int>,
-  rules: ProofOnly<Rules>,
-}
+pub data Challenge { formation: Formation, cost_limit: Int, lent: List<Int>, rules: Rules }
 
 pub fn Challenge.new(catalog: Catalog, rules: Rules) -> Challenge {
   claim never panics except [Catalog.position]
@@ -35,7 +30,7 @@ pub fn Challenge.new(catalog: Catalog, rules: Rules) -> Challenge {
     grant(edit lent, catalog.position(loan.character), loan.level)
   }
 
-  Challenge { formation, cost_limit: rules.cost_limit, lent, rules: proof_only(rules) }
+  Challenge { formation, cost_limit: rules.cost_limit, lent, rules }
 }
 
 pub spec fn Challenge.is_for(self, catalog: Catalog) -> Bool {

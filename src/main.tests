@@ -123,6 +123,7 @@ fn upload(world: World) -> Text {
 }
 
 fn expect_report(report: Reply, world: World) {
+  expect report.json_at("unknown_tags") == json.encode(world.unknown_tags())
   for band, tally in world.by_tenure() {
     expect tally == Tally {
       eligible: report.int_at("by_tenure.{band}.eligible"),
@@ -169,20 +170,22 @@ test "reports, teams and the best change agree with the slow model, from upload 
   with_server(() => {
     var rng = random.new(5), useful = 0, supplied = Map<Text, Character>()
     for _ in 0..40 {
-      world = draw_world(edit rng)
+      var world = draw_world(edit rng)
+      tried = draw_changes(edit rng, world)
+
+      // No character is removed, so those of earlier games are still in the catalog.
+      for character in world.characters { supplied[character.id] = character }
+      world.characters = supplied.values()
+
       event = upload(world)
       expect_report(admin().get("{event}/report"), world)
+      expect_best_is_first(admin().get("{event}/suggestions?per_kind=1"), world)
 
-      // No character is removed, so those of earlier games can still be lent.
-      for character in world.characters { supplied[character.id] = character }
-      whole_game = World { ..copy world, characters: supplied.values() }
-      expect_best_is_first(admin().get("{event}/suggestions?per_kind=1"), whole_game)
-
-      tried = draw_changes(edit rng, world)
       best = tried.min_by(change => -world.after(change).count_eligible()) else continue
       changed = world.after(best)
       compared = admin().post("{event}/comparison", json.object().put("changes", tried).finish())
       expect compared.json_at("outcomes.0.change") == json.encode(best)
+      expect compared.json_at("outcomes.0.unknown_tags") == json.encode(changed.unknown_tags())
       for band, tally in changed.by_tenure() {
         expect compared.int_at("outcomes.0.by_tenure.{band}.eligible") == tally.eligible
       }

@@ -1,8 +1,8 @@
 // What SPEC.md's words mean, said of the saved rules and players. The claims about replies are in
 // these terms, so nothing here may depend on how the service works its answers out.
-import ./catalog { Catalog, Holding }
+import ./catalog { Catalog, Holding, Tag }
 import ./players { Player }
-import ./rules { Rules }
+import ./rules { Rules, Slot }
 
 // At this level, or a higher one.
 pub spec fn owns(player: Player, id: Str, level: Int) -> Bool {
@@ -57,4 +57,20 @@ pub type Status = eligible | over_cost_limit | missing_characters
 pub spec fn status_of(catalog: Catalog, rules: Rules, player: Player) -> Status {
   if is_eligible(catalog, rules, player) { return :eligible }
   if has_team(catalog, rules, player) { :over_cost_limit } else { :missing_characters }
+}
+
+pub spec fn names(slots: [Slot], tag: Tag) -> Bool {
+  any slot in slots { slot.all_of.has(tag) or slot.any_of.has(tag) }
+}
+
+pub spec fn is_known(catalog: Catalog, tag: Tag) -> Bool {
+  any character in catalog.characters { character.tags.has(tag) }
+}
+
+// Each is listed once, in byte order.
+pub spec fn lists_unknown_tags(listed: [Tag], catalog: Catalog, slots: [Slot]) -> Bool {
+  is_in_order = every i in 1..listed.size { listed[i - 1] < listed[i] }
+  is_in_order and every tag: Tag {
+    listed.has(tag) == (names(slots, tag) and not is_known(catalog, tag))
+  }
 }

@@ -76,6 +76,17 @@ pub fn World.by_tenure(self) -> List<Tally> {
 
 pub fn World.count_eligible(self) -> Int { @by_tenure().sum(tally => tally.eligible) }
 
+pub fn World.unknown_tags(self) -> List<Tag> {
+  var named = Set<Tag>()
+  for slot in @rules.slots {
+    named.extend(slot.all_of)
+    named.extend(slot.any_of)
+  }
+
+  for character in @characters { named.remove_all(Set.of(character.tags)) }
+  named.keys().sorted()
+}
+
 // ## Random games
 
 const game_tags: List<Tag> = ["healer", "forest", "flier"]

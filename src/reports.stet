@@ -10,11 +10,11 @@ import server/db
 import server/http
 import server/verbs { Verbs }
 import ./access { Designer }
-import ./catalog { Catalog }
+import ./catalog { Catalog, Tag }
 import ./changes { Change }
 import ./characters { load_catalog }
 import ./events { Event }
-import ./meaning { Status }
+import ./meaning { Status, lists_unknown_tags }
 import ./participation { Counts, Tenure }
 import ./players
 import ./rules { Rules }
@@ -50,12 +50,20 @@ fn run_survey(
 }
 
 data Band { tenure: Tenure, counts: Flat<Counts> }
-data Report is Json { revision: Int, as_of: Date, total: Counts, by_tenure: List<Band> }
+
+data Report is Json {
+  revision: Int,
+  as_of: Date,
+  total: Counts,
+  by_tenure: List<Band>,
+  unknown_tags: List<Tag>,
+}
 
 fn Report.new(revision: Int, survey: Survey) -> Report {
   spec rules = survey.challenge.rules
   claim result.revision == revision and result.total.players == survey.seen.size
   claim result.as_of == survey.today and result.by_tenure.map(band => band.tenure) == Tenure.all
+  claim lists_unknown_tags(result.unknown_tags, survey.catalog, rules.slots)
   claim every status: Status {
     result.total.with_status(status) == count_in_all(survey.seen, survey.catalog, rules, status)
       and every band in result.by_tenure {
@@ -68,7 +76,14 @@ fn Report.new(revision: Int, survey: Survey) -> Report {
     Band { tenure, counts: Flat(survey.participation.by_tenure[Int(tenure)]) }
   })
 
-  Report { revision, as_of: survey.today, total: survey.participation.total, by_tenure }
+  unknown_tags = survey.known_tags.unknown_in(survey.challenge.rules.slots)
+  Report {
+    revision,
+    as_of: survey.today,
+    total: survey.participation.total,
+    by_tenure,
+    unknown_tags,
+  }
 }
 
 fn show_report(designer: Designer, id: Int) -> Report {
@@ -77,7 +92,14 @@ fn show_report(designer: Designer, id: Int) -> Report {
 }
 
 data BandOutcome { tenure: Tenure, eligible: Int, gained: Int }
-data Outcome { change: Change, eligible: Int, gained: Int, by_tenure: List<BandOutcome> }
+
+data Outcome {
+  change: Change,
+  eligible: Int,
+  gained: Int,
+  by_tenure: List<BandOutcome>,
+  unknown_tags: List<Tag>,
+}
 
 fn Outcome.new(survey: Survey, gain: Gain) -> Outcome {
   proved require survey.gains.has(gain)
@@ -87,8 +109,9 @@ fn Outcome.new(survey: Survey, gain: Gain) -> Outcome {
   claim result.by_tenure.map(band => band.tenure) == Tenure.all
   claim result.eligible >= survey.participation.total.eligible
 
-  // The change can be applied, and a report on the same players would then have these numbers.
+  // The change can be applied, and a report on the same players would then say the same.
   claim result.change.applied_to(rules) returns applied
+    and lists_unknown_tags(result.unknown_tags, survey.catalog, applied.slots)
     and result.eligible == count_in_all(players, survey.catalog, applied, :eligible)
     and result.gained == result.eligible - count_in_all(players, survey.catalog, rules, :eligible)
     and every band in result.by_tenure {
@@ -104,7 +127,11 @@ fn Outcome.new(survey: Survey, gain: Gain) -> Outcome {
   })
 
   eligible = baseline.total.eligible + gain.total()
-  Outcome { change: gain.change, eligible, gained: gain.total(), by_tenure }
+
+  var slots = survey.challenge.rules.slots
+  if gain.change is :loosen(loosening) { slots[loosening.slot] = loosening.to }
+  unknown_tags = survey.known_tags.unknown_in(slots)
+  Outcome { change: gain.change, eligible, gained: gain.total(), by_tenure, unknown_tags }
 }
 
 data Comparison is Json { baseline: Report, outcomes: List<Outcome> }

@@ -197,3 +197,27 @@ test "a loan that the event has no room for is neither compared nor suggested" {
     expect apply(ann, 1, lend_owl).status() == 200
   })
 }
+
+test "each outcome lists the tags that would be unknown once its change was applied" {
+  with_server(() => {
+    (_, ann) = set_up_pond([`{"all_of":["flier"]}`])
+    slip = `{"type":"loosen","slot":0,"to":{"any_of":["flier","jumpr"]}}`
+    meant = `{"type":"loosen","slot":0,"to":{"any_of":["flier","jumper"]}}`
+    compared = post_comparison(ann, [slip, meant])
+    expect compared.json_at("baseline.unknown_tags") == "[]"
+    expect compared.json_at("outcomes.0.change.to.any_of") == `["flier","jumper"]`
+    expect compared.int_at("outcomes.0.gained") == 2
+    expect compared.json_at("outcomes.0.unknown_tags") == "[]"
+    expect compared.int_at("outcomes.1.gained") == 0
+    expect compared.json_at("outcomes.1.unknown_tags") == `["jumpr"]`
+
+    expect apply(ann, 1, slip).status() == 200
+    expect ann.get("/events/1/report").json_at("unknown_tags") == `["jumpr"]`
+
+    // A loan leaves the tag where it is, and opening the slot drops it.
+    expect post_comparison(ann, [lend_owl]).json_at("outcomes.0.unknown_tags") == `["jumpr"]`
+    suggested = ann.get("/events/1/suggestions")
+    expect suggested.json_at("baseline.unknown_tags") == `["jumpr"]`
+    expect suggested.json_at("outcomes.0.unknown_tags") == "[]"
+  })
+}

@@ -9,6 +9,7 @@ import ./meaning { Status, is_eligible, status_of }
 import ./participation { Participation, Tenure, tenure_on }
 import ./players { Player }
 import ./rules { Rules }
+import ./tags { KnownTags }
 import ./trials { Trial, admits, trial_is_true, try_each }
 
 // The players whom a change would add, in the order of Tenure's cases.
@@ -59,6 +60,7 @@ pub spec fn Gain.is_true_of(
 // `seen` is the players who have been added.
 pub type Survey {
   pub readonly catalog: Catalog,
+  pub readonly known_tags: KnownTags,
   pub readonly challenge: Challenge,
   trials: List<Trial>,
   pub readonly today: Date,
@@ -66,7 +68,7 @@ pub type Survey {
   pub readonly gains: List<Gain>,
   pub readonly seen: ProofOnly<List<Player>>,
 }
-  claim @challenge.is_for(@catalog)
+  claim @challenge.is_for(@catalog) and identical(@known_tags.catalog, @catalog)
   claim @trials.size == @gains.size
   claim every i, trial in @trials { trial.is_of(@gains[i].change, @catalog, @challenge.rules) }
   // Each player is counted once, under their own status and in their own band.
@@ -98,6 +100,7 @@ pub fn Survey.new(take catalog: Catalog, rules: Rules, changes: [Change], today:
   Survey {
     trials: changes.map(change => Trial(catalog, rules, challenge.formation, change)),
     challenge,
+    known_tags: KnownTags(catalog),
     catalog,
     today,
     participation: Participation(),
