@@ -5,7 +5,7 @@ import server/test_db
 import server/two_worlds
 import ./scenes {
   add_account, admin, allow_jumpers, apply, lend_owl, post_event, set_up_game, set_up_players,
-  set_up_weekend, test_keys, weekend_rules, with_server,
+  set_up_pond, set_up_weekend, supply_characters, test_keys, weekend_rules, with_server,
 }
 
 with scenarios
@@ -18,6 +18,11 @@ fn set_limit(client: TestClient, revision: Int, cost_limit: Int) -> Reply {
 
 fn publish(client: TestClient, revision: Int) -> Reply {
   client.post("/events/1/publish", json.encode(Approval { revision }))
+}
+
+fn conflict_of(reply: Reply) -> Text {
+  expect reply.status() == 409
+  reply.text_at("code")
 }
 
 test "only the latest revision can be edited or published, and publishing is final" {
@@ -46,6 +51,35 @@ test "of an edit and a publication at the same time, only one happens" {
     event = json.decode<Event>(ann.get("/events/1").body)
     expect (event.published_at is not none) == (statuses[0] == 200)
     expect event.rules.value.cost_limit == if statuses[0] == 200 { 12 } else { 99 }
+  })
+}
+
+test "a draft may have misspelled tags, but it isn't published with them" {
+  with_server(() => {
+    slots = [`{"any_of":["jumpr","flier"]}`, `{"all_of":["forrest"],"any_of":["jumpr","healr"]}`]
+    (game, ann) = set_up_pond(slots, cost_limit: 20)
+    draft = ann.get("/events/1").body
+    expect ann.get("/events/1/report").json_at("unknown_tags") == `["forrest","healr","jumpr"]`
+    expect conflict_of(publish(ann, 2)) == "stale_revision"
+
+    refused = publish(ann, 1)
+    expect conflict_of(refused) == "unknown_tag"
+    expect refused.text_at("error").contains("forrest, healr, jumpr")
+    expect ann.get("/events/1").body == draft and game.get("/events/1").status() == 404
+  })
+}
+
+test "publishing waits for a tag's first character, and outlasts its last" {
+  with_server(() => {
+    (game, ann) = set_up_pond([`{"all_of":["swimmer"]}`])
+    expect conflict_of(publish(ann, 1)) == "unknown_tag"
+    supply_characters(game, [`{"id":"seal","cost":3,"tags":["swimmer"]}`])
+    expect publish(ann, 1).status() == 200
+
+    supply_characters(game, [`{"id":"seal","cost":3,"tags":[]}`])
+    expect game.get("/events/1").status() == 200 and game.get("/events/1/players").status() == 200
+    expect ann.get("/events/1/report").json_at("unknown_tags") == `["swimmer"]`
+    expect conflict_of(publish(ann, 1)) == "published"
   })
 }
 
