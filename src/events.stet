@@ -8,7 +8,10 @@ import server/owned
 import server/row
 import server/verbs { Verbs }
 import ./access { Designer }
+import ./catalog { Tag }
 import ./changes { Change }
+import ./characters { load_catalog }
+import ./meaning { is_known, names }
 import ./rules { Rules }
 
 pub fn add_routes(edit router: http.Router<Text>) {
@@ -119,6 +122,17 @@ data Approval is Json { revision: Int }
 fn publish_event(designer: Designer, edit tx: Tx, id: Int, approval: Approval) -> Saved {
   claim before Tx.must_change {
     find_seen_draft(id: id, revision: approval.revision) returned _
+  }
+
+  // Every tag that the draft names is some character's, in the same transaction.
+  claim before Tx.must_change {
+    every find_seen_draft returned seen {
+      any load_catalog returned catalog {
+        every tag: Tag {
+          if names(seen.rules.value.slots, tag) { is_known(catalog, tag) }
+        }
+      }
+    }
   }
 
   draft = find_seen_draft(designer, edit tx, id, approval.revision)

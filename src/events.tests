@@ -3,6 +3,8 @@ import tasks
 import server/scenarios { Reply, TestClient }
 import server/test_db
 import server/two_worlds
+import ./rules { Slot }
+import ./search { max_slots }
 import ./scenes {
   add_account, admin, allow_jumpers, apply, lend_owl, post_event, set_up_game, set_up_players,
   set_up_pond, set_up_weekend, supply_characters, test_keys, weekend_rules, with_server,
@@ -80,6 +82,46 @@ test "publishing waits for a tag's first character, and outlasts its last" {
     expect game.get("/events/1").status() == 200 and game.get("/events/1/players").status() == 200
     expect ann.get("/events/1/report").json_at("unknown_tags") == `["swimmer"]`
     expect conflict_of(publish(ann, 1)) == "published"
+  })
+}
+
+test "an unknown tag in either list of any slot stops a draft being published, until it's mended" {
+  with_server(() => {
+    (_, ann) = set_up_pond(["\{}"])
+    sound = List.filled(max_slots, Slot { all_of: ["flier"], any_of: ["jumper"] })
+    for n in 0..2 * max_slots {
+      var slots = sound
+      edit listed = if n % 2 == 0 { slots[n / 2].all_of } else { slots[n / 2].any_of }
+      listed.push("slip_{n}")
+      id = post_event(ann, json.encode(Rules { slots, cost_limit: 5 })).int_at("id")
+      refused = ann.post("/events/{id}/publish", `{"revision":1}`)
+      expect conflict_of(refused) == "unknown_tag" and refused.contains("slip_{n}")
+
+      mended = Replacement {
+        revision: 1,
+        name: "Mended",
+        rules: Rules { slots: sound, cost_limit: 5 },
+      }
+
+      expect ann.put("/events/{id}", json.encode(mended)).status() == 200
+      expect ann.post("/events/{id}/publish", `{"revision":2}`).status() == 200
+    }
+  })
+}
+
+test "a draft that is published as its tag is taken away is either published or left as it was" {
+  with_server(() => {
+    (game, ann) = set_up_pond([`{"all_of":["flier"]}`])
+    publisher = each(0, 1)
+    tasks.each_index(2, task => {
+      if task != publisher {
+        return supply_characters(game, [`{"id":"owl","cost":9,"tags":[]}`])
+      }
+
+      reply = publish(ann, 1)
+      if reply.status() != 200 { expect conflict_of(reply) == "unknown_tag" }
+      expect game.get("/events/1").status() == if reply.status() == 200 { 200 } else { 404 }
+    })
   })
 }
 
