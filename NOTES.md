@@ -3,8 +3,6 @@
 ## Open questions
 SPEC.md is silent on these. Each has the answer that the service uses today.
 - **Does deleting a draft name its revision?** No, so it can discard an edit that the caller never saw.
-- **Is a slot refused for a tag that no character has yet?** No. That tag matches nobody, so a
-  misspelled one can be published, though reports list it.
 
 ## Rules that must always hold
 1. One character fills only one slot, even when it qualifies for several.
@@ -19,6 +17,7 @@ SPEC.md is silent on these. Each has the answer that the service uses today.
 9. An account has at most one token that works.
 10. No single loan or loosening that a comparison accepts admits more players than the first
     suggestion. Suggestions are empty only when none admits anybody.
+11. No event becomes published while it names an unknown tag.
 
 ## Other rules
 - One deployment serves one game. Live operations staff use the `designer` role.
@@ -36,6 +35,7 @@ SPEC.md is silent on these. Each has the answer that the service uses today.
 - Changes that tie stay in the order given. In suggestions, that's loans, cheapest first, then dropped
   demands, and then opened slots, both in slot order. Where dropping one demand opens the slot, that
   change is listed once, as a dropped demand.
+- Publishing is refused for `published` first, then `stale_revision`, and then `unknown_tag`.
 - Ids have up to 64 letters, digits, `_`, `-` or `:`. Tags have up to 32, with no capitals.
 - A game has at most 5,000 characters, and a list of tags at most 16. Costs are whole numbers from 0
   to 1,000,000, and levels from 1 to 1,000,000.

@@ -13,6 +13,7 @@ import ./changes { Change }
 import ./characters { load_catalog }
 import ./meaning { is_known, names }
 import ./rules { Rules }
+import ./tags { KnownTags }
 
 pub fn add_routes(edit router: http.Router<Text>) {
   router.read("GET /events", list_events)
@@ -21,7 +22,9 @@ pub fn add_routes(edit router: http.Router<Text>) {
   router.change("PUT /events/:id", replace_event)
   router.change("DELETE /events/:id", delete_event)
   router.change("POST /events/:id/changes", apply_change)
-  router.change("POST /events/:id/publish", publish_event)
+  router.with_errors(name_unknown_tags, group => {
+    group.change("POST /events/:id/publish", publish_event)
+  })
 }
 
 // It's a draft until it has a `published_at`. Each edit raises its `revision`.
@@ -136,6 +139,26 @@ fn publish_event(designer: Designer, edit tx: Tx, id: Int, approval: Approval) -
   }
 
   draft = find_seen_draft(designer, edit tx, id, approval.revision)
+  unknown = KnownTags(load_catalog(edit tx)).unknown_in(draft.rules.value.slots)
+  if not unknown.is_empty() {
+    refusal = error.conflict(code: "unknown_tag")
+    fail error.with_sentence(refusal, `no character has these tags: {tags}`, [
+      ("tags", unknown.join(", ")),
+    ])
+  }
+
   tx.must_change("update {access.all_events(designer)} set published_at = now() where id = {id}")
   Saved { id, revision: draft.revision }
+}
+
+// An error's own message would cut a long list short.
+fn name_unknown_tags(_: http.Request, refusal: error.Error) -> http.Response {
+  if refusal.client_code() != "unknown_tag" { fail refusal }
+  (sentence, values) = refusal.sentence() else fail refusal
+  var message = sentence
+  for (name, value) in values { message = message.replace("\{{name}}", value) }
+  http.json(
+    refusal.status,
+    json.object().put("error", message).put("code", refusal.client_code()).finish(),
+  )
 }

@@ -29,7 +29,7 @@ fn conflict_of(reply: Reply) -> Text {
 
 test "only the latest revision can be edited or published, and publishing is final" {
   with_server(() => {
-    ann = set_up_weekend()
+    (_, ann) = (set_up_game(), set_up_weekend())
     expect set_limit(ann, 1, 15).int_at("revision") == 2
     expect set_limit(ann, 1, 16).text_at("code") == "stale_revision"
     expect publish(ann, 1).text_at("code") == "stale_revision"
@@ -44,7 +44,7 @@ test "only the latest revision can be edited or published, and publishing is fin
 
 test "of an edit and a publication at the same time, only one happens" {
   with_server(() => {
-    (ann, bo) = (set_up_weekend(), add_account("bo", :designer))
+    (_, ann, bo) = (set_up_game(), set_up_weekend(), add_account("bo", :designer))
     statuses = tasks.map_index(2, i => {
       if i == 0 { publish(ann, 1).status() } else { set_limit(bo, 1, 99).status() }
     })
@@ -106,6 +106,16 @@ test "an unknown tag in either list of any slot stops a draft being published, u
       expect ann.put("/events/{id}", json.encode(mended)).status() == 200
       expect ann.post("/events/{id}/publish", `{"revision":2}`).status() == 200
     }
+  })
+}
+
+test "a refusal names every unknown tag, even if there are as many as a draft can hold" {
+  with_server(() => {
+    slips: List<Tag> = List.filled_by(max_slots * 32, n => Tag(n.zero_pad(32)))
+    slots =
+      slips.chunks(32).map(chunk => Slot { all_of: copy chunk[..16], any_of: copy chunk[16..] })
+    expect post_event(admin(), json.encode(Rules { slots, cost_limit: 5 })).status() == 201
+    expect publish(admin(), 1).text_at("error").contains(slips.join(", "))
   })
 }
 
@@ -191,7 +201,8 @@ test "a designer applies a loan or a loosening to a draft" {
 
 test "the database itself refuses to change or delete a published event" {
   with_server(() => {
-    expect publish(set_up_weekend(), 1).status() == 200
+    (_, ann) = (set_up_game(), set_up_weekend())
+    expect publish(ann, 1).status() == 200
     with db.Pool = db.new_pool(), db.Db = test_db.of_scene() {
       expect db.execute(db.unchecked("update event set name = 'x'")) fails error.Error {
         status: 500,
