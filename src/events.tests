@@ -22,6 +22,10 @@ fn publish(client: TestClient, revision: Int) -> Reply {
   client.post("/events/1/publish", json.encode(Approval { revision }))
 }
 
+fn delete(client: TestClient, revision: Int) -> Reply {
+  client.delete("/events/1?revision={revision}")
+}
+
 fn conflict_of(reply: Reply) -> Text {
   expect reply.status() == 409
   reply.text_at("code")
@@ -53,6 +57,30 @@ test "of an edit and a publication at the same time, only one happens" {
     event = json.decode<Event>(ann.get("/events/1").body)
     expect (event.published_at is not none) == (statuses[0] == 200)
     expect event.rules.value.cost_limit == if statuses[0] == 200 { 12 } else { 99 }
+  })
+}
+
+test "deleting a draft can't discard an edit that the caller never saw" {
+  with_server(() => {
+    (_, ann) = set_up_pond([`{"all_of":["flier"]}`])
+    expect set_limit(ann, 1, 15).int_at("revision") == 2
+    expect conflict_of(delete(ann, 1)) == "stale_revision"
+    for query in ["", "?revision=", "?revision=x", "?revision=2.5"] {
+      for id in [1, 99] { expect ann.delete("/events/{id}{query}").status() == 400 }
+    }
+
+    expect ann.get("/events/1").int_at("revision") == 2
+    expect delete(ann, 2).status() == 204
+    expect delete(ann, 2).status() == 404
+  })
+}
+
+test "a published event isn't deleted, whichever revision is named" {
+  with_server(() => {
+    (_, ann) = set_up_pond([`{"all_of":["flier"]}`])
+    expect publish(ann, 1).status() == 200
+    for revision in [1, 7] { expect conflict_of(delete(ann, revision)) == "published" }
+    expect ann.delete("/events/1").status() == 400
   })
 }
 
