@@ -75,6 +75,45 @@ test "deleting a draft can't discard an edit that the caller never saw" {
   })
 }
 
+test "no write to a draft goes ahead at any revision but the latest" {
+  with_server(() => {
+    (_, ann) = (set_up_game(), set_up_weekend())
+    for latest in 1..=3 {
+      draft = ann.get("/events/1").body
+      for named in -1..=4 {
+        if named == latest { continue }
+        for reply in [
+          set_limit(ann, named, 1),
+          apply(ann, named, lend_owl),
+          publish(ann, named),
+          delete(ann, named),
+        ] {
+          expect conflict_of(reply) == "stale_revision"
+        }
+      }
+
+      expect ann.get("/events/1").body == draft
+      expect set_limit(ann, latest, 20 + latest).status() == 200
+    }
+  })
+}
+
+test "of an edit and a deletion at the same time, only one happens" {
+  with_server(() => {
+    (ann, bo, editor) = (set_up_weekend(), add_account("bo", :designer), each(0, 1))
+    statuses = tasks.map_index(2, i => {
+      if i == editor { set_limit(bo, 1, 99).status() } else { delete(ann, 1).status() }
+    })
+
+    (edited, deleted, event) = (statuses[editor], statuses[1 - editor], ann.get("/events/1"))
+    if edited == 200 {
+      expect deleted == 409 and event.int_at("rules.cost_limit") == 99
+    } else {
+      expect (edited, deleted, event.status()) == (404, 204, 404)
+    }
+  })
+}
+
 test "a published event isn't deleted, whichever revision is named" {
   with_server(() => {
     (_, ann) = set_up_pond([`{"all_of":["flier"]}`])

@@ -5,6 +5,7 @@
 import cores
 import keys
 import settings
+import sql
 import system
 import server/config
 import server/db { Db, Tx }
@@ -17,6 +18,11 @@ import ./players
 import ./events
 import ./entrants
 import ./reports
+
+// Whichever route deletes a draft, it has checked that draft's revision in the same transaction.
+claim before Tx.delete<access.Events, sql.Everyone, events.Event>(_, _, deleted) inside db.change {
+  any events.find_seen_draft returned seen { seen == deleted }
+}
 
 fn add_routes(edit router: http.Router<Text>) {
   accounts.add_routes(edit router)
