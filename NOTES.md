@@ -1,8 +1,7 @@
 # Notes
 
 ## Open questions
-SPEC.md is silent on these. Each has the answer that the service uses today.
-- **Does deleting a draft name its revision?** No, so it can discard an edit that the caller never saw.
+None.
 
 ## Rules that must always hold
 1. One character fills only one slot, even when it qualifies for several.
@@ -18,6 +17,7 @@ SPEC.md is silent on these. Each has the answer that the service uses today.
 10. No single loan or loosening that a comparison accepts admits more players than the first
     suggestion. Suggestions are empty only when none admits anybody.
 11. No event becomes published while it names an unknown tag.
+12. A draft is deleted only at the revision that the caller named.
 
 ## Other rules
 - One deployment serves one game. Live operations staff use the `designer` role.
@@ -36,6 +36,8 @@ SPEC.md is silent on these. Each has the answer that the service uses today.
   demands, and then opened slots, both in slot order. Where dropping one demand opens the slot, that
   change is listed once, as a dropped demand.
 - Publishing is refused for `published` first, then `stale_revision`, and then `unknown_tag`.
+- Deleting an event gets 400 if the revision is missing or isn't an integer. Otherwise it's refused
+  for a missing event first (404), then `published`, and then `stale_revision`.
 - Ids have up to 64 letters, digits, `_`, `-` or `:`. Tags have up to 32, with no capitals.
 - A game has at most 5,000 characters, and a list of tags at most 16. Costs are whole numbers from 0
   to 1,000,000, and levels from 1 to 1,000,000.

@@ -66,20 +66,15 @@ fn validate_loans(edit tx: Tx, rules: Rules) {
   error.check(known.size == lent.size, "a character is lent twice", code: "duplicate")
 }
 
-fn find_draft(designer: Designer, edit tx: Tx, id: Int) -> Event {
-  event = error.found(tx.find_for_update<Event>(access.all_events(designer), id))
-  if event.published_at is not none {
-    fail error.conflict("the event is already published", code: "published")
-  }
-
-  event
-}
-
 // A designer says which revision they looked at, so that they can't act on one they haven't seen.
 fn find_seen_draft(designer: Designer, edit tx: Tx, id: Int, revision: Int) -> Event {
   claim if succeeds { result.revision == revision and result.published_at is none }
 
-  draft = find_draft(designer, edit tx, id)
+  draft = error.found(tx.find_for_update<Event>(access.all_events(designer), id))
+  if draft.published_at is not none {
+    fail error.conflict("the event is already published", code: "published")
+  }
+
   if draft.revision != revision {
     fail error.conflict("the event is at revision {draft.revision}", code: "stale_revision")
   }
@@ -115,8 +110,14 @@ fn apply_change(designer: Designer, edit tx: Tx, id: Int, chosen: ChosenChange) 
   revise(designer, edit tx, draft, draft.name, chosen.change.applied_to(draft.rules.value))
 }
 
-fn delete_event(designer: Designer, edit tx: Tx, id: Int) {
-  draft = find_draft(designer, edit tx, id)
+data Deletion is http.Query { revision: Int }
+
+fn delete_event(designer: Designer, edit tx: Tx, id: Int, deletion: Deletion) {
+  claim before Tx.delete<access.Events, sql.Everyone, Event>(_, _, deleted) {
+    deleted.revision == deletion.revision and deleted.published_at is none
+  }
+
+  draft = find_seen_draft(designer, edit tx, id, deletion.revision)
   tx.delete(access.all_events(designer), draft)
 }
 

@@ -38,7 +38,7 @@ test "only the latest revision can be edited or published, and publishing is fin
     expect set_limit(ann, 1, 16).text_at("code") == "stale_revision"
     expect publish(ann, 1).text_at("code") == "stale_revision"
     expect publish(ann, 2).status() == 200
-    for reply in [set_limit(ann, 2, 17), publish(ann, 2), ann.delete("/events/1")] {
+    for reply in [set_limit(ann, 2, 17), publish(ann, 2), delete(ann, 2)] {
       expect reply.status() == 409 and reply.text_at("code") == "published"
     }
 
@@ -207,7 +207,12 @@ test "the game server sees only published events, and changes none" {
     (game, ann) = (set_up_game(), set_up_weekend())
     expect game.get("/events/1").status() == 404 and game.get("/events").int_at("items.size") == 0
     expect post_event(game, weekend_rules()).status() == 403
-    for reply in [set_limit(game, 1, 9), publish(game, 1), game.delete("/events/1")] {
+    for reply in [
+      set_limit(game, 1, 9),
+      publish(game, 1),
+      delete(game, 1),
+      game.delete("/events/1"),
+    ] {
       expect reply.status() == 403
     }
 
@@ -237,7 +242,7 @@ test "a retry doesn't draft twice, even if a reply is lost" {
     client = admin().with_header("idempotency-key", "k")
     _ = simulate(only: [:lost_reply], () => post_event(client, weekend_rules()))
     id = post_event(client, weekend_rules()).int_at("id")
-    expect admin().delete("/events/{id}").status() == 204
+    expect admin().delete("/events/{id}?revision=1").status() == 204
     expect admin().get("/events").int_at("items.size") == 0
   })
 }
@@ -315,6 +320,7 @@ test "no reply to the game server depends on a draft" {
     _ = worlds.secretly(owner: ann, outsiders: [game], () => post_event(ann, weekend_rules(99)))
     _ = game.put("/events/2", "\{\"revision\":1,\"name\":\"Mine\",\"rules\":{weekend_rules()}}")
     _ = game.post("/events/2/changes", "\{\"revision\":1,\"change\":{lend_owl}}")
+    _ = game.delete("/events/2?revision=1")
     worlds.also_get(["/events?limit=1", "/events/2/players/ada", "/events/2/players/nobody"])
   })
 }

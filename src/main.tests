@@ -93,6 +93,9 @@ fn set_up_roles(name: Str) -> Customer {
     }
   }
 
+  unwanted = post_event(designer, rules).int_at("id")
+  expect designer.delete("/events/{unwanted}?revision=1").status() == 204
+
   Customer {
     people: [designer, game],
     staff: [admin()],

@@ -51,5 +51,19 @@ with running():
     ]
     assert len(timed("POST", "/events/1/comparison", {"changes": changes})["outcomes"]) == 100
 
+    assert timed("POST", "/events/2/publish", {"revision": 1})["revision"] == 1
+    assert timed("DELETE", "/events/3?revision=1") is None
+
     batch = [player(n, ids[:85]) for n in range(1_000)]
     assert timed("POST", "/players", {"players": batch})["saved"] == 1_000
+
+    # The longest reply: everyone is one character short, so nearly any loan admits them, and each
+    # outcome lists all the unknown tags that twelve slots can name and still be filled.
+    call("POST", "/players", {"players": [player(n, ids[:11]) for n in range(1_000)]})
+    slips = [f"x{n:031}" for n in range(12 * 15)]
+    call("POST", "/characters", {"characters": [{**each, "tags": tags[:16]} for each in characters]})
+    misspelled = [{"all_of": tags[:16], "any_of": tags[:1] + slips[n::12]} for n in range(12)]
+    rules = {"slots": misspelled, "cost_limit": 12_000_000}
+    event = call("POST", "/events", {"name": "Slips", "rules": rules})["id"]
+    outcomes = timed("GET", f"/events/{event}/suggestions?per_kind=5000")["outcomes"]
+    assert [each["unknown_tags"] for each in outcomes] == [slips] * (5_000 - 11)

@@ -19,7 +19,7 @@ def call(method, path, body=None):
         headers={"authorization": f"Bearer {TOKEN}", "content-type": "application/json"},
     )
     with urllib.request.urlopen(request, timeout=600) as reply:
-        return json.load(reply)
+        return None if reply.status == 204 else json.load(reply)
 
 
 def timed(method, path, body=None):
