@@ -21,6 +21,7 @@ proof fn a_match_counts_as_many(survey: Survey, rival: Rules) {
     }
   }
 
+  // A gain speaks of the rules that its change would give, so there have to be such rules.
   prove every gain in survey.gains {
     gain.change.applied_to(rules) returns applied and gain.change.turns(rules, applied)
   }

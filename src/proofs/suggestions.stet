@@ -42,6 +42,7 @@ proof fn no_change_is_better(
   }
 }
 
+// A character's level only matters up to the highest that is asked by a slot which it suits.
 proof fn no_loan_is_better(
   tried: [Change],
   catalog: Catalog,
@@ -53,6 +54,7 @@ proof fn no_loan_is_better(
   claim can_match(tried, catalog, rules, rival)
 }
 
+// An open slot takes whoever any loosening of it would.
 proof fn no_loosening_is_better(
   tried: [Change],
   catalog: Catalog,
@@ -78,10 +80,10 @@ proof fn no_loosening_is_better(
       }
     }
   } by {
+    // If it's the slot's twin that was opened, their two members change places.
     swapped = members
       .with_item_at(twin, members[loosening.slot])
       .with_item_at(loosening.slot, members[twin])
     prove is_team(catalog, opened, player, swapped)
-    prove team_cost(catalog, swapped) == team_cost(catalog, members)
   }
 }
