@@ -19,7 +19,7 @@ import ./events
 import ./entrants
 import ./reports
 
-// Whichever route deletes a draft, it has checked that draft's revision in the same transaction.
+// Whichever route deletes a draft by `tx.delete` has checked its revision in the same transaction.
 claim before Tx.delete<access.Events, sql.Everyone, events.Event>(_, _, deleted) inside db.change {
   any events.find_seen_draft returned seen { seen == deleted }
 }

@@ -165,7 +165,10 @@ fn suggest(designer: Designer, id: Int, shortlist: Shortlist) -> Comparison {
 fn Comparison.of_best(revision: Int, survey: Survey, per_kind: PerKind) -> Comparison {
   spec rules = survey.challenge.rules
   spec tried = survey.gains.map(gain => gain.change)
-  claim every outcome in result.outcomes { outcome.gained > 0 }
+  claim result.baseline == Report(revision, survey)
+  claim every outcome in result.outcomes {
+    outcome.gained > 0 and any gain in survey.gains { outcome == Outcome(survey, gain) }
+  }
 
   // No single change admits more than the first suggestion, or admits anybody if there's none.
   claim if tried == suggestions.candidates(survey.catalog, rules) {
