@@ -8,7 +8,7 @@ None.
 2. Every player counted as eligible has a sample team within the cost limit, of characters that they
    own or are lent. The cost shown for a player is their lowest.
 3. Nobody who could form a legal team is counted out.
-4. Lending a character never lowers the number of eligible players, and nor does loosening a slot.
+4. No change, and no set of changes, shuts out a player who could enter before.
 5. A change admits just as many players as the comparison said it would.
 6. A report counts every player exactly once, under the right status and in the right tenure band.
 7. What gets published is the draft that the designer looked at, and it never changes afterward.
@@ -18,6 +18,11 @@ None.
     suggestion. Suggestions are empty only when none admits anybody.
 11. No event becomes published while it names an unknown tag.
 12. A draft is deleted only at the revision that the caller named.
+13. No set of the listed changes that go together has a lower shortfall than the plan, or the same with
+    fewer changes.
+14. A plan with any changes can be applied to the draft that it was made for. The report then gives
+    exactly the plan's numbers, if the players and characters are the same.
+15. Changes that are applied together are saved as one new revision, or none is saved.
 
 ## Other rules
 - One deployment serves one game. Live operations staff use the `designer` role.
@@ -35,6 +40,19 @@ None.
 - Changes that tie stay in the order given. In suggestions, that's loans, cheapest first, then dropped
   demands, and then opened slots, both in slot order. Where dropping one demand opens the slot, that
   change is listed once, as a dropped demand.
+- A raise of the cost limit may equal the event's limit. Any lower number gets 400 `not_looser`, even
+  a negative one. Suggestions never offer a raise.
+- Two loosenings of one slot, two loans of one character, or two cost limits are alternatives, even if
+  they're identical. They don't go together, and nor do loans that would leave over 100.
+- A goal needs its percentage of its players, rounded up. A plan's shortfall adds up what each goal
+  still needs, so exceeding one doesn't make up for another.
+- Of plans with the same shortfall and number of changes, the one whose first change was listed
+  earliest wins, then its second, and so on. A plan may have no changes.
+- A plan request is refused for its body first, including `duplicate` goals, then for a missing event,
+  and then for the first change that a comparison would refuse.
+- Applying gets 400 unless the body has just one of `change` and `changes`, and neither may be null.
+  Then it's refused for a missing event, `published`, `stale_revision`, the first change that would be
+  refused by itself, `conflicting_changes`, and last `too_many_loans`.
 - Publishing is refused for `published` first, then `stale_revision`, and then `unknown_tag`.
 - Deleting an event gets 400 if the revision is missing or isn't an integer. Otherwise it's refused
   for a missing event first (404), then `published`, and then `stale_revision`.
@@ -42,7 +60,8 @@ None.
 - A game has at most 5,000 characters, and a list of tags at most 16. Costs are whole numbers from 0
   to 1,000,000, and levels from 1 to 1,000,000.
 - An event has a name of up to 200 characters, 1 to 12 slots, up to 100 loans, and a cost limit of up
-  to 12,000,000. A comparison takes up to 100 changes.
+  to 12,000,000. A comparison takes up to 100 changes. A plan request takes 1 to 10 changes and 1 to 6
+  goals of 1 to 100 percent, and 1 to 10 changes can be applied together.
 - An upload has at most 1,000 players and 8 MiB. A report that takes over 10 minutes fails, and never
   gives a partial count.
 
@@ -54,7 +73,7 @@ The owner has settled these:
 - A lent character counts toward the cost limit, but nobody has to use it.
 - A team that costs exactly the limit is legal.
 - Publishing freezes only the event's name and rules, and not the characters' costs and tags.
-- Changes can be compared and suggested for a published event, though applying one gets 409.
+- Changes can be compared, suggested and planned for a published event, though applying one gets 409.
 - Of two uploads of a player, the last to arrive wins.
 - The game server may learn that a draft exists, from a gap in the ids of published events. It never
   learns what the draft says.
