@@ -1,15 +1,20 @@
-// The two ways in which a designer can open an event to more players.
+// The three ways in which a designer can open an event to more players.
 import error
 import json { Json }
 import ./catalog { Catalog, Character, Holding, Level, Tag }
 import ./meaning { is_eligible, is_team, lends }
 import ./players { Player }
 import ./rules { Rules, Slot, max_loans }
+import ./search { above_any_team }
 
 // `slot` counts from 0.
 pub data Loosening { slot: Size, to: Slot }
 
-pub type Change = lend(Holding) | loosen(Loosening)
+// It may be negative, so that every number below the event's limit gets the same refusal.
+pub type NewLimit = Int where it < above_any_team
+pub data Raise { to: NewLimit }
+
+pub type Change = lend(Holding) | loosen(Loosening) | raise_cost_limit(Raise)
 pub Change is Json { tag = :member("type") }
 
 // This goes by the slots' words alone, so it stays true whatever characters the game adds.
@@ -38,6 +43,7 @@ pub spec fn Change.is_valid_for(self, rules: Rules) -> Bool {
     :lend(loan) => rules.loans.size < max_loans or lends(rules.loans, loan.character, 1)
     :loosen(Loosening { slot, to }) =>
       slot < rules.slots.size and is_as_loose(to, rules.slots[slot])
+    :raise_cost_limit(raise) => raise.to >= rules.cost_limit
   }
 }
 
@@ -60,6 +66,9 @@ pub fn Change.validate(self, rules: Rules) {
     :lend(loan) => if not rules.has_room_to_lend(loan.character) {
       fail error.conflict("an event lends at most {max_loans} characters", code: "too_many_loans")
     }
+    :raise_cost_limit(raise) => if raise.to < rules.cost_limit {
+      fail error.bad_request("the cost limit is already {rules.cost_limit}", code: "not_looser")
+    }
   }
 }
 
@@ -75,10 +84,12 @@ pub spec fn adds_loan(before: [Holding], after: [Holding], loan: Holding) -> Boo
 
 // The two differ by this change alone.
 pub spec fn Change.turns(self, before: Rules, after: Rules) -> Bool {
-  @is_valid_for(before) and after.cost_limit == before.cost_limit and match self {
+  cost_limit = if self is :raise_cost_limit(raise) { raise.to } else { before.cost_limit }
+  @is_valid_for(before) and after.cost_limit == cost_limit and match self {
     :lend(loan) => after.slots == before.slots and adds_loan(before.loans, after.loans, loan)
     :loosen(Loosening { slot, to }) =>
       after.slots == before.slots.with_item_at(slot, to) and after.loans == before.loans
+    :raise_cost_limit(_) => after.slots == before.slots and after.loans == before.loans
   }
 }
 
@@ -95,6 +106,7 @@ pub fn Change.applied_to(self, rules: Rules) -> Rules {
       some(i) => changed.loans[i].level = max(rules.loans[i].level, loan.level)
       none => changed.loans.push(loan)
     }
+    :raise_cost_limit(raise) => changed.cost_limit = raise.to
   }
 
   changed

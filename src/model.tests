@@ -3,7 +3,7 @@
 import random { Rng }
 import time { Date }
 import ./catalog { Character, Holding, Tag, Tags }
-import ./changes { Change, Loosening, is_as_loose }
+import ./changes { Change, Loosening, Raise, is_as_loose }
 import ./rules { Rules, Slot }
 
 // The day on which a scene starts.
@@ -52,6 +52,7 @@ pub fn World.after(self, change: Change) -> World {
   match change {
     :lend(loan) => changed.rules.loans.push(loan)
     :loosen(loosening) => changed.rules.slots[loosening.slot] = loosening.to
+    :raise_cost_limit(raise) => changed.rules.cost_limit = raise.to
   }
 
   changed
@@ -129,7 +130,7 @@ pub fn draw_world(edit rng: Rng) -> World {
   }
 }
 
-// A loan of each character, and some of the loosenings that the service accepts.
+// A loan of each character, and some of the loosenings and raises that the service accepts.
 pub fn draw_changes(edit rng: Rng, world: World) -> List<Change> {
   var drawn = draw_holdings(edit rng, world.characters, 100).map(loan => Change.lend(loan))
   for slot, before in world.rules.slots {
@@ -137,6 +138,10 @@ pub fn draw_changes(edit rng: Rng, world: World) -> List<Change> {
       to = draw_slot(edit rng)
       if is_as_loose(to, before) { drawn.push(:loosen(Loosening { slot, to })) }
     }
+  }
+
+  for _ in 0..2 {
+    drawn.push(:raise_cost_limit(Raise { to: world.rules.cost_limit + rng.below(5) }))
   }
 
   drawn

@@ -170,12 +170,12 @@ fn Comparison.of_best(revision: Int, survey: Survey, per_kind: PerKind) -> Compa
     outcome.gained > 0 and any gain in survey.gains { outcome == Outcome(survey, gain) }
   }
 
-  // No single change admits more than the first suggestion, or admits anybody if there's none.
+  // No loan or loosening admits more than the first suggestion, or admits anybody if there's none.
   claim if tried == suggestions.candidates(survey.catalog, rules) {
     most = result.outcomes.first()?.eligible else result.baseline.total.eligible
     every change: Change {
       every rival: Rules {
-        if change.turns(rules, rival) {
+        if change is not :raise_cost_limit(_) and change.turns(rules, rival) {
           count_in_all(survey.seen, survey.catalog, rival, :eligible) <= most
         }
       }

@@ -4,8 +4,9 @@ import server/scenarios { TestClient, day, kill, start, wait }
 import ./catalog { Character, Holding }
 import ./rules { max_loans }
 import ./scenes {
-  add_account, allow_jumpers, apply, lend_owl, player, post_event, set_up_game, set_up_players,
-  set_up_pond, set_up_weekend, supply, test_keys, weekend_rules, with_server,
+  add_account, allow_jumpers, apply, healer_at, raise_to, refusal, set_up_grove, lend_owl, player,
+  post_event, set_up_game, set_up_players, set_up_pond, set_up_weekend, supply, test_keys,
+  weekend_rules, with_server,
 }
 
 with scenarios
@@ -219,5 +220,35 @@ test "each outcome lists the tags that would be unknown once its change was appl
     suggested = ann.get("/events/1/suggestions")
     expect suggested.json_at("baseline.unknown_tags") == `["jumpr"]`
     expect suggested.json_at("outcomes.0.unknown_tags") == "[]"
+  })
+}
+
+test "a higher cost limit can be compared and applied, but isn't suggested" {
+  with_server(() => {
+    (_, ann) = set_up_grove()
+    compared = post_comparison(ann, [healer_at(1), raise_to(10), raise_to(8)])
+    outcomes = json.decode<Comparison>(compared.body).outcomes
+    expect outcomes.map(outcome => (json.encode(outcome.change), outcome.gained))
+      == [(raise_to(10), 1), (healer_at(1), 0), (raise_to(8), 0)]
+    expect not ann.get("/events/1/suggestions?per_kind=5000").contains("raise_cost_limit")
+
+    expect apply(ann, 1, raise_to(10)).int_at("revision") == 2
+    expect ann.get("/events/1").int_at("rules.cost_limit") == 10
+    bea = ann.get("/events/1/players/bea")
+    expect bea.text_at("status") == "eligible" and bea.int_at("cost") == 10
+  })
+}
+
+test "a cost limit can't be lowered, or raised past the maximum" {
+  with_server(() => {
+    (_, ann) = set_up_grove()
+    for lower in [7, 0, -1] {
+      expect refusal(post_comparison(ann, [raise_to(lower)])) == "400 not_looser"
+      expect refusal(apply(ann, 1, raise_to(lower))) == "400 not_looser"
+    }
+
+    expect post_comparison(ann, [raise_to(12_000_001)]).status() == 400
+    expect apply(ann, 1, raise_to(12_000_001)).status() == 400
+    expect apply(ann, 1, raise_to(12_000_000)).int_at("revision") == 2
   })
 }

@@ -1,5 +1,6 @@
-// A change touches one slot, which is loosened or takes the lent character. So it can only admit a
-// player who can already afford a team for the rest, and most who can't enter have none.
+// A loan or a loosening touches one slot, which takes the lent character or is loosened. So it can
+// only admit a player who can already afford a team for the rest, and most who can't enter have
+// none.
 import ./eligibility { can_enter, is_legal, judge }
 import ./teams { Formation, Team, cost_of, fills }
 

@@ -122,3 +122,40 @@ pub const allow_jumpers: Str =
 pub fn apply(designer: TestClient, revision: Int, change: Str) -> Reply {
   designer.post("/events/1/changes", "\{\"revision\":{revision},\"change\":{change}}")
 }
+
+// Drafts event 1, which asks for a healer and a flier of level 5 at a cost of 8, so that only ada
+// can enter. Returns the game server and the designer.
+pub fn set_up_grove() -> (TestClient, TestClient) {
+  (game, ann) = (add_account("game", :game_server), add_account("ann", :designer))
+  supply_characters(game, [
+    `{"id":"dryad","cost":4,"tags":["healer"]}`,
+    `{"id":"owl","cost":3,"tags":["flier"]}`,
+    `{"id":"roc","cost":6,"tags":["flier"]}`,
+    `{"id":"frog","cost":1,"tags":["jumper"]}`,
+  ])
+
+  players = [
+    player("ada", "dryad@9 owl@9", "2026-01-25"),
+    player("bea", "dryad@9 roc@9", "2026-01-25"),
+    player("cy", "dryad@2 frog@2", "2027-02-27"),
+    player("di", "dryad", "2027-02-27"),
+    player("eve", "frog", "2027-02-27"),
+  ]
+
+  expect supply(game, players).status() == 200
+  slots = `[{"all_of":["healer"],"min_level":5},{"all_of":["flier"],"min_level":5}]`
+  expect post_event(ann, "\{\"slots\":{slots},\"cost_limit\":8}").status() == 201
+  (game, ann)
+}
+
+pub fn healer_at(level: Int) -> Text {
+  `{"type":"loosen","slot":0,"to":{"all_of":["healer"],"any_of":[],"min_level":N}}`.replace(
+    "N",
+    "{level}",
+  )
+}
+
+pub fn raise_to(limit: Int) -> Text { "\{\"type\":\"raise_cost_limit\",\"to\":{limit}}" }
+
+// Its status and its code.
+pub fn refusal(reply: Reply) -> Text { "{reply.status()} {reply.text_at("code")}" }

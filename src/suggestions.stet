@@ -27,11 +27,14 @@ pub spec fn can_match(tried: [Change], catalog: Catalog, rules: Rules, rival: Ru
 pub fn candidates(catalog: Catalog, rules: Rules) -> List<Change> {
   // One that was refused would fail the whole request.
   claim every change in result { change.can_be_tried(catalog, rules) }
+  claim every change in result { change is not :raise_cost_limit(_) }
 
-  // No change that a designer could think of does better, whatever the players own.
+  // No loan or loosening that a designer could think of does better, whatever the players own.
   claim every change: Change {
     every rival: Rules {
-      if change.turns(rules, rival) { can_match(result, catalog, rules, rival) }
+      if change is not :raise_cost_limit(_) and change.turns(rules, rival) {
+        can_match(result, catalog, rules, rival)
+      }
     }
   } by {
     no_change_is_better(result, catalog, rules, change, rival)

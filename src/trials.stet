@@ -14,7 +14,10 @@ import ./rules { Rules }
 import ./teams { Formation }
 
 // A change, worked out against the catalog. A loosening holds all of the slots as they would be.
-pub type Trial = lend(character: Size, level: Level) | loosen(slot: Size, looser: Formation)
+pub type Trial =
+  | lend(character: Size, level: Level)
+  | loosen(slot: Size, looser: Formation)
+  | raise_cost_limit(to: Int)
 
 pub spec fn Trial.is_of(self, change: Change, catalog: Catalog, rules: Rules) -> Bool {
   change.is_valid_for(rules) and match change {
@@ -25,6 +28,7 @@ pub spec fn Trial.is_of(self, change: Change, catalog: Catalog, rules: Rules) ->
     :loosen(loosening) => self is :loosen(slot, looser)
       and slot == loosening.slot
       and is_formation_of(looser, rules.slots.with_item_at(loosening.slot, loosening.to), catalog)
+    :raise_cost_limit(raise) => self is :raise_cost_limit(to) and to == raise.to
   }
 }
 
@@ -48,6 +52,7 @@ pub fn Trial.new(catalog: Catalog, rules: Rules, formation: Formation, change: C
 
       :lend(catalog.position(loan.character), loan.level)
     }
+    :raise_cost_limit(raise) => :raise_cost_limit(raise.to)
   }
 }
 
@@ -55,6 +60,7 @@ pub spec fn admits(trial: Trial, formation: Formation, cost_limit: Int, levels: 
   match trial {
     :lend(character, level) => can_enter(formation, cost_limit, granted(levels, character, level))
     :loosen(_, looser) => can_enter(looser, cost_limit, levels)
+    :raise_cost_limit(to) => can_enter(formation, to, levels)
   }
 }
 
@@ -70,6 +76,7 @@ pub fn try_each(
     match trial {
       :lend(character, _) => character < levels.size
       :loosen(slot, looser) => differs_only_in(slot, formation, looser)
+      :raise_cost_limit(_) => true
     }
   }
 
@@ -85,6 +92,7 @@ pub fn try_each(
         enters_if_loosened(formation, cost_limit, levels, rests, slot, looser)
       :lend(character, level) =>
         enters_with_loan(formation, cost_limit, levels, rests, character, level)
+      :raise_cost_limit(to) => judge(formation, to, levels) is :eligible(_)
     })
   }
 
@@ -116,5 +124,7 @@ pub proof fn trial_is_true(
       granted(levels, character, level),
     )
     :loosen(_, looser) => teams_are_the_same(catalog, applied, player, looser, levels)
+    :raise_cost_limit(_) =>
+      teams_are_the_same(catalog, applied, player, challenge.formation, levels)
   }
 }

@@ -33,12 +33,13 @@ proof fn no_change_is_better(
 ) {
   require has_best_loans(tried, catalog, rules),
     every slot in rules.slots { opens(tried, rules, slot) }
-  require change.turns(rules, rival)
+  require change is not :raise_cost_limit(_), change.turns(rules, rival)
   claim can_match(tried, catalog, rules, rival)
 
   match change {
     :lend(loan) => no_loan_is_better(tried, catalog, rules, loan, rival)
     :loosen(loosening) => no_loosening_is_better(tried, catalog, rules, loosening, rival)
+    :raise_cost_limit(_) => {}
   }
 }
 
