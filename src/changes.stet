@@ -99,7 +99,7 @@ pub fn Change.applied_to(self, rules: Rules) -> Rules {
   claim if succeeds { @turns(rules, result) }
 
   @validate(rules)
-  var changed = rules
+  var changed = copy rules
   match self {
     :loosen(loosening) => changed.slots[loosening.slot] = loosening.to
     :lend(loan) => match rules.loans.find_where(each => each.character == loan.character) {

@@ -11,6 +11,7 @@ import ./access { Designer }
 import ./catalog { Tag }
 import ./changes { Change }
 import ./characters { load_catalog }
+import ./combinations { Combination, apply_all }
 import ./meaning { is_known, names }
 import ./rules { Rules }
 import ./tags { KnownTags }
@@ -21,7 +22,7 @@ pub fn add_routes(edit router: http.Router<Text>) {
   router.read("GET /events/:id", show_event)
   router.change("PUT /events/:id", replace_event)
   router.change("DELETE /events/:id", delete_event)
-  router.change("POST /events/:id/changes", apply_change)
+  router.change("POST /events/:id/changes", apply_changes)
   router.with_errors(name_unknown_tags, group => {
     group.change("POST /events/:id/publish", publish_event)
   })
@@ -96,18 +97,28 @@ fn replace_event(designer: Designer, edit tx: Tx, id: Int, new: Replacement) -> 
   revise(designer, edit tx, draft, new.name, new.rules)
 }
 
-data ChosenChange is Json { revision: Int, change: Change }
+data Chosen { revision: Int, change: Change? = none, changes: Combination? = none }
+  where (change is none) != (changes is none), "needs either change or changes, and not both"
 
-fn apply_change(designer: Designer, edit tx: Tx, id: Int, chosen: ChosenChange) -> Saved {
+Chosen is Json { null_is_none = false }
+
+fn apply_changes(designer: Designer, edit tx: Tx, id: Int, chosen: Chosen) -> Saved {
   // What's saved is the revision that the designer named, with their change and no other.
   claim before Tx.save<access.Events, sql.Everyone, Event>(_, _, draft, saved) {
     draft.revision == chosen.revision
       and saved.revision == draft.revision + 1
-      and chosen.change.turns(draft.rules.value, saved.rules.value)
+      and if chosen.change is some(change) { change.turns(draft.rules.value, saved.rules.value) }
   }
 
   draft = find_seen_draft(designer, edit tx, id, chosen.revision)
-  revise(designer, edit tx, draft, draft.name, chosen.change.applied_to(draft.rules.value))
+  changes: List<Change> = if chosen.change is some(one) { [one] } else { chosen.changes else never }
+
+  // A change that would be refused by itself gets that refusal, before any about the set.
+  for change in changes {
+    validate_loans(edit tx, change.applied_to(draft.rules.value))
+  }
+
+  revise(designer, edit tx, draft, draft.name, apply_all(changes, draft.rules.value))
 }
 
 data Deletion is http.Query { revision: Int }

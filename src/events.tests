@@ -3,11 +3,13 @@ import tasks
 import server/scenarios { Reply, TestClient }
 import server/test_db
 import server/two_worlds
+import ./catalog { Holding }
 import ./rules { Slot }
 import ./search { max_slots }
 import ./scenes {
-  add_account, admin, allow_jumpers, apply, lend_owl, post_event, set_up_game, set_up_players,
-  set_up_pond, set_up_weekend, supply_characters, test_keys, weekend_rules, with_server,
+  add_account, admin, allow_jumpers, apply, apply_together, healer_at, lend_dryad, lend_yeti,
+  raise_to, refusal, set_up_grove, lend_owl, post_event, set_up_game, set_up_players, set_up_pond,
+  set_up_weekend, supply_characters, test_keys, weekend_rules, with_server,
 }
 
 with scenarios
@@ -85,6 +87,7 @@ test "no write to a draft goes ahead at any revision but the latest" {
         for reply in [
           set_limit(ann, named, 1),
           apply(ann, named, lend_owl),
+          apply_together(ann, named, [lend_owl, lend_owl]),
           publish(ann, named),
           delete(ann, named),
         ] {
@@ -268,6 +271,106 @@ test "a designer applies a loan or a loosening to a draft" {
     event = game.get("/events/1")
     expect event.json_at("rules.loans") == `[{"character":"owl","level":5}]`
     expect event.json_at("rules.slots.3.any_of") == `["flier","jumper"]`
+  })
+}
+
+test "several changes are saved as one revision" {
+  with_server(() => {
+    (game, ann) = set_up_grove()
+    changes = [healer_at(1), raise_to(10), Text(lend_owl)]
+    expect apply_together(game, 1, changes).status() == 403
+    expect apply_together(ann, 1, changes).int_at("revision") == 2
+    expect json.decode<Rules>(ann.get("/events/1").json_at("rules")) == Rules {
+      slots: [Slot { all_of: ["healer"] }, Slot { all_of: ["flier"], min_level: 5 }],
+      cost_limit: 10,
+      loans: [Holding { character: "owl", level: 5 }],
+    }
+
+    expect publish(ann, 2).status() == 200
+    expect conflict_of(apply_together(ann, 1, [lend_yeti, lend_yeti])) == "published"
+  })
+}
+
+test "if any of several changes is refused, or two are alternatives, none is saved" {
+  with_server(() => {
+    (_, ann) = set_up_grove()
+    draft = ann.get("/events/1").body
+    lower_owl = lend_owl.replace("5", "4")
+    refused: List<(List<Text>, Text)> = [
+      ([lend_owl, healer_at(2), healer_at(1)], "400 conflicting_changes"),
+      ([healer_at(1), lend_owl, healer_at(2)], "400 conflicting_changes"),
+      ([raise_to(10), raise_to(10)], "400 conflicting_changes"),
+      ([raise_to(10), raise_to(9)], "400 conflicting_changes"),
+      ([lend_owl, lower_owl], "400 conflicting_changes"),
+      ([healer_at(2), healer_at(1), lend_yeti], "400 unknown_character"),
+      ([lend_yeti, raise_to(7)], "400 unknown_character"),
+      ([raise_to(7), lend_yeti], "400 not_looser"),
+      ([lend_owl, lend_owl, allow_jumpers], "400 unknown_slot"),
+    ]
+
+    for (changes, expected) in refused {
+      expect refusal(apply_together(ann, 1, changes)) == expected
+    }
+
+    expect ann.get("/events/1").body == draft
+  })
+}
+
+test "a body has either one change, or a list of 1 to 10" {
+  with_server(() => {
+    (_, ann) = set_up_grove()
+    draft = ann.get("/events/1").body
+    for fields in [
+      "",
+      `,"changes":[]`,
+      `,"change":OWL,"changes":[OWL]`,
+      `,"change":OWL,"changes":[]`,
+      `,"change":null,"changes":[OWL]`,
+      `,"changes":[OWL,OWL,OWL,OWL,OWL,OWL,OWL,OWL,OWL,OWL,OWL]`,
+    ] {
+      body = "\{\"revision\":1{fields.replace("OWL", lend_owl)}}"
+      for id in [1, 99] {
+        expect ann.post("/events/{id}/changes", body).status() == 400
+      }
+    }
+
+    expect ann.get("/events/1").body == draft
+  })
+}
+
+test "loans that each have room are refused if together they don't, after every other refusal" {
+  with_server(() => {
+    (_, ann) = set_up_grove(extras: 99)
+    draft = ann.get("/events/1").body
+    expect refusal(apply_together(ann, 1, [lend_dryad, lend_owl])) == "409 too_many_loans"
+    expect refusal(apply_together(ann, 1, [lend_dryad, lend_owl, lend_owl]))
+      == "400 conflicting_changes"
+    expect refusal(apply_together(ann, 1, [lend_dryad, lend_owl, lend_yeti]))
+      == "400 unknown_character"
+    expect ann.get("/events/1").body == draft
+
+    // Raising a loan's level needs no room.
+    higher = `{"type":"lend","character":"c7","level":2}`
+    expect apply_together(ann, 1, [lend_owl, higher]).int_at("revision") == 2
+    expect ann.get("/events/1").int_at("rules.loans.size") == 100
+
+    // Now the dryad has no room even by itself, which comes before alternatives.
+    expect refusal(apply_together(ann, 2, [lend_dryad, lend_dryad])) == "409 too_many_loans"
+  })
+}
+
+test "of two sets of changes that are applied at the same time, one is saved whole" {
+  with_server(() => {
+    (_, ann) = set_up_grove()
+    loans = [lend_owl, lend_dryad]
+    statuses =
+      tasks.map_index(2, i => apply_together(ann, 1, [raise_to(10 + i), Text(loans[i])]).status())
+    expect statuses.sorted() == [200, 409]
+
+    (event, winner) = (ann.get("/events/1"), if statuses[0] == 200 { 0 } else { 1 })
+    expect event.int_at("revision") == 2 and event.int_at("rules.cost_limit") == 10 + winner
+    expect event.int_at("rules.loans.size") == 1
+    expect event.text_at("rules.loans.0.character") == ["owl", "dryad"][winner]
   })
 }
 

@@ -6,8 +6,10 @@ import server/db { Schema }
 import server/scenarios { Reply, TestClient, as_user }
 import server/test_db
 import ./access { Role }
+import ./catalog { Character, Holding }
 import ./database
 import ./main
+import ./rules { Rules, Slot }
 
 const admin_token: Str = "the admin's token for tests"
 
@@ -124,8 +126,9 @@ pub fn apply(designer: TestClient, revision: Int, change: Str) -> Reply {
 }
 
 // Drafts event 1, which asks for a healer and a flier of level 5 at a cost of 8, so that only ada
-// can enter. Returns the game server and the designer.
-pub fn set_up_grove() -> (TestClient, TestClient) {
+// can enter. It also lends `extras` more characters, who have no tags. Returns the game server and
+// the designer.
+pub fn set_up_grove(extras: Size = 0) -> (TestClient, TestClient) {
   (game, ann) = (add_account("game", :game_server), add_account("ann", :designer))
   supply_characters(game, [
     `{"id":"dryad","cost":4,"tags":["healer"]}`,
@@ -143,8 +146,16 @@ pub fn set_up_grove() -> (TestClient, TestClient) {
   ]
 
   expect supply(game, players).status() == 200
-  slots = `[{"all_of":["healer"],"min_level":5},{"all_of":["flier"],"min_level":5}]`
-  expect post_event(ann, "\{\"slots\":{slots},\"cost_limit\":8}").status() == 201
+  lent = List.filled_by(extras, n => Character { id: "c{n}", cost: 1, tags: [] })
+  expect game.post("/characters", json.object().put("characters", lent).finish()).status() == 200
+
+  rules = Rules {
+    slots: [Slot { all_of: ["healer"], min_level: 5 }, Slot { all_of: ["flier"], min_level: 5 }],
+    cost_limit: 8,
+    loans: lent.map(extra => Holding { character: extra.id, level: 1 }),
+  }
+
+  expect post_event(ann, json.encode(rules)).status() == 201
   (game, ann)
 }
 
@@ -159,3 +170,10 @@ pub fn raise_to(limit: Int) -> Text { "\{\"type\":\"raise_cost_limit\",\"to\":{l
 
 // Its status and its code.
 pub fn refusal(reply: Reply) -> Text { "{reply.status()} {reply.text_at("code")}" }
+
+pub fn apply_together(designer: TestClient, revision: Int, changes: [Text]) -> Reply {
+  designer.post("/events/1/changes", "\{\"revision\":{revision},\"changes\":[{changes.join(",")}]}")
+}
+
+pub const lend_dryad: Str = `{"type":"lend","character":"dryad","level":5}`
+pub const lend_yeti: Str = `{"type":"lend","character":"yeti","level":5}`
