@@ -72,6 +72,16 @@ pub fn Change.validate(self, rules: Rules) {
   }
 }
 
+// A comparison and a plan both refuse a change with this.
+pub fn Change.validate_in(self, catalog: Catalog, rules: Rules) {
+  claim succeeds == @can_be_tried(catalog, rules)
+
+  @validate(rules)
+  if self is :lend(loan) and not catalog.has(loan.character) {
+    fail error.bad_request("a lent character isn't in the catalog", code: "unknown_character")
+  }
+}
+
 // `after` lends all that `before` does, and the loan, and nothing else.
 pub spec fn adds_loan(before: [Holding], after: [Holding], loan: Holding) -> Bool {
   every id: Text {

@@ -23,6 +23,15 @@ fn has_alternatives(changes: [Change]) -> Bool {
   false
 }
 
+// Supposes that each change is acceptable by itself.
+pub fn go_together(changes: [Change], rules: Rules) -> Bool {
+  new_loans = changes.count(
+    change => change is :lend(loan)
+      and not rules.loans.any(each => each.character == loan.character)
+  )
+  not has_alternatives(changes) and rules.loans.size + new_loans <= max_loans
+}
+
 // Each change is judged against the rules as they are, and not as the ones before it leave them.
 pub fn apply_all(changes: [Change], rules: Rules) -> Rules {
   for change in changes { change.validate(rules) }

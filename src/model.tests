@@ -4,6 +4,10 @@ import random { Rng }
 import time { Date }
 import ./catalog { Character, Holding, Tag, Tags }
 import ./changes { Change, Loosening, Raise, is_as_loose }
+import ./combinations { Combination }
+import ./goals { Goal }
+import ./participation { Tenure }
+import ./players { Player }
 import ./rules { Rules, Slot }
 
 // The day on which a scene starts.
@@ -16,6 +20,15 @@ pub fn Person.joined_on(self) -> Date { Date.from_day_number(today.day_number() 
 
 fn Person.band(self) -> Int {
   [7, 30, 90, 365].count(first_day => @days_played >= first_day)
+}
+
+pub fn World.players(self) -> List<Player> {
+  List.filled_by(@people.size, n => Player {
+    id: "p{n}",
+    joined_on: @people[n].joined_on(),
+    characters: @people[n].owned.map(holding => Text(holding.character)),
+    levels: @people[n].owned.map(holding => holding.level),
+  })
 }
 
 pub fn fits(slot: Slot, character: Character, level: Int) -> Bool {
@@ -88,6 +101,61 @@ pub fn World.unknown_tags(self) -> List<Tag> {
   named.keys().sorted()
 }
 
+// ## Plans
+
+pub fn World.after_all(self, changes: [Change]) -> World {
+  var changed = copy self
+  for change in changes { changed = changed.after(change) }
+  changed
+}
+
+pub fn World.shortfall(self, goals: [Goal]) -> Int {
+  var missing = 0
+  for goal in goals {
+    counted =
+      @people.filter(person => goal.tenure is none or goal.tenure == Tenure.all[person.band()])
+    reached =
+      counted.count(person => @lowest_cost(person) is some(cost) and cost <= @rules.cost_limit)
+    var more = 0
+    while (reached + more) * 100 < goal.percent * counted.size { more += 1 }
+    missing += more
+  }
+
+  missing
+}
+
+pub fn World.allows_together(self, changes: [Change]) -> Bool {
+  subjects = changes.map(change => match change {
+    :lend(loan) => "character {loan.character}"
+    :loosen(loosening) => "slot {loosening.slot}"
+    :raise_cost_limit(_) => Text("cost limit")
+  })
+
+  lent = @after_all(changes).rules.loans.map(loan => Text(loan.character))
+  Set.of(subjects).size == changes.size and Set.of(lent).size <= 100
+}
+
+// Every way to take `count` of the changes. Those that take an earlier one come first.
+pub fn selections(listed: [Change], count: Int) -> List<List<Change>> {
+  if count == 0 { return [[]] }
+  first = listed.first() else return []
+  with_first = selections(listed[1..], count - 1).map(rest => [first].list() + rest)
+  with_first + selections(listed[1..], count)
+}
+
+pub fn World.best_plan(self, listed: [Change], goals: [Goal]) -> List<Change> {
+  var best = List<Change>(), lowest = @shortfall(goals)
+  for count in 1..=listed.size {
+    for changes in selections(listed, count) {
+      if not @allows_together(changes) { continue }
+      missing = @after_all(changes).shortfall(goals)
+      if missing < lowest { (best, lowest) = (changes, missing) }
+    }
+  }
+
+  best
+}
+
 // ## Random games
 
 const game_tags: List<Tag> = ["healer", "forest", "flier"]
@@ -145,6 +213,23 @@ pub fn draw_changes(edit rng: Rng, world: World) -> List<Change> {
   }
 
   drawn
+}
+
+// Up to ten changes in any order, often with alternatives among them.
+pub fn draw_listed(edit rng: Rng, world: World) -> Combination {
+  var drawn = draw_changes(edit rng, world) + draw_changes(edit rng, world)
+  rng.shuffle(edit drawn)
+  drawn.truncate(1 + rng.below(10))
+  drawn
+}
+
+pub fn draw_goals(edit rng: Rng) -> List<Goal> {
+  var groups = List<Tenure?>()
+  for band in Tenure.all { groups.push(band) }
+  groups.push(none)
+  rng.shuffle(edit groups)
+  groups.truncate(1 + rng.below(6))
+  groups.map(tenure => Goal { tenure, percent: 1 + rng.below(100) })
 }
 
 // Tries every loan and every loosening that can be written with these games' tags and levels.

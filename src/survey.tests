@@ -6,12 +6,7 @@ import ./suggestions
 
 fn survey_of(world: World, rules: Rules, changes: [Change]) -> Survey {
   var survey = Survey(Catalog(world.characters), rules, changes, model.today)
-  for n, person in world.people {
-    characters = person.owned.map(holding => Text(holding.character))
-    levels = person.owned.map(holding => holding.level)
-    survey.add(Player { id: "p{n}", joined_on: person.joined_on(), characters, levels })
-  }
-
+  for player in world.players() { survey.add(player) }
   survey
 }
 

@@ -1,5 +1,4 @@
 // Tries changes on one player, without applying them to the event.
-import error
 import ./catalog { Catalog, Level }
 import ./changes { Change }
 import ./eligibility {
@@ -38,20 +37,14 @@ pub fn Trial.new(catalog: Catalog, rules: Rules, formation: Formation, change: C
   claim succeeds == change.can_be_tried(catalog, rules)
   claim if succeeds { result.is_of(change, catalog, rules) }
 
-  change.validate(rules)
+  change.validate_in(catalog, rules)
   match change {
     :loosen(loosening) => {
       var needs = formation.needs
       needs[loosening.slot] = need_of(catalog, loosening.to)
       :loosen(loosening.slot, Formation { costs: formation.costs, needs })
     }
-    :lend(loan) => {
-      if not catalog.has(loan.character) {
-        fail error.bad_request("a lent character isn't in the catalog", code: "unknown_character")
-      }
-
-      :lend(catalog.position(loan.character), loan.level)
-    }
+    :lend(loan) => :lend(catalog.position(loan.character), loan.level)
     :raise_cost_limit(raise) => :raise_cost_limit(raise.to)
   }
 }
