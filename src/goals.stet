@@ -1,11 +1,12 @@
 // Whom an event has to reach.
 import error
+import json { Json }
 import ./participation { Participation, Tenure }
 
 pub type Percent = Int where 1 <= it <= 100
 
 // A goal with no `tenure` is about all players.
-pub data Goal { tenure: Tenure? = none, percent: Percent }
+pub data Goal is Json { tenure: Tenure? = none, percent: Percent }
 pub type Goals = List<Goal> where 1 <= it.size <= 6
 
 pub fn check_distinct(goals: [Goal]) {

@@ -5,7 +5,7 @@ import server/access_test { Customer }
 import server/scenarios { Reply, TestClient, anonymous }
 import server/test_db
 import ./catalog { Character, Holding }
-import ./model { Person, Tally, World, draw_changes, draw_world, fits }
+import ./model { Person, Tally, World, draw_changes, draw_goals, draw_listed, draw_world, fits }
 import ./scenes {
   add_account, admin, allow_jumpers, lend_owl, player, post_event, set_up_players, supply,
   test_keys, weekend_rules, with_server, with_token,
@@ -78,11 +78,16 @@ fn set_up_roles(name: Str) -> Customer {
   (game, designer) = (set_up_players(), add_account(name, :designer))
   loans = `[{"character":"elk","level":1},{"character":"frog","level":1}]`
   rules = weekend_rules().replace(`"cost_limit"`, "\"loans\":{loans},\"cost_limit\"")
+  goals = `[{"percent":50},{"tenure":"days_0_to_6","percent":50}]`
   for is_published in [true, false] {
     event = "/events/{post_event(designer, rules).int_at("id")}"
     for reply in [
       designer.put(event, "\{\"revision\":1,\"name\":\"{name}\",\"rules\":{rules}}"),
       designer.post("{event}/comparison", "\{\"changes\":[{lend_owl},{allow_jumpers}]}"),
+      designer.post(
+        "{event}/plan",
+        "\{\"changes\":[{lend_owl},{allow_jumpers}],\"goals\":{goals}}",
+      ),
       designer.post("{event}/changes", "\{\"revision\":2,\"change\":{lend_owl}}"),
     ] {
       expect reply.status() == 200
@@ -204,5 +209,40 @@ test "reports, teams and the best change agree with the slow model, from upload 
     }
 
     expect useful >= 10
+  })
+}
+
+test "plans agree with the slow model, and so does the report once one is applied" {
+  with_server(() => {
+    var rng = random.new(6), of_several = 0
+    for _ in 0..60 {
+      world = draw_world(edit rng)
+      (listed, goals) = (draw_listed(edit rng, world), draw_goals(edit rng))
+      best = world.best_plan(listed, goals)
+      changed = world.after_all(best)
+
+      event = upload(world)
+      request = json.object().put("changes", listed).put("goals", goals).finish()
+      reply = admin().post("{event}/plan", request)
+      expect reply.json_at("baseline") == admin().get("{event}/report").body
+      expect reply.json_at("plan.changes") == json.encode(best)
+      expect reply.int_at("plan.shortfall") == changed.shortfall(goals)
+      expect reply.int_at("plan.gained") == changed.count_eligible() - world.count_eligible()
+      if best.is_empty() { continue }
+
+      chosen = json.object().put("revision", 1).put("changes", best).finish()
+      expect admin().post("{event}/changes", chosen).status() == 200
+      report = admin().get("{event}/report")
+      expect reply.int_at("plan.eligible") == report.int_at("total.eligible")
+      expect reply.json_at("plan.unknown_tags") == report.json_at("unknown_tags")
+      for band, tally in changed.by_tenure() {
+        expect reply.int_at("plan.by_tenure.{band}.eligible") == tally.eligible
+        expect report.int_at("by_tenure.{band}.eligible") == tally.eligible
+      }
+
+      if best.size > 1 { of_several += 1 }
+    }
+
+    expect of_several >= 5
   })
 }

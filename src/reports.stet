@@ -13,10 +13,13 @@ import ./access { Designer }
 import ./catalog { Catalog, Tag }
 import ./changes { Change }
 import ./characters { load_catalog }
+import ./combinations { Combination }
 import ./events { Event }
+import ./goals { Goal, Goals, check_distinct }
 import ./meaning { Status, lists_unknown_tags }
 import ./participation { Counts, Tenure }
-import ./players
+import ./planner { Planner }
+import ./players { Player }
 import ./rules { Rules }
 import ./suggestions { admits_all_of, can_match }
 import ./survey { Gain, Survey, count_in_all, count_in_band, is_best_first }
@@ -26,27 +29,40 @@ pub fn add_routes(edit router: http.Router<Text>) {
     group.read("GET /events/:id/report", show_report)
     group.read("POST /events/:id/comparison", compare)
     group.read("GET /events/:id/suggestions", suggest)
+    group.read("POST /events/:id/plan", plan)
   })
 }
 
-// Returns the revision that was surveyed, and what was found.
-fn run_survey(
+// Returns the event's revision, and a tally to which every player has been added.
+fn tally_players<T: Owned>(
   designer: Designer,
   id: Int,
-  changes_for: fn(Catalog, Rules) -> List<Change>,
-) -> (Int, Survey) {
+  start: fn(take Catalog, Rules, Date) -> T fails error.Error,
+  add: fn(edit T, Player),
+) -> (Int, T) {
   today = time.date(Clock.now())
 
   // Long snapshots share a quarter of the connections, so reports can't crowd out the uploads.
   var no_output = ()
   db.long_snapshot(edit no_output, (tx, _) => {
     event = error.found(tx.find<Event>(access.all_events(designer), id))
-    catalog = load_catalog(edit tx)
-    changes = changes_for(catalog, event.rules.value)
-    var survey = Survey(catalog, event.rules.value, changes, today)
-    players.visit_all(edit tx, player => survey.add(player))
-    (event.revision, survey)
+    var tally = start(load_catalog(edit tx), event.rules.value, today)
+    players.visit_all(edit tx, player => add(edit tally, player))
+    (event.revision, tally)
   })
+}
+
+fn run_survey(
+  designer: Designer,
+  id: Int,
+  changes_for: fn(Catalog, Rules) -> List<Change>,
+) -> (Int, Survey) {
+  tally_players(
+    designer,
+    id,
+    (catalog, rules, today) => Survey(catalog, rules, changes_for(catalog, rules), today),
+    (edit survey, player) => survey.add(player),
+  )
 }
 
 data Band { tenure: Tenure, counts: Flat<Counts> }
@@ -216,4 +232,49 @@ fn best_of_each_kind(ranking: [Gain], per_kind: PerKind) -> List<Gain> {
   }
 
   shown
+}
+
+data PlanOutcome {
+  changes: List<Change>,
+  shortfall: Int,
+  eligible: Int,
+  gained: Int,
+  by_tenure: List<BandOutcome>,
+  unknown_tags: List<Tag>,
+}
+
+fn PlanOutcome.new(planner: Planner, goals: [Goal]) -> PlanOutcome {
+  best = planner.best(goals)
+  baseline = planner.baseline.participation
+  by_tenure = Tenure.all.map(tenure => {
+    eligible = best.eligible[Int(tenure)]
+    BandOutcome { tenure, eligible, gained: eligible - baseline.by_tenure[Int(tenure)].eligible }
+  })
+
+  PlanOutcome {
+    changes: best.changes,
+    shortfall: planner.shortfall(best, goals),
+    eligible: best.eligible.sum(),
+    gained: best.eligible.sum() - baseline.total.eligible,
+    by_tenure,
+    unknown_tags: planner.baseline.known_tags.unknown_in(best.rules.slots),
+  }
+}
+
+data PlanRequest is Json { changes: Combination, goals: Goals }
+data PlanReply is Json { baseline: Report, plan: PlanOutcome }
+
+fn plan(designer: Designer, id: Int, request: PlanRequest) -> PlanReply {
+  check_distinct(request.goals)
+  (revision, planner) = tally_players(
+    designer,
+    id,
+    (catalog, rules, today) => Planner(catalog, rules, request.changes, today),
+    (edit planner, player) => planner.add(player),
+  )
+
+  PlanReply {
+    baseline: Report(revision, planner.baseline),
+    plan: PlanOutcome(planner, request.goals),
+  }
 }

@@ -4,9 +4,9 @@ import server/scenarios { TestClient, day, kill, start, wait }
 import ./catalog { Character, Holding }
 import ./rules { max_loans }
 import ./scenes {
-  add_account, allow_jumpers, apply, healer_at, raise_to, refusal, set_up_grove, lend_owl, player,
-  post_event, set_up_game, set_up_players, set_up_pond, set_up_weekend, supply, test_keys,
-  weekend_rules, with_server,
+  add_account, allow_jumpers, apply, apply_together, lend_dryad, lend_yeti, healer_at, raise_to,
+  refusal, set_up_grove, lend_owl, player, post_event, set_up_game, set_up_players, set_up_pond,
+  set_up_weekend, supply, test_keys, weekend_rules, with_server,
 }
 
 with scenarios
@@ -50,7 +50,7 @@ const legal_team: Str = "cleric elk wolf owl@5"
 
 // Each upload moves the only legal team between the first player and the last. A report that mixed
 // two moments would count both of them, or neither.
-test "a report counts everyone once, at one moment, while uploads go on" {
+test "a report or a plan counts everyone once, at one moment, while uploads go on" {
   with_server(() => {
     (game, ann) = (set_up_game(), set_up_weekend())
     crowd = List.filled_by(players.batch_size * 2 - 1, n => player("p{n}", "elk"))
@@ -63,6 +63,8 @@ test "a report counts everyone once, at one moment, while uploads go on" {
           expect supply(game, [player(has, legal_team), player(lacks, "")]).status() == 200
         } else {
           expect bands(ann) == "1/{crowd.size + 2} 0/0 0/0 0/0 0/0"
+          planned = plan_for(ann, [raise_to(20)], [everyone(100)])
+          expect (planned.eligible, planned.shortfall) == (1, crowd.size + 1)
         }
       }
     })
@@ -250,5 +252,153 @@ test "a cost limit can't be lowered, or raised past the maximum" {
     expect post_comparison(ann, [raise_to(12_000_001)]).status() == 400
     expect apply(ann, 1, raise_to(12_000_001)).status() == 400
     expect apply(ann, 1, raise_to(12_000_000)).int_at("revision") == 2
+  })
+}
+
+// ## Plans
+
+const allow_gliders: Str =
+  `{"type":"loosen","slot":1,"to":{"all_of":[],"any_of":["flier","jumper","glider"],"min_level":1}}`
+
+fn everyone(percent: Int) -> Text { "\{\"percent\":{percent}}" }
+fn of_band(tenure: Str, percent: Int) -> Text { "\{\"tenure\":\"{tenure}\",\"percent\":{percent}}" }
+fn first_week(percent: Int) -> Text { of_band("days_0_to_6", percent) }
+
+fn post_plan(client: TestClient, changes: [Text], goals: [Text]) -> scenarios.Reply {
+  client.post(
+    "/events/1/plan",
+    "\{\"changes\":[{changes.join(",")}],\"goals\":[{goals.join(",")}]}",
+  )
+}
+
+fn plan_for(designer: TestClient, changes: [Text], goals: [Text]) -> PlanOutcome {
+  json.decode<PlanReply>(post_plan(designer, changes, goals).body).plan
+}
+
+fn PlanOutcome.written(self) -> List<Text> { @changes.map(change => json.encode(change)) }
+
+fn limit_levels_and_owl() -> List<Text> { [raise_to(10), healer_at(2), healer_at(1), lend_owl] }
+
+test "a goal is rounded up to a whole player, whether or not the event is published" {
+  with_server(() => {
+    (_, ann) = set_up_grove()
+    if each(false, true) {
+      expect ann.post("/events/1/publish", `{"revision":1}`).status() == 200
+    }
+
+    one = plan_for(ann, limit_levels_and_owl(), [first_week(33)])
+    expect one.written() == [healer_at(2), lend_owl]
+    expect (one.shortfall, one.eligible, one.gained) == (0, 3, 2)
+
+    two = plan_for(ann, limit_levels_and_owl(), [first_week(34)])
+    expect two.written() == [healer_at(1), lend_owl]
+    expect (two.shortfall, two.eligible, two.gained) == (0, 4, 3)
+    expect two.by_tenure.map(band => (band.eligible, band.gained))
+      == [(2, 2), (0, 0), (0, 0), (0, 0), (2, 1)]
+  })
+}
+
+test "a plan saves nothing, and can be applied once to its draft" {
+  with_server(() => {
+    (_, ann) = set_up_grove()
+    draft = ann.get("/events/1").body
+    reply = post_plan(ann, limit_levels_and_owl(), [first_week(34)])
+    expect reply.json_at("baseline") == ann.get("/events/1/report").body
+    expect ann.get("/events/1").body == draft
+
+    changes = json.decode<PlanReply>(reply.body).plan.written()
+    expect apply_together(ann, 1, changes).int_at("revision") == 2
+    expect bands(ann) == "2/3 0/0 0/0 0/0 2/2"
+    expect refusal(apply_together(ann, 1, changes)) == "409 stale_revision"
+    expect ann.post("/events/1/publish", `{"revision":2}`).status() == 200
+    expect refusal(apply_together(ann, 2, changes)) == "409 published"
+  })
+}
+
+test "of plans that tie, the one with the earlier changes wins, unless it misses another goal" {
+  with_server(() => {
+    (_, ann) = set_up_grove()
+    listed: List<Text> = [raise_to(10), healer_at(2), allow_gliders, lend_owl]
+    one = plan_for(ann, listed, [first_week(33)])
+    expect one.written() == [healer_at(2), allow_gliders]
+    expect (one.shortfall, one.eligible) == (0, 2) and one.unknown_tags == ["glider"]
+
+    both = plan_for(ann, listed, [first_week(33), of_band("days_365_and_up", 100)])
+    expect both.written() == [healer_at(2), lend_owl]
+    expect (both.shortfall, both.eligible) == (0, 3) and both.unknown_tags == []
+  })
+}
+
+test "if the goals can't be met, the plan comes closest, and has no change that doesn't help" {
+  with_server(() => {
+    (_, ann) = set_up_grove()
+    closest = plan_for(ann, limit_levels_and_owl(), [first_week(100), everyone(100)])
+    expect closest.written() == [healer_at(1), lend_owl] and closest.shortfall == 2  // eve, twice
+
+    useless = plan_for(ann, [healer_at(1), raise_to(10)], [first_week(50)])
+    expect useless.changes == [] and (useless.shortfall, useless.gained) == (2, 0)
+  })
+}
+
+test "a plan has no more changes than its goals need, and an empty band needs none" {
+  with_server(() => {
+    (_, ann) = set_up_grove()
+    met = plan_for(ann, [lend_owl], [everyone(20), of_band("days_7_to_29", 100)])
+    expect met.changes == [] and (met.shortfall, met.eligible) == (0, 1)
+
+    listed: List<Text> = [raise_to(10), healer_at(1), allow_gliders, lend_dryad, lend_owl]
+    all = plan_for(ann, listed, [everyone(100)])
+    expect all.written() == [lend_dryad, lend_owl] and (all.shortfall, all.eligible) == (0, 5)
+  })
+}
+
+test "a plan lends no more characters than the event has room for" {
+  with_server(() => {
+    (_, ann) = set_up_grove(extras: 99)
+    planned = plan_for(ann, [lend_dryad, lend_owl], [everyone(100)])
+    expect planned.written() == [lend_owl] and planned.shortfall == 3
+
+    expect apply_together(ann, 1, planned.written()).status() == 200
+    expect refusal(post_plan(ann, [lend_owl, lend_dryad], [everyone(100)])) == "409 too_many_loans"
+  })
+}
+
+test "a plan request is refused for its caller, its goals, or a change that can't be compared" {
+  with_server(() => {
+    (game, ann) = set_up_grove()
+    expect post_plan(game, [lend_owl], [everyone(50)]).status() == 403
+    expect ann.post("/events/2/plan", "\{\"changes\":[{lend_owl}],\"goals\":[{everyone(1)}]}")
+        .status()
+      == 404
+    for (count, status) in [(0, 400), (10, 200), (11, 400)] {
+      expect post_plan(ann, List.filled(count, Text(lend_owl)), [everyone(50)]).status() == status
+    }
+
+    six = Tenure.all.map(band => of_band(band.name, 1)) + [everyone(1)]
+    expect post_plan(ann, [lend_owl], six).status() == 200
+    bad_goals: List<List<Text>> = [
+      [],
+      [everyone(0)],
+      [everyone(101)],
+      [`{"percent":1.5}`],
+      [of_band("newcomers", 1)],
+      six + six[..1],
+    ]
+    for goals in bad_goals { expect post_plan(ann, [lend_owl], goals).status() == 400 }
+    for repeated in [everyone(50), first_week(50)] {
+      expect refusal(post_plan(ann, [lend_owl], [everyone(1), first_week(1), repeated]))
+        == "400 duplicate"
+    }
+
+    refused: List<(List<Text>, Text)> = [
+      ([lend_owl, allow_gliders.replace(`"slot":1`, `"slot":2`)], "400 unknown_slot"),
+      ([lend_yeti, raise_to(7)], "400 unknown_character"),
+      ([raise_to(7), lend_yeti], "400 not_looser"),
+    ]
+
+    for (changes, expected) in refused {
+      expect refusal(post_plan(ann, changes, [everyone(50)])) == expected
+      expect refusal(post_comparison(ann, changes.map(change => change[..]))) == expected
+    }
   })
 }
