@@ -184,8 +184,8 @@ fn draw_person(edit rng: Rng, characters: [Character]) -> Person {
   }
 }
 
-pub fn draw_world(edit rng: Rng) -> World {
-  characters = List.filled_by(rng.below(10), n => {
+pub fn draw_world(edit rng: Rng, characters_below: Size = 10) -> World {
+  characters = List.filled_by(rng.below(characters_below), n => {
     Character { id: "c{n}", cost: rng.below(6), tags: draw_tags(edit rng, 2) }
   })
 

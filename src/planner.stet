@@ -1,9 +1,9 @@
 // One pass over the players, which counts whom each set of the listed changes would admit.
 import time { Date }
+import ./bench { Scope, Terms }
 import ./catalog { Catalog }
 import ./changes { Change }
 import ./combinations { Combination, apply_all, go_together }
-import ./eligibility { Challenge, judge }
 import ./goals { Goal }
 import ./participation { Tenure, tenure_on }
 import ./players { Player }
@@ -13,18 +13,32 @@ import ./survey { Survey }
 
 // Some of the listed changes, and the rules that they would give. `eligible` is in the order of
 // Tenure's cases.
-pub data Plan { positions: List<Size>, changes: List<Change>, rules: Rules, eligible: List<Size> }
+pub data Plan {
+  positions: List<Size>,
+  changes: List<Change>,
+  rules: Rules,
+  terms: Terms,
+  eligible: List<Size>,
+}
 
 // Returns none if the changes don't go together.
-fn Plan.of(subset: Subset, listed: Combination, rules: Rules) -> Plan? {
+fn Plan.of(
+  subset: Subset,
+  listed: Combination,
+  catalog: Catalog,
+  rules: Rules,
+  scope: Scope,
+) -> Plan? {
   positions = positions_in(subset, listed.size)
   changes = positions.map(position => listed[position])
   if not go_together(changes, rules) { return none }
-  eligible = List.filled<Size>(Tenure.all.size, 0)
-  Plan { rules: apply_all(changes, rules), positions, changes, eligible }
+
+  applied = apply_all(changes, rules)
+  terms = Terms(scope, catalog, changes, applied)
+  Plan { positions, changes, rules: applied, terms, eligible: List.filled(Tenure.all.size, 0) }
 }
 
-pub type Planner { pub readonly baseline: Survey, plans: List<Plan>, challenges: List<Challenge> }
+pub type Planner { pub readonly baseline: Survey, scope: Scope, plans: List<Plan> }
 
 pub fn Planner.new(
   take catalog: Catalog,
@@ -34,23 +48,22 @@ pub fn Planner.new(
 ) -> Planner {
   for change in listed { change.validate_in(catalog, rules) }
 
+  scope = Scope(catalog, rules, listed)
   var plans = List<Plan>()
   for subset in 0..1 << listed.size {
-    if Plan.of(subset, listed, rules) is some(plan) { plans.push(plan) }
+    if Plan.of(subset, listed, catalog, rules, scope) is some(plan) { plans.push(plan) }
   }
 
-  challenges = plans.map(plan => Challenge(catalog, plan.rules))
-  Planner { baseline: Survey(catalog, rules, [], today), plans, challenges }
+  Planner { baseline: Survey(catalog, rules, [], today), scope, plans }
 }
 
 pub fn Planner.add(edit self, player: Player) {
   @baseline.add(player)
   band = Int(tenure_on(@baseline.today, player.joined_on))
-  for i, challenge in @challenges {
-    levels = challenge.collection(@baseline.catalog, player)
-    if judge(challenge.formation, challenge.cost_limit, levels) is :eligible(_) {
-      @plans[i].eligible[band] += 1
-    }
+  levels = @baseline.challenge.collection(@baseline.catalog, player)
+  bench = @scope.bench(levels)
+  for edit plan in @plans {
+    if plan.terms.admit(@scope, levels, bench) { plan.eligible[band] += 1 }
   }
 }
 

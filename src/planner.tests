@@ -1,5 +1,7 @@
 // Compares the plans for random games with the slow model.
 import random
+import ./catalog { Character, Holding }
+import ./rules { Slot }
 import ./model { World, draw_goals, draw_listed, draw_world }
 
 fn planner_of(world: World, listed: Combination) -> Planner {
@@ -26,4 +28,39 @@ test "the best plan is the model's, and admits whom the model does" {
   }
 
   expect of_several > 40 and falling_short > 40
+}
+
+// These catalogs are too large for the model, and most of each collection is left off the bench.
+test "every plan counts what a report would, once its changes were applied" {
+  var rng = random.new(8), useful = 0
+  for _ in 0..200 {
+    var world = draw_world(edit rng, characters_below: 40)
+    world.rules.cost_limit /= 3
+    planner = planner_of(world, draw_listed(edit rng, world))
+    for plan in planner.plans {
+      applied = apply_all(plan.changes, world.rules)
+      var report = Survey(Catalog(world.characters), applied, [], model.today)
+      for player in world.players() { report.add(player) }
+      for band, counts in report.participation.by_tenure {
+        expect plan.eligible[band] == counts.eligible
+      }
+
+      if plan.eligible.sum() > planner.baseline.participation.total.eligible { useful += 1 }
+    }
+  }
+
+  expect useful > 1_000
+}
+
+test "a team of identical slots can need as many of a slot's candidates as there are slots" {
+  characters = List.filled_by(14, n => Character { id: "c{n}", cost: n, tags: [] })
+  owned = characters.map(character => Holding { character: character.id, level: 1 })
+  world = World {
+    characters,
+    rules: Rules { slots: List.filled(12, Slot {}), cost_limit: 65 },
+    people: [model.Person { days_played: 0, owned }],
+  }
+
+  planner = planner_of(world, [:raise_cost_limit(changes.Raise { to: 66 })])
+  expect planner.plans.map(plan => plan.eligible.sum()) == [0, 1]
 }
