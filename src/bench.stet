@@ -5,7 +5,7 @@
 // loosened, and the characters that may be lent. Its size doesn't depend on the catalog's.
 import ./catalog { Catalog, Level }
 import ./changes { Change }
-import ./eligibility { judge, need_of }
+import ./eligibility { grant, judge, need_of }
 import ./rules { Rules, Slot }
 import ./search { Costs, Need }
 import ./teams { Formation }
@@ -40,17 +40,20 @@ pub fn Scope.new(catalog: Catalog, rules: Rules, listed: [Change]) -> Scope {
 }
 
 // The cheapest comes first.
-pub fn Scope.bench(self, levels: [Int]) -> List<Size> {
+fn Scope.shortlist(self, levels: [Int]) -> List<Size> {
   var held = List<Size>()
   for character, level in levels {
     if level > 0 { held.push(character) }
   }
 
-  var bench = @lendable
-  for need in @needs { bench.append(first_accepted(need, levels, held, @team_size)) }
-  bench.sort()
-  bench.dedup()
-  bench
+  var chosen = @lendable
+  for need in @needs {
+    chosen.append(first_accepted(need, levels, held, @team_size))
+  }
+
+  chosen.sort()
+  chosen.dedup()
+  chosen
 }
 
 fn first_accepted(need: Need, levels: [Int], held: [Size], count: Size) -> List<Size> {
@@ -81,25 +84,30 @@ pub fn Terms.new(scope: Scope, catalog: Catalog, changes: [Change], applied: Rul
   Terms { needs, loans, cost_limit: applied.cost_limit }
 }
 
-fn Terms.level_of(self, character: Size, levels: [Int]) -> Int {
-  var level = levels[character]
-  for loan in @loans {
-    if loan.character == character { level = max(level, loan.level) }
-  }
+// A Scope and a collection, with only the characters at these `positions` of the catalog.
+pub data Bench { positions: List<Size>, costs: Costs, needs: List<Need>, levels: List<Int> }
 
-  level
+pub fn Bench.new(scope: Scope, levels: [Int]) -> Bench {
+  positions = scope.shortlist(levels)
+  Bench {
+    costs: positions.map(position => scope.costs[position]),
+    needs: scope.needs.map(need => narrowed(need, positions)),
+    levels: positions.map(position => levels[position]),
+    positions,
+  }
 }
 
-fn narrowed(need: Need, bench: [Size]) -> Need {
-  Need { suits: bench.map(character => need.suits[character]), min_level: need.min_level }
+fn narrowed(need: Need, positions: [Size]) -> Need {
+  Need { suits: positions.map(position => need.suits[position]), min_level: need.min_level }
 }
 
-pub fn Terms.admit(self, scope: Scope, levels: [Int], bench: [Size]) -> Bool {
-  formation = Formation {
-    costs: bench.map(character => scope.costs[character]),
-    needs: @needs.map(need => narrowed(scope.needs[need], bench)),
+pub fn Bench.can_enter(self, terms: Terms) -> Bool {
+  var levels = @levels
+  for loan in terms.loans {
+    seat = @positions.find(loan.character) else panic("whoever may be lent is on the bench")
+    grant(edit levels, seat, loan.level)
   }
 
-  bench_levels = bench.map(character => @level_of(character, levels))
-  judge(formation, @cost_limit, bench_levels) is :eligible(_)
+  formation = Formation { costs: @costs, needs: terms.needs.map(need => @needs[need]) }
+  judge(formation, terms.cost_limit, levels) is :eligible(_)
 }

@@ -1,6 +1,6 @@
 // One pass over the players, which counts whom each set of the listed changes would admit.
 import time { Date }
-import ./bench { Scope, Terms }
+import ./bench { Bench, Scope, Terms }
 import ./catalog { Catalog }
 import ./changes { Change }
 import ./combinations { Combination, apply_all, go_together }
@@ -8,12 +8,13 @@ import ./goals { Goal }
 import ./participation { Tenure, tenure_on }
 import ./players { Player }
 import ./rules { Rules }
-import ./subsets { Subset, positions_in }
+import ./subsets { Answers, Subset, positions_in, record }
 import ./survey { Survey }
 
 // Some of the listed changes, and the rules that they would give. `eligible` is in the order of
 // Tenure's cases.
 pub data Plan {
+  subset: Subset,
   positions: List<Size>,
   changes: List<Change>,
   rules: Rules,
@@ -35,7 +36,14 @@ fn Plan.of(
 
   applied = apply_all(changes, rules)
   terms = Terms(scope, catalog, changes, applied)
-  Plan { positions, changes, rules: applied, terms, eligible: List.filled(Tenure.all.size, 0) }
+  Plan {
+    subset,
+    positions,
+    changes,
+    rules: applied,
+    terms,
+    eligible: List.filled(Tenure.all.size, 0),
+  }
 }
 
 pub type Planner { pub readonly baseline: Survey, scope: Scope, plans: List<Plan> }
@@ -54,6 +62,8 @@ pub fn Planner.new(
     if Plan.of(subset, listed, catalog, rules, scope) is some(plan) { plans.push(plan) }
   }
 
+  // The smallest and largest plans are judged first, since their answers settle the most others.
+  plans.sort_by(plan => min(plan.changes.size, listed.size - plan.changes.size))
   Planner { baseline: Survey(catalog, rules, [], today), scope, plans }
 }
 
@@ -61,9 +71,14 @@ pub fn Planner.add(edit self, player: Player) {
   @baseline.add(player)
   band = Int(tenure_on(@baseline.today, player.joined_on))
   levels = @baseline.challenge.collection(@baseline.catalog, player)
-  bench = @scope.bench(levels)
+  bench = Bench(@scope, levels)
+  var answers: Answers = List.filled<Bool?>(1 << combinations.max_changes, none)
   for edit plan in @plans {
-    if plan.terms.admit(@scope, levels, bench) { plan.eligible[band] += 1 }
+    if answers[plan.subset] is none {
+      record(edit answers, plan.subset, bench.can_enter(plan.terms))
+    }
+
+    if answers[plan.subset] == true { plan.eligible[band] += 1 }
   }
 }
 
