@@ -107,6 +107,8 @@ pub fn Change.applied_to(self, rules: Rules) -> Rules {
   claim never panics
   claim succeeds == @is_valid_for(rules)
   claim if succeeds { @turns(rules, result) }
+  spec is_new_loan = self is :lend(loan) and not lends(rules.loans, loan.character, 1)
+  claim if succeeds { result.loans.size == rules.loans.size + Int(is_new_loan) }
 
   @validate(rules)
   var changed = copy rules

@@ -11,7 +11,7 @@ import ./access { Designer }
 import ./catalog { Tag }
 import ./changes { Change }
 import ./characters { load_catalog }
-import ./combinations { Combination, apply_all }
+import ./combinations { Combination, all_turn, apply_all }
 import ./meaning { is_known, names }
 import ./rules { Rules }
 import ./tags { KnownTags }
@@ -103,12 +103,15 @@ data Chosen { revision: Int, change: Change? = none, changes: Combination? = non
 Chosen is Json { null_is_none = false }
 
 fn apply_changes(designer: Designer, edit tx: Tx, id: Int, chosen: Chosen) -> Saved {
-  // What's saved is the revision that the designer named, with their change and no other.
+  // What's saved is the revision that the designer named, with their changes and no other.
   claim before Tx.save<access.Events, sql.Everyone, Event>(_, _, draft, saved) {
     draft.revision == chosen.revision
       and saved.revision == draft.revision + 1
-      and if chosen.change is some(change) { change.turns(draft.rules.value, saved.rules.value) }
+      and (if chosen.change is some(one) { one.turns(draft.rules.value, saved.rules.value) })
+      and if chosen.changes is some(all) { all_turn(all, draft.rules.value, saved.rules.value) }
   }
+
+  claim Tx.save<access.Events, sql.Everyone, Event>.calls.size <= 1
 
   draft = find_seen_draft(designer, edit tx, id, chosen.revision)
   changes: List<Change> = if chosen.change is some(one) { [one] } else { chosen.changes else never }

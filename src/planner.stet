@@ -30,6 +30,8 @@ fn Plan.of(
   rules: Rules,
   scope: Scope,
 ) -> Plan? {
+  proved require every change in listed { change.can_be_tried(catalog, rules) }
+
   positions = positions_in(subset, listed.size)
   changes = positions.map(position => listed[position])
   if not go_together(changes, rules) { return none }

@@ -23,7 +23,7 @@ pub type Loans = List<Holding> where it.size <= max_loans
 pub data Rules { slots: Slots, cost_limit: CostLimit, loans: Loans = [] }
 pub Rules is Json { is_saved = true }
 
+pub fn Rules.is_lending(self, id: Str) -> Bool { @loans.any(loan => loan.character == id) }
+
 // Lending a character again only raises its level.
-pub fn Rules.has_room_to_lend(self, id: Str) -> Bool {
-  @loans.size < max_loans or @loans.any(loan => loan.character == id)
-}
+pub fn Rules.has_room_to_lend(self, id: Str) -> Bool { @loans.size < max_loans or @is_lending(id) }

@@ -1,0 +1,45 @@
+part of combinations
+
+spec fn is_partway(made: [Change], rules: Rules, changed: Rules) -> Bool {
+  all_turn(made, rules, changed)
+    and changed.loans.size == rules.loans.size + count_new_loans(made, rules)
+}
+
+// The changes before this one left its slot, its character or the limit alone.
+proof fn only_room_can_run_out(changes: [Change], done: Size, rules: Rules, changed: Rules) {
+  require done < changes.size, is_partway(changes[..done], rules, changed)
+  require are_independent(changes), every change in changes { change.is_valid_for(rules) }
+  claim if changes[done] is :lend(loan) {
+    lends(changed.loans, loan.character, 1) == lends(rules.loans, loan.character, 1)
+  }
+
+  claim if can_be_combined(changes, rules) { changes[done].is_valid_for(changed) }
+
+  prove every earlier in changes[..done] { not are_alternatives(earlier, changes[done]) }
+  prove count_new_loans(changes[..done + 1], rules) <= count_new_loans(changes, rules)
+}
+
+proof fn one_more_is_made(
+  changes: [Change],
+  done: Size,
+  rules: Rules,
+  changed: Rules,
+  next: Rules,
+) {
+  require done < changes.size, is_partway(changes[..done], rules, changed)
+  require are_independent(changes), every change in changes { change.is_valid_for(rules) }
+  require changes[done].turns(changed, next)
+  require next.loans.size
+    == changed.loans.size
+      + Int(changes[done] is :lend(loan) and not lends(changed.loans, loan.character, 1))
+  claim is_partway(changes[..done + 1], rules, next)
+
+  only_room_can_run_out(changes, done, rules, changed)
+  made = changes[..done + 1]
+  prove every earlier in changes[..done] { not are_alternatives(earlier, changes[done]) }
+  prove next.loans.size == rules.loans.size + count_new_loans(made, rules)
+  prove can_be_combined(made, rules)
+  prove sets_slots(made, rules.slots, next.slots)
+  prove adds_loans(made, rules.loans, next.loans)
+  prove sets_limit(made, rules.cost_limit, next.cost_limit)
+}
