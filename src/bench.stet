@@ -3,12 +3,19 @@
 // A team of four never needs a slot's fifth-cheapest candidate, since the other slots can only take
 // three of the first four. So a player's bench is the cheapest few for each slot, however it may be
 // loosened, and the characters that may be lent. Its size doesn't depend on the catalog's.
+part proofs/bench
+
 import ./catalog { Catalog, Level }
 import ./changes { Change }
-import ./eligibility { grant, judge, need_of }
+import ./combinations { all_turn, offers }
+import ./eligibility { can_enter, grant, is_collection_of, is_legal, judge, need_of, stands_for }
+import ./meaning { can_field, is_eligible, is_team, lends, team_cost }
+import ./players { Player }
 import ./rules { Rules, Slot }
-import ./search { Costs, Need }
-import ./teams { Formation }
+import ./search { Costs, Need, max_slots, qualifies }
+import ./teams { Formation, cost_of, fills, nobody_twice }
+
+// ## What is the same for every player
 
 // All that a plan could ask for or lend, worked out against the catalog. `needs[i]` is for
 // `slots[i]`.
@@ -19,8 +26,14 @@ pub data Scope {
   lendable: List<Size>,
   team_size: Size,
 }
+  where team_size <= max_slots
+    and (every need in needs { need.suits.size == costs.size })
+    and every character in lendable { character < costs.size }
 
 pub fn Scope.new(catalog: Catalog, rules: Rules, listed: [Change]) -> Scope {
+  proved require every change in listed { change.can_be_tried(catalog, rules) }
+  claim result.is_for(catalog) and result.covers(catalog, rules, listed)
+
   var slots: List<Slot> = copy rules.slots, lendable = List<Size>()
   for change in listed {
     match change {
@@ -39,42 +52,39 @@ pub fn Scope.new(catalog: Catalog, rules: Rules, listed: [Change]) -> Scope {
   }
 }
 
-// The cheapest comes first.
-fn Scope.shortlist(self, levels: [Int]) -> List<Size> {
-  var held = List<Size>()
-  for character, level in levels {
-    if level > 0 { held.push(character) }
-  }
-
-  var chosen = @lendable
-  for need in @needs {
-    chosen.append(first_accepted(need, levels, held, @team_size))
-  }
-
-  chosen.sort()
-  chosen.dedup()
-  chosen
+pub spec fn Scope.is_for(self, catalog: Catalog) -> Bool {
+  @costs.size == catalog.characters.size
+    and @needs.size == @slots.size
+    and (every position, character in catalog.characters { @costs[position] == character.cost })
+    and every i, slot in @slots { stands_for(@needs[i], slot, catalog) }
 }
 
-fn first_accepted(need: Need, levels: [Int], held: [Size], count: Size) -> List<Size> {
-  var accepted = List<Size>()
-  for character in held {
-    if accepted.size == count { break }
-    if need.accepts(character, levels[character]) { accepted.push(character) }
+pub spec fn Scope.covers(self, catalog: Catalog, rules: Rules, changes: [Change]) -> Bool {
+  @team_size == rules.slots.size and every position, character in catalog.characters {
+    every change in changes {
+      if change is :lend(loan) and loan.character == character.id { @lendable.has(position) }
+    }
   }
-
-  accepted
 }
 
 data Loan { character: Size, level: Level }
+
+spec fn grants(loans: [Loan], character: Int, level: Int) -> Bool {
+  any loan in loans { loan.character == character and loan.level >= level }
+}
 
 // One plan's rules. `needs` has each slot's position in the Scope, and `loans` only the plan's own.
 pub data Terms { needs: List<Size>, loans: List<Loan>, cost_limit: Int }
 
 // `applied` is the rules that the changes would give.
 pub fn Terms.new(scope: Scope, catalog: Catalog, changes: [Change], applied: Rules) -> Terms {
+  proved require scope.is_for(catalog)
+  claim result.stand_for(scope, catalog, changes, applied)
+
   var loans = List<Loan>()
-  for change in changes {
+  for done, change in changes {
+    invariant are_loans_of(loans, catalog, changes[..done])
+
     :lend(loan) = change else continue
     loans.push(Loan { character: catalog.position(loan.character), level: loan.level })
   }
@@ -84,11 +94,99 @@ pub fn Terms.new(scope: Scope, catalog: Catalog, changes: [Change], applied: Rul
   Terms { needs, loans, cost_limit: applied.cost_limit }
 }
 
+pub spec fn Terms.stand_for(
+  self,
+  scope: Scope,
+  catalog: Catalog,
+  changes: [Change],
+  applied: Rules,
+) -> Bool {
+  @cost_limit == applied.cost_limit
+    and are_loans_of(@loans, catalog, changes)
+    and @needs.size == applied.slots.size
+    and every i, need in @needs {
+      need < scope.slots.size and scope.slots[need] == applied.slots[i]
+    }
+}
+
+spec fn are_loans_of(loans: [Loan], catalog: Catalog, changes: [Change]) -> Bool {
+  every position, character in catalog.characters {
+    every level: Level {
+      grants(loans, position, level) == offers(changes, character.id, level)
+    }
+  }
+}
+
+spec fn Terms.accept(self, scope: Scope, levels: [Int], slot: Int, character: Int) -> Bool {
+  @needs.get(slot) is some(index)
+    and scope.needs.get(index) is some(need)
+    and 0 <= character < levels.size
+    and character < need.suits.size
+    and need.suits[character]
+    and (levels[character] >= need.min_level or grants(@loans, character, need.min_level))
+}
+
+spec fn Terms.are_met_by(self, scope: Scope, levels: [Int], members: [Size]) -> Bool {
+  members.size == @needs.size
+    and nobody_twice(members)
+    and (every slot, member in members { @accept(scope, levels, slot, member) })
+    and cost_of(scope.costs, members) <= @cost_limit
+}
+
+// Some team from the whole catalog meets them.
+pub spec fn Terms.admit(self, scope: Scope, levels: [Int]) -> Bool {
+  any members: List<Size> { @are_met_by(scope, levels, members) }
+}
+
+pub spec fn Terms.are_within(self, scope: Scope) -> Bool {
+  @needs.size == scope.team_size
+    and (every need in @needs { need < scope.needs.size })
+    and every character in 0..scope.costs.size {
+      if grants(@loans, character, 1) { scope.lendable.has(character) }
+    }
+}
+
+// A plan's terms admit just the players who will be eligible once its changes have been applied.
+pub proof fn terms_are_true(
+  catalog: Catalog,
+  player: Player,
+  rules: Rules,
+  levels: [Int],
+  scope: Scope,
+  terms: Terms,
+  changes: [Change],
+  applied: Rules,
+) {
+  require scope.is_for(catalog), is_collection_of(levels, player, rules.loans, catalog)
+  require all_turn(changes, rules, applied), terms.stand_for(scope, catalog, changes, applied)
+  claim terms.admit(scope, levels) == is_eligible(catalog, applied, player)
+
+  prove every i, slot in applied.slots {
+    every position, character in catalog.characters {
+      terms.accept(scope, levels, i, position)
+        == (slot.suits(character.tags)
+          and can_field(player, applied.loans, character.id, slot.min_level))
+    }
+  }
+
+  prove every members: List<Size> { cost_of(scope.costs, members) == team_cost(catalog, members) }
+  prove every members: List<Size> {
+    terms.are_met_by(scope, levels, members)
+      == (is_team(catalog, applied, player, members)
+        and team_cost(catalog, members) <= applied.cost_limit)
+  }
+}
+
+// ## One player
+
 // A Scope and a collection, with only the characters at these `positions` of the catalog.
 pub data Bench { positions: List<Size>, costs: Costs, needs: List<Need>, levels: List<Int> }
 
 pub fn Bench.new(scope: Scope, levels: [Int]) -> Bench {
-  positions = scope.shortlist(levels)
+  require levels.size == scope.costs.size
+  claim result.is_of(scope, levels)
+
+  positions = shortlist(scope, levels)
   Bench {
     costs: positions.map(position => scope.costs[position]),
     needs: scope.needs.map(need => narrowed(need, positions)),
@@ -97,17 +195,96 @@ pub fn Bench.new(scope: Scope, levels: [Int]) -> Bench {
   }
 }
 
+pub spec fn Bench.is_of(self, scope: Scope, levels: [Int]) -> Bool {
+  is_shortlist(@positions, scope, levels)
+    and @costs.size == @positions.size
+    and @levels.size == @positions.size
+    and @needs.size == scope.needs.size
+    and (every seat, position in @positions {
+      @costs[seat] == scope.costs[position] and @levels[seat] == levels[position]
+    })
+    and every i, need in @needs { is_narrowed(need, scope.needs[i], @positions) }
+}
+
+// The cheapest comes first.
+fn shortlist(scope: Scope, levels: [Int]) -> List<Size> {
+  require levels.size == scope.costs.size
+  claim is_shortlist(result, scope, levels)
+
+  var held = List<Size>()
+  for character, level in levels {
+    invariant lists_held(held, levels, character)
+
+    if level > 0 { held.push(character) }
+  }
+
+  var chosen = scope.lendable
+  for done, need in scope.needs {
+    invariant every character in chosen { character < levels.size }
+    invariant every character in scope.lendable { chosen.has(character) }
+    invariant every i in 0..done {
+      has_stand_ins(chosen, scope.needs[i], levels, scope.team_size)
+    }
+
+    chosen.append(first_accepted(need, levels, held, scope.team_size))
+  }
+
+  spec unsorted = chosen
+  chosen.sort()
+  chosen.dedup()
+  prove every character: Size { chosen.has(character) == unsorted.has(character) }
+  chosen
+}
+
+fn first_accepted(need: Need, levels: [Int], held: [Size], count: Size) -> List<Size> {
+  proved require need.suits.size == levels.size, lists_held(held, levels, levels.size)
+  claim every character in result { character < levels.size }
+  claim has_stand_ins(result, need, levels, count)
+
+  var accepted = List<Size>()
+  for done, character in held {
+    invariant accepted.size <= count and is_rising(accepted)
+    invariant every each in accepted {
+      qualifies(need, levels, each) and every later in held[done..] { each < later }
+    }
+
+    invariant every each in held[..done] {
+      if qualifies(need, levels, each) { accepted.has(each) }
+    }
+
+    if accepted.size == count { break }
+    if need.accepts(character, levels[character]) { accepted.push(character) }
+  }
+
+  proof the_first_few_stand_in(accepted, need, levels, count)
+  accepted
+}
+
 fn narrowed(need: Need, positions: [Size]) -> Need {
+  claim is_narrowed(result, need, positions)
+
   Need { suits: positions.map(position => need.suits[position]), min_level: need.min_level }
 }
 
-pub fn Bench.can_enter(self, terms: Terms) -> Bool {
+// The answer is the one for the `whole` collection that the bench was chosen from.
+pub fn Bench.meets(
+  self,
+  terms: Terms,
+  scope: ProofOnly<Scope>,
+  whole: ProofOnly<List<Int>>,
+) -> Bool {
+  proved require @is_of(scope, whole), terms.are_within(scope)
+  claim result == terms.admit(scope, whole)
+
   var levels = @levels
-  for loan in terms.loans {
+  for done, loan in terms.loans {
+    invariant @is_raised_to(levels, terms.loans[..done])
+
     seat = @positions.find(loan.character) else panic("whoever may be lent is on the bench")
     grant(edit levels, seat, loan.level)
   }
 
   formation = Formation { costs: @costs, needs: terms.needs.map(need => @needs[need]) }
+  proof the_bench_is_enough(self, scope, whole, terms, formation, levels)
   judge(formation, terms.cost_limit, levels) is :eligible(_)
 }

@@ -31,6 +31,8 @@ fn Plan.of(
   scope: Scope,
 ) -> Plan? {
   proved require every change in listed { change.can_be_tried(catalog, rules) }
+  proved require scope.is_for(catalog), scope.covers(catalog, rules, listed)
+  claim succeeds and if result is some(plan) { plan.terms.are_within(scope) }
 
   positions = positions_in(subset, listed.size)
   changes = positions.map(position => listed[position])
@@ -49,6 +51,7 @@ fn Plan.of(
 }
 
 pub type Planner { pub readonly baseline: Survey, scope: Scope, plans: List<Plan> }
+  claim every plan in @plans { plan.terms.are_within(@scope) }
 
 pub fn Planner.new(
   take catalog: Catalog,
@@ -77,7 +80,11 @@ pub fn Planner.add(edit self, player: Player) {
   var answers: Answers = List.filled<Bool?>(1 << combinations.max_changes, none)
   for edit plan in @plans {
     if answers[plan.subset] is none {
-      record(edit answers, plan.subset, bench.can_enter(plan.terms))
+      record(
+        edit answers,
+        plan.subset,
+        bench.meets(plan.terms, proof_only(@scope), proof_only(levels)),
+      )
     }
 
     if answers[plan.subset] == true { plan.eligible[band] += 1 }
