@@ -67,6 +67,10 @@ pub fn Participation.new() -> Participation {
 
 pub fn Participation.add(edit self, tenure: Tenure, verdict: Verdict) {
   claim @total.players == old @total.players + 1
+  claim every band: Tenure {
+    @by_tenure[Int(band)].players == (old @by_tenure)[Int(band)].players + Int(band == tenure)
+  }
+
   claim every status: Status {
     is_counted = status == verdict.status()
     @total.with_status(status) == (old @total).with_status(status) + Int(is_counted)

@@ -17,13 +17,13 @@ test "the best plan is the model's, and admits whom the model does" {
     (listed, goals) = (draw_listed(edit rng, world), draw_goals(edit rng))
     planner = planner_of(world, listed)
     best = planner.best(goals)
-    expect best.changes == world.best_plan(listed, goals)
+    expect best.plan.changes == world.best_plan(listed, goals)
 
-    changed = world.after_all(best.changes)
+    changed = world.after_all(best.plan.changes)
     expect best.eligible.map(count => Int(count))
       == changed.by_tenure().map(tally => tally.eligible)
-    expect planner.shortfall(best, goals) == changed.shortfall(goals)
-    if best.changes.size > 1 { of_several += 1 }
+    expect best.shortfall == changed.shortfall(goals)
+    if best.plan.changes.size > 1 { of_several += 1 }
     if changed.shortfall(goals) > 0 { falling_short += 1 }
   }
 
@@ -37,15 +37,15 @@ test "every plan counts what a report would, once its changes were applied" {
     var world = draw_world(edit rng, characters_below: 40)
     world.rules.cost_limit /= 3
     planner = planner_of(world, draw_listed(edit rng, world))
-    for plan in planner.plans {
+    for i, plan in planner.plans {
       applied = apply_all(plan.changes, world.rules)
       var report = Survey(Catalog(world.characters), applied, [], model.today)
       for player in world.players() { report.add(player) }
       for band, counts in report.participation.by_tenure {
-        expect plan.eligible[band] == counts.eligible
+        expect planner.eligible[i][band] == counts.eligible
       }
 
-      if plan.eligible.sum() > planner.baseline.participation.total.eligible { useful += 1 }
+      if planner.eligible[i].sum() > planner.baseline.participation.total.eligible { useful += 1 }
     }
   }
 
@@ -62,5 +62,5 @@ test "a team of identical slots can need as many of a slot's candidates as there
   }
 
   planner = planner_of(world, [:raise_cost_limit(changes.Raise { to: 66 })])
-  expect planner.plans.map(plan => plan.eligible.sum()) == [0, 1]
+  expect planner.eligible.map(counts => counts.sum()) == [0, 1]
 }

@@ -13,14 +13,15 @@ import ./access { Designer }
 import ./catalog { Catalog, Tag }
 import ./changes { Change }
 import ./characters { load_catalog }
-import ./combinations { Combination }
+import ./combinations { Combination, all_turn, can_be_combined, no_set_shuts_anybody_out }
 import ./events { Event }
-import ./goals { Goal, Goals, check_distinct }
-import ./meaning { Status, lists_unknown_tags }
+import ./goals { Goal, Goals, check_distinct, counts_eligible }
+import ./meaning { Status, is_eligible, lists_unknown_tags }
 import ./participation { Counts, Tenure }
-import ./planner { Planner }
+import ./planner { Planner, same_changes_count_the_same }
 import ./players { Player }
 import ./rules { Rules }
+import ./subsets { Subset, picked }
 import ./suggestions { admits_all_of, can_match }
 import ./survey { Gain, Survey, count_in_all, count_in_band, is_best_first }
 
@@ -244,7 +245,48 @@ data PlanOutcome {
 }
 
 fn PlanOutcome.new(planner: Planner, goals: [Goal]) -> PlanOutcome {
+  spec survey = planner.baseline
+  spec players = survey.seen
+  spec rules = survey.challenge.rules
+  claim any subset: Subset { result.changes == picked(planner.listed, subset) }
+  claim planner.finds_nothing_better(goals, result.shortfall, result.changes.size)
+  claim result.by_tenure.map(band => band.tenure) == Tenure.all
+
+  // The changes can be applied, and a report on the same players would then say the same.
+  claim can_be_combined(result.changes, rules)
+  claim every applied: Rules {
+    if all_turn(result.changes, rules, applied) {
+      result.shortfall == planner.shortfall_under(applied, goals)
+        and lists_unknown_tags(result.unknown_tags, survey.catalog, applied.slots)
+        and result.eligible == count_in_all(players, survey.catalog, applied, :eligible)
+        and result.gained
+          == result.eligible - count_in_all(players, survey.catalog, rules, :eligible)
+        and every band in result.by_tenure {
+          before =
+            count_in_band(players, survey.catalog, rules, :eligible, survey.today, band.tenure)
+          after =
+            count_in_band(players, survey.catalog, applied, :eligible, survey.today, band.tenure)
+          band.eligible == after and band.gained == after - before
+        }
+    }
+  }
+
+  // A plan never costs a band any players.
+  claim result.gained >= 0 and every band in result.by_tenure { band.gained >= 0 }
+
   best = planner.best(goals)
+  prove every applied: Rules {
+    if all_turn(best.plan.changes, rules, applied) {
+      applied.slots == best.plan.rules.slots
+        and counts_eligible(best.eligible, players, survey.catalog, applied, survey.today)
+        and best.shortfall == planner.shortfall_under(applied, goals)
+    }
+  } by {
+    same_changes_count_the_same(survey, best.plan.changes, best.plan.rules, applied)
+  }
+
+  proof no_band_loses_players(survey, best.plan.changes, best.plan.rules)
+
   baseline = planner.baseline.participation
   by_tenure = Tenure.all.map(tenure => {
     eligible = best.eligible[Int(tenure)]
@@ -252,12 +294,12 @@ fn PlanOutcome.new(planner: Planner, goals: [Goal]) -> PlanOutcome {
   })
 
   PlanOutcome {
-    changes: best.changes,
-    shortfall: planner.shortfall(best, goals),
+    changes: best.plan.changes,
+    shortfall: best.shortfall,
     eligible: best.eligible.sum(),
     gained: best.eligible.sum() - baseline.total.eligible,
     by_tenure,
-    unknown_tags: planner.baseline.known_tags.unknown_in(best.rules.slots),
+    unknown_tags: planner.baseline.known_tags.unknown_in(best.plan.rules.slots),
   }
 }
 

@@ -1,4 +1,5 @@
 // Sets of the changes that a designer listed.
+import ./changes { Change }
 import ./combinations { max_changes }
 
 const all_changes = (1 << max_changes) - 1
@@ -12,29 +13,83 @@ fn includes(subset: Subset, position: Size) -> Bool {
   (subset & (1 << position)) != 0
 }
 
-// The earliest comes first.
-pub fn positions_in(subset: Subset, listed: Size) -> List<Size> {
-  require listed <= max_changes
-
-  var positions = List<Size>()
-  for position in 0..listed {
-    if includes(subset, position) { positions.push(position) }
+// The changes whose bits are set, in the order in which they were listed.
+pub spec fn picked(listed: [Change], subset: Subset) -> [Change] {
+  claim result.size <= listed.size
+  claim every change: Change {
+    result.has(change)
+      == any i, each in listed { each == change and i < max_changes and includes(subset, i) }
   }
 
-  positions
+  last = listed.last() else return []
+  earlier = picked(listed[..listed.size - 1], subset)
+  if listed.size <= max_changes and includes(subset, listed.size - 1) {
+    earlier + [last]
+  } else {
+    earlier
+  }
+}
+
+// Returns the subset's changes, and their positions in the list.
+pub fn pick(listed: [Change], subset: Subset) -> (List<Change>, List<Size>) {
+  require listed.size <= max_changes
+  claim result.0 == picked(listed, subset) and result.1.size == result.0.size
+
+  var changes = List<Change>(), positions = List<Size>()
+  for position, change in listed {
+    invariant changes == picked(listed[..position], subset) and positions.size == changes.size
+
+    if not includes(subset, position) { continue }
+    changes.push(change)
+    positions.push(position)
+  }
+
+  (changes, positions)
+}
+
+pub spec fn is_within(smaller: Int, larger: Int) -> Bool { (smaller & ~larger) == 0 }
+
+pub proof fn smaller_sets_pick_fewer(listed: [Change], smaller: Subset, larger: Subset) {
+  require is_within(smaller, larger)
+  claim every change in picked(listed, smaller) { picked(listed, larger).has(change) }
+
+  prove every i in 0..max_changes {
+    if includes(smaller, i) { includes(larger, i) }
+  }
 }
 
 // Whether each subset admits one player, as far as that's known.
 pub type Answers = List<Bool?> where it.size == 1 << max_changes
 
+pub fn no_answers() -> Answers { List.filled<Bool?>(1 << max_changes, none) }
+
+pub spec fn settles(subset: Int, is_admitted: Bool, other: Int) -> Bool {
+  if is_admitted { is_within(subset, other) } else { is_within(other, subset) }
+}
+
 // More changes never shut a player out. So a yes goes for every set that has this one's changes,
 // and a no for every set that has only some of them.
 pub fn record(edit answers: Answers, subset: Subset, is_admitted: Bool) {
+  claim terminates
+  claim answers[subset] == is_admitted
+  claim every other, answer in answers {
+    answer == (old answers)[other]
+      or (answer == is_admitted and settles(subset, is_admitted, other))
+  }
+
   free = if is_admitted { ~subset & all_changes } else { subset }
 
   // This counts down through every choice of the free bits.
   var flipped = free
   loop {
+    invariant 0 <= flipped <= all_changes and is_within(flipped, free)
+    invariant every other, answer in answers {
+      answer == (old answers)[other]
+        or (answer == is_admitted and settles(subset, is_admitted, other))
+    }
+
+    decreases flipped
+
     answers[subset ^ flipped] = is_admitted
     if flipped == 0 { return }
     flipped = (flipped - 1) & free

@@ -73,6 +73,10 @@ pub type Survey {
   claim every i, trial in @trials { trial.is_of(@gains[i].change, @catalog, @challenge.rules) }
   // Each player is counted once, under their own status and in their own band.
   claim @participation.total.players == @seen.size
+  claim every band: Tenure {
+    @participation.by_tenure[Int(band)].players
+      == @seen.count(player => tenure_on(@today, player.joined_on) == band)
+  }
   claim every status: Status {
     @participation.total.with_status(status)
       == count_in_all(@seen, @catalog, @challenge.rules, status)

@@ -26,3 +26,23 @@ proof fn a_match_counts_as_many(survey: Survey, rival: Rules) {
     gain.change.applied_to(rules) returns applied and gain.change.turns(rules, applied)
   }
 }
+
+proof fn no_band_loses_players(survey: Survey, changes: [Change], applied: Rules) {
+  spec rules = survey.challenge.rules
+  spec players = survey.seen
+
+  require all_turn(changes, rules, applied)
+
+  claim count_in_all(players, survey.catalog, rules, :eligible)
+    <= count_in_all(players, survey.catalog, applied, :eligible)
+  claim every band: Tenure {
+    count_in_band(players, survey.catalog, rules, :eligible, survey.today, band)
+      <= count_in_band(players, survey.catalog, applied, :eligible, survey.today, band)
+  }
+
+  prove every player in players {
+    if is_eligible(survey.catalog, rules, player) { is_eligible(survey.catalog, applied, player) }
+  } by {
+    no_set_shuts_anybody_out(survey.catalog, player, changes, rules, applied)
+  }
+}
