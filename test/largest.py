@@ -51,6 +51,18 @@ with running():
     ]
     assert len(timed("POST", "/events/1/comparison", {"changes": changes})["outcomes"]) == 100
 
+    # All 1,024 sets of these go together, and none is enough, so each is a plan that falls short.
+    rules = {"slots": slots, "cost_limit": 5_999_999, "loans": loans[:90]}
+    roomy = f"/events/{call('POST', '/events', {'name': 'Roomy', 'rules': rules})['id']}"
+    new_loans = [{"type": "lend", **loan} for loan in loans[90:]]
+    bands = ["days_0_to_6", "days_7_to_29", "days_30_to_89", "days_90_to_364", "days_365_and_up"]
+    goals = [{"tenure": band, "percent": 100} for band in bands] + [{"percent": 100}]
+    for revision, ten in enumerate([changes[:10], new_loans], 1):
+        plan = timed("POST", f"{roomy}/plan", {"changes": ten, "goals": goals})["plan"]
+        assert (plan["changes"], plan["shortfall"]) == ([], 2 * PLAYERS)
+        saved = timed("POST", f"{roomy}/changes", {"revision": revision, "changes": ten})
+        assert saved["revision"] == revision + 1
+
     assert timed("POST", "/events/2/publish", {"revision": 1})["revision"] == 1
     assert timed("DELETE", "/events/3?revision=1") is None
 
