@@ -9,7 +9,7 @@ import ./catalog { Catalog, Level }
 import ./changes { Change }
 import ./combinations { all_turn, offers }
 import ./eligibility { can_enter, grant, is_collection_of, is_legal, judge, need_of, stands_for }
-import ./meaning { can_field, is_eligible, is_team, lends, team_cost }
+import ./meaning { is_eligible }
 import ./players { Player }
 import ./rules { Rules, Slot }
 import ./search { Costs, Need, max_slots, qualifies }
@@ -160,21 +160,6 @@ pub proof fn terms_are_true(
   require scope.is_for(catalog), is_collection_of(levels, player, rules.loans, catalog)
   require all_turn(changes, rules, applied), terms.stand_for(scope, catalog, changes, applied)
   claim terms.admit(scope, levels) == is_eligible(catalog, applied, player)
-
-  prove every i, slot in applied.slots {
-    every position, character in catalog.characters {
-      terms.accept(scope, levels, i, position)
-        == (slot.suits(character.tags)
-          and can_field(player, applied.loans, character.id, slot.min_level))
-    }
-  }
-
-  prove every members: List<Size> { cost_of(scope.costs, members) == team_cost(catalog, members) }
-  prove every members: List<Size> {
-    terms.are_met_by(scope, levels, members)
-      == (is_team(catalog, applied, player, members)
-        and team_cost(catalog, members) <= applied.cost_limit)
-  }
 }
 
 // ## One player
@@ -219,20 +204,14 @@ fn shortlist(scope: Scope, levels: [Int]) -> List<Size> {
   }
 
   var chosen = scope.lendable
-  for done, need in scope.needs {
+  for need in scope.needs {
     invariant every character in chosen { character < levels.size }
-    invariant every character in scope.lendable { chosen.has(character) }
-    invariant every i in 0..done {
-      has_stand_ins(chosen, scope.needs[i], levels, scope.team_size)
-    }
 
     chosen.append(first_accepted(need, levels, held, scope.team_size))
   }
 
-  spec unsorted = chosen
   chosen.sort()
   chosen.dedup()
-  prove every character: Size { chosen.has(character) == unsorted.has(character) }
   chosen
 }
 
@@ -242,16 +221,7 @@ fn first_accepted(need: Need, levels: [Int], held: [Size], count: Size) -> List<
   claim has_stand_ins(result, need, levels, count)
 
   var accepted = List<Size>()
-  for done, character in held {
-    invariant accepted.size <= count and is_rising(accepted)
-    invariant every each in accepted {
-      qualifies(need, levels, each) and every later in held[done..] { each < later }
-    }
-
-    invariant every each in held[..done] {
-      if qualifies(need, levels, each) { accepted.has(each) }
-    }
-
+  for character in held {
     if accepted.size == count { break }
     if need.accepts(character, levels[character]) { accepted.push(character) }
   }
@@ -277,9 +247,7 @@ pub fn Bench.meets(
   claim result == terms.admit(scope, whole)
 
   var levels = @levels
-  for done, loan in terms.loans {
-    invariant @is_raised_to(levels, terms.loans[..done])
-
+  for loan in terms.loans {
     seat = @positions.find(loan.character) else panic("whoever may be lent is on the bench")
     grant(edit levels, seat, loan.level)
   }

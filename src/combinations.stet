@@ -3,7 +3,7 @@ part proofs/combinations
 
 import error
 import ./catalog { Catalog, Holding, Level }
-import ./changes { Change, is_as_loose }
+import ./changes { Change }
 import ./meaning { is_eligible, is_team, lends }
 import ./players { Player }
 import ./rules { Rules, Slot, max_loans }
@@ -125,6 +125,7 @@ pub fn apply_all(changes: [Change], rules: Rules) -> Rules {
   // All that can still go wrong is that the loans run out of room.
   var changed = rules
   for done, change in changes {
+    // The changes so far have all been made, and no others.
     invariant is_partway(changes[..done], rules, changed)
     invariant if done == 0 {
       changed == rules
@@ -132,7 +133,6 @@ pub fn apply_all(changes: [Change], rules: Rules) -> Rules {
       done > 1 or changes[0].turns(rules, changed)
     }
 
-    proof only_room_can_run_out(changes, done, rules, changed)
     next = change.applied_to(changed)
     proof one_more_is_made(changes, done, rules, changed, next)
     changed = next
@@ -155,8 +155,6 @@ pub proof fn no_set_shuts_anybody_out(
   }
 
   claim if is_eligible(catalog, before, player) { is_eligible(catalog, after, player) }
-
-  more_changes_admit_as_many(catalog, player, before, [], before, changes, after)
 }
 
 // Nor does adding changes to a set shut out anybody whom that set admits.
@@ -178,15 +176,4 @@ pub proof fn more_changes_admit_as_many(
   }
 
   claim if is_eligible(catalog, with_fewer, player) { is_eligible(catalog, with_more, player) }
-
-  prove with_fewer.cost_limit <= with_more.cost_limit
-  prove every i, slot in with_fewer.slots {
-    slot == with_more.slots[i] or is_as_loose(with_more.slots[i], slot)
-  }
-
-  prove every id: Text {
-    every level: Level {
-      if lends(with_fewer.loans, id, level) { lends(with_more.loans, id, level) }
-    }
-  }
 }

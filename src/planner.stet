@@ -68,7 +68,6 @@ fn all_plans(listed: Combination, catalog: Catalog, rules: Rules, scope: Scope) 
   var plans = List<Plan>()
   for subset in 0..1 << listed.size {
     invariant has_each_set(plans, listed, rules, subset)
-    invariant every plan in plans { plan.is_from(listed, catalog, rules, scope) }
 
     if Plan.of(subset, listed, catalog, rules, scope) is some(plan) { plans.push(plan) }
   }

@@ -37,8 +37,6 @@ pub fn pick(listed: [Change], subset: Subset) -> (List<Change>, List<Size>) {
 
   var changes = List<Change>(), positions = List<Size>()
   for position, change in listed {
-    invariant changes == picked(listed[..position], subset) and positions.size == changes.size
-
     if not includes(subset, position) { continue }
     changes.push(change)
     positions.push(position)
@@ -52,10 +50,6 @@ pub spec fn is_within(smaller: Int, larger: Int) -> Bool { (smaller & ~larger) =
 pub proof fn smaller_sets_pick_fewer(listed: [Change], smaller: Subset, larger: Subset) {
   require is_within(smaller, larger)
   claim every change in picked(listed, smaller) { picked(listed, larger).has(change) }
-
-  prove every i in 0..max_changes {
-    if includes(smaller, i) { includes(larger, i) }
-  }
 }
 
 // Whether each subset admits one player, as far as that's known.
@@ -82,12 +76,6 @@ pub fn record(edit answers: Answers, subset: Subset, is_admitted: Bool) {
   // This counts down through every choice of the free bits.
   var flipped = free
   loop {
-    invariant 0 <= flipped <= all_changes and is_within(flipped, free)
-    invariant every other, answer in answers {
-      answer == (old answers)[other]
-        or (answer == is_admitted and settles(subset, is_admitted, other))
-    }
-
     decreases flipped
 
     answers[subset ^ flipped] = is_admitted

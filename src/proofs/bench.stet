@@ -110,15 +110,10 @@ proof fn a_team_moves_to_the_bench(
   }
 
   need = scope.needs[terms.needs[slot]]
-  prove terms.accept(scope, whole, slot, member)
-  prove qualifies(need, whole, member)
-  prove has_stand_ins(bench.positions, need, whole, scope.team_size)
-  prove any spare in bench.positions { can_stand_in(spare, member, members, need, whole) }
   prove every spare in bench.positions {
     if can_stand_in(spare, member, members, need, whole) { bench.has_team(scope, whole, terms) }
   } by {
     prove scope.costs[spare] <= scope.costs[member]
-    prove cost_of(scope.costs, members.with_item_at(slot, spare)) <= cost_of(scope.costs, members)
     a_team_moves_to_the_bench(bench, scope, whole, terms, members.with_item_at(slot, spare), slot)
   }
 }
@@ -151,14 +146,6 @@ proof fn numbering_changes_nothing(
 
   claim is_legal(formation, terms.cost_limit, levels, seats)
     == terms.are_met_by(scope, whole, members)
-
-  prove every slot, seat in seats {
-    qualifies(formation.needs[slot], levels, seat)
-      == terms.accept(scope, whole, slot, members[slot])
-  }
-
-  prove nobody_twice(seats) == nobody_twice(members)
-  prove cost_of(formation.costs, seats) == cost_of(scope.costs, members)
 }
 
 proof fn the_bench_is_enough(

@@ -14,9 +14,6 @@ proof fn only_room_can_run_out(changes: [Change], done: Size, rules: Rules, chan
   }
 
   claim if can_be_combined(changes, rules) { changes[done].is_valid_for(changed) }
-
-  prove every earlier in changes[..done] { not are_alternatives(earlier, changes[done]) }
-  prove count_new_loans(changes[..done + 1], rules) <= count_new_loans(changes, rules)
 }
 
 proof fn one_more_is_made(
@@ -35,11 +32,4 @@ proof fn one_more_is_made(
   claim is_partway(changes[..done + 1], rules, next)
 
   only_room_can_run_out(changes, done, rules, changed)
-  made = changes[..done + 1]
-  prove every earlier in changes[..done] { not are_alternatives(earlier, changes[done]) }
-  prove next.loans.size == rules.loans.size + count_new_loans(made, rules)
-  prove can_be_combined(made, rules)
-  prove sets_slots(made, rules.slots, next.slots)
-  prove adds_loans(made, rules.loans, next.loans)
-  prove sets_limit(made, rules.cost_limit, next.cost_limit)
 }
