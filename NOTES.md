@@ -1,7 +1,11 @@
 # Notes
 
 ## Open questions
-None.
+The level cap's ticket doesn't mention loans. Does the game treat them as we do here?
+- **A loan above the cap counts for nothing.** Taking the higher of two levels would lift a player's own
+  copy, or an earlier loan, over the cap. That would shut players out, which SPEC.md and rule 4 forbid.
+- **A loan doesn't help a player who owns that character above the cap.** As the owner settled, they
+  have one copy, at the higher level. If the game lets them field the lent one, we count too few.
 
 ## Rules that must always hold
 1. One character fills only one slot, even when it qualifies for several.
@@ -23,6 +27,9 @@ None.
 14. A plan with any changes can be applied to the draft that it was made for. The report then gives
     exactly the plan's numbers, if the players and characters are the same.
 15. Changes that are applied together are saved as one new revision, or none is saved.
+16. No sample team has a member above the event's cap.
+17. A cap only matters to characters and loans that are above it. An event with no cap turns no level
+    away for being too high.
 
 ## Other rules
 - One deployment serves one game. Live operations staff use the `designer` role.
@@ -30,9 +37,14 @@ None.
 - A join date is from 1970 to tomorrow in UTC. Tomorrow's counts in the first band.
 - An upload of a player may only name characters in the catalog, each once.
 - A character's cost and tags can be replaced, but a character is never removed.
-- Lending a character that the event already lends keeps the higher level.
+- Lending a character that the event already lends keeps the higher level, unless only the lower is
+  within the cap.
+- A loan above the cap is accepted, in a draft or as a change, and takes up one of the 100. It admits
+  nobody, and leaves a player's own copy as it is.
+- A replacement is refused for its body first, then a missing event, `published`, `stale_revision`,
+  `impossible_slot`, and last its loans.
 - A change that an event's rules can't take is refused by a comparison too, and is never suggested.
-  So an event with 100 loans is only offered higher levels of those, and loosenings.
+  So an event with 100 loans is only offered new levels of those, and loosenings.
 - Suggestions try lending each character, at the highest level asked by a slot that it suits. They
   also try dropping one demand from one slot: one tag of `all_of`, all of `any_of`, or the level. Last,
   they try opening each slot to no tags and level 1, which counts as a loosening for `per_kind`. Of
@@ -66,10 +78,11 @@ None.
   gives a partial count.
 
 The owner has settled these:
-- A character has one cost at every level. A level only matters to a slot that asks for a minimum.
+- A character has one cost at every level. A level only matters to a slot that asks for a minimum, and
+  to the event's cap.
 - Tenure is counted today, in UTC, and not on the event's day.
 - A player who owns a lent character has one copy, at the higher of the two levels. It still fills
-  only one slot.
+  only one slot. (For a loan above the cap, see the open questions.)
 - A lent character counts toward the cost limit, but nobody has to use it.
 - A team that costs exactly the limit is legal.
 - Publishing freezes only the event's name and rules, and not the characters' costs and tags.
