@@ -22,6 +22,10 @@ pub type Tags = List<Tag> where it.size <= 16
 pub type Cost = Int where 0 <= it <= max_cost
 pub type Level = Int where 1 <= it <= 1_000_000
 
+pub fn is_within_cap(level: Int, max_level: Level?) -> Bool {
+  level <= (max_level else return true)
+}
+
 pub data Character is Json, Row { id: GameId, cost: Cost, tags: Tags }
 
 // A character at a level, which a player owns or an event lends.

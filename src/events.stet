@@ -8,7 +8,7 @@ import server/owned
 import server/row
 import server/verbs { Verbs }
 import ./access { Designer }
-import ./catalog { Tag }
+import ./catalog { Tag, is_within_cap }
 import ./changes { Change }
 import ./characters { load_catalog }
 import ./combinations { Combination, all_turn, apply_all }
@@ -50,11 +50,20 @@ data NewEvent is Json { name: Name, rules: Rules }
 data Saved is Json, Row { id: Int, revision: Int }
 
 fn add_event(designer: Designer, edit tx: Tx, new: NewEvent) -> Created<Saved> {
+  validate_slots(new.rules)
   validate_loans(edit tx, new.rules)
   Created(row.required(tx.execute_one<Saved>("""
     insert into {access.all_events(designer)} (name, rules)
     values ({new.name}, {json.AsText(new.rules)}) returning *
     """)))
+}
+
+fn validate_slots(rules: Rules) {
+  for i, slot in rules.slots {
+    if not is_within_cap(slot.min_level, rules.max_level) {
+      fail error.bad_request("slot {i} asks for a level above max_level", code: "impossible_slot")
+    }
+  }
 }
 
 fn validate_loans(edit tx: Tx, rules: Rules) {
@@ -84,6 +93,7 @@ fn find_seen_draft(designer: Designer, edit tx: Tx, id: Int, revision: Int) -> E
 }
 
 fn revise(designer: Designer, edit tx: Tx, draft: Event, name: Str, rules: Rules) -> Saved {
+  validate_slots(rules)
   validate_loans(edit tx, rules)
   revised = Event { ..copy draft, revision: draft.revision + 1, name, rules: json.AsText(rules) }
   tx.save(access.all_events(designer), draft, revised)

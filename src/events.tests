@@ -9,15 +9,15 @@ import ./search { max_slots }
 import ./scenes {
   add_account, admin, allow_jumpers, apply, apply_together, healer_at, lend_dryad, lend_yeti,
   raise_to, refusal, set_up_grove, lend_owl, post_event, set_up_game, set_up_players, set_up_pond,
-  set_up_weekend, supply_characters, test_keys, weekend_rules, with_server,
+  set_up_weekend, supply_characters, test_keys, weekend_rules, with_server, cup_rules,
+  replace_rules, set_up_cup,
 }
 
 with scenarios
 with Keys, keys.KeyChecks = test_keys()
 
 fn set_limit(client: TestClient, revision: Int, cost_limit: Int) -> Reply {
-  new_rules = weekend_rules(cost_limit)
-  client.put("/events/1", "\{\"revision\":{revision},\"name\":\"Edited\",\"rules\":{new_rules}}")
+  replace_rules(client, revision, weekend_rules(cost_limit))
 }
 
 fn publish(client: TestClient, revision: Int) -> Reply {
@@ -237,6 +237,54 @@ test "rules that make no sense are refused" {
     ]
 
     for bad in bad_rules { expect post_event(admin(), bad).status() == 400 }
+  })
+}
+
+test "a cap is shown only if there is one, and only a replacement alters or removes it" {
+  with_server(() => {
+    (_, ann) = set_up_cup()
+    expect apply_together(ann, 1, [healer_at(1), lend_owl, raise_to(7)]).status() == 200
+    expect ann.get("/events/1").int_at("rules.max_level") == 10
+    expect replace_rules(ann, 2, cup_rules("1000000")).status() == 200
+    expect ann.get("/events").int_at("items.0.rules.max_level") == 1_000_000
+
+    no_cap = if each(true, false) { cup_rules("null") } else { cup_rules(none) }
+    expect replace_rules(ann, 3, no_cap).status() == 200 and post_event(ann, no_cap).status() == 201
+    for path in ["/events", "/events/1"] { expect not ann.get(path).contains("max_level") }
+  })
+}
+
+test "a cap has to be a level, and no lower than any slot's" {
+  with_server(() => {
+    (_, ann) = set_up_cup()
+    saved = ann.get("/events").body
+    for bad in ["0", "-1", "1000001", "2.5", "10.5", `"10"`, "true", "[]"] {
+      expect post_event(ann, cup_rules(bad)).status() == 400
+      expect replace_rules(ann, 1, cup_rules(bad)).status() == 400
+    }
+
+    expect refusal(post_event(ann, cup_rules("4"))) == "400 impossible_slot"
+    expect refusal(replace_rules(ann, 1, cup_rules("4"))) == "400 impossible_slot"
+    expect refusal(replace_rules(ann, 2, cup_rules("4"))) == "409 stale_revision"
+    expect ann.get("/events").body == saved
+
+    expect replace_rules(ann, 1, cup_rules("5")).int_at("revision") == 2
+    expect post_event(ann, `{"slots":[{}],"cost_limit":6,"max_level":1}`).status() == 201
+  })
+}
+
+test "an event that was saved before there were caps has none" {
+  with_server(() => {
+    saved = `{"slots":[{"all_of":[],"any_of":[],"min_level":30}],"cost_limit":6,"loans":[]}`
+    (_, ann) = set_up_cup()
+    with db.Pool = db.new_pool(), db.Db = test_db.of_scene() {
+      expect db.execute(
+        db.unchecked("insert into event (name, rules) values ('Old', {saved}::text::jsonb)")
+      ) == 1
+    }
+
+    expect ann.get("/events/2").json_at("rules") == saved
+    expect ann.get("/events/2/players/ada").int_at("team.0.level") == 30
   })
 }
 

@@ -20,7 +20,8 @@ pub type Slots = List<Slot> where 1 <= it.size <= max_slots
 pub type CostLimit = Int where 0 <= it < above_any_team
 pub type Loans = List<Holding> where it.size <= max_loans
 
-pub data Rules { slots: Slots, cost_limit: CostLimit, loans: Loans = [] }
+// `max_level` is the cap. A character above it can't fill any slot.
+pub data Rules { slots: Slots, cost_limit: CostLimit, max_level: Level? = none, loans: Loans = [] }
 pub Rules is Json { is_saved = true }
 
 pub fn Rules.is_lending(self, id: Str) -> Bool { @loans.any(loan => loan.character == id) }

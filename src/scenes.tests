@@ -177,3 +177,35 @@ pub fn apply_together(designer: TestClient, revision: Int, changes: [Text]) -> R
 
 pub const lend_dryad: Str = `{"type":"lend","character":"dryad","level":5}`
 pub const lend_yeti: Str = `{"type":"lend","character":"yeti","level":5}`
+
+// A healer and a flier of level 5, at a cost of 6. `max_level` is JSON, or none to leave it out.
+pub fn cup_rules(max_level: Str?) -> Text {
+  slots = `[{"all_of":["healer"]},{"all_of":["flier"],"min_level":5}]`
+  cap = max_level else return "\{\"slots\":{slots},\"cost_limit\":6}"
+  "\{\"slots\":{slots},\"cost_limit\":6,\"max_level\":{cap}}"
+}
+
+// Drafts the rookie cup as event 1, with a cap of 10. Returns the game server and the designer.
+pub fn set_up_cup() -> (TestClient, TestClient) {
+  (game, ann) = (add_account("game", :game_server), add_account("ann", :designer))
+  supply_characters(game, [
+    `{"id":"sprite","cost":2,"tags":["healer"]}`,
+    `{"id":"dryad","cost":4,"tags":["healer"]}`,
+    `{"id":"owl","cost":3,"tags":["flier"]}`,
+  ])
+
+  players = [
+    player("ada", "sprite@30 dryad@10 owl@10", "2026-01-25"),
+    player("bea", "sprite@11 owl@8", "2026-01-25"),
+    player("cy", "sprite@10 owl@5", "2027-02-27"),
+    player("di", "sprite@3", "2027-02-27"),
+  ]
+
+  expect supply(game, players).status() == 200
+  expect post_event(ann, cup_rules("10")).status() == 201
+  (game, ann)
+}
+
+pub fn replace_rules(designer: TestClient, revision: Int, rules: Str) -> Reply {
+  designer.put("/events/1", "\{\"revision\":{revision},\"name\":\"Edited\",\"rules\":{rules}}")
+}
