@@ -5,7 +5,7 @@
 // loosened, and the characters that may be lent. Its size doesn't depend on the catalog's.
 part proofs/bench
 
-import ./catalog { Catalog, Level }
+import ./catalog { Catalog, Level, is_within_cap }
 import ./changes { Change }
 import ./combinations { all_turn, offers }
 import ./eligibility { can_enter, grant, is_collection_of, is_legal, judge, need_of, stands_for }
@@ -25,9 +25,12 @@ pub data Scope {
   needs: List<Need>,
   lendable: List<Size>,
   team_size: Size,
+  max_level: Level?,
 }
   where team_size <= max_slots
-    and (every need in needs { need.suits.size == costs.size })
+    and (every need in needs {
+      need.suits.size == costs.size and need.max_level == max_level
+    })
     and every character in lendable { character < costs.size }
 
 pub fn Scope.new(catalog: Catalog, rules: Rules, listed: [Change]) -> Scope {
@@ -45,10 +48,11 @@ pub fn Scope.new(catalog: Catalog, rules: Rules, listed: [Change]) -> Scope {
 
   Scope {
     costs: catalog.characters.map(character => character.cost),
-    needs: slots.map(slot => need_of(catalog, slot)),
+    needs: slots.map(slot => need_of(catalog, slot, rules.max_level)),
     slots,
     lendable,
     team_size: rules.slots.size,
+    max_level: rules.max_level,
   }
 }
 
@@ -56,15 +60,17 @@ pub spec fn Scope.is_for(self, catalog: Catalog) -> Bool {
   @costs.size == catalog.characters.size
     and @needs.size == @slots.size
     and (every position, character in catalog.characters { @costs[position] == character.cost })
-    and every i, slot in @slots { stands_for(@needs[i], slot, catalog) }
+    and every i, slot in @slots { stands_for(@needs[i], slot, @max_level, catalog) }
 }
 
 pub spec fn Scope.covers(self, catalog: Catalog, rules: Rules, changes: [Change]) -> Bool {
-  @team_size == rules.slots.size and every position, character in catalog.characters {
-    every change in changes {
-      if change is :lend(loan) and loan.character == character.id { @lendable.has(position) }
+  @team_size == rules.slots.size
+    and @max_level == rules.max_level
+    and every position, character in catalog.characters {
+      every change in changes {
+        if change is :lend(loan) and loan.character == character.id { @lendable.has(position) }
+      }
     }
-  }
 }
 
 data Loan { character: Size, level: Level }
@@ -73,19 +79,21 @@ spec fn grants(loans: [Loan], character: Int, level: Int) -> Bool {
   any loan in loans { loan.character == character and loan.level >= level }
 }
 
-// One plan's rules. `needs` has each slot's position in the Scope, and `loans` only the plan's own.
+// One plan's rules. `needs` has each slot's position in the Scope, and `loans` only the plan's own
+// that are within the cap.
 pub data Terms { needs: List<Size>, loans: List<Loan>, cost_limit: Int }
 
 // `applied` is the rules that the changes would give.
 pub fn Terms.new(scope: Scope, catalog: Catalog, changes: [Change], applied: Rules) -> Terms {
-  proved require scope.is_for(catalog)
+  proved require scope.is_for(catalog), scope.max_level == applied.max_level
   claim result.stand_for(scope, catalog, changes, applied)
 
   var loans = List<Loan>()
   for done, change in changes {
-    invariant are_loans_of(loans, catalog, changes[..done])
+    invariant are_loans_of(loans, catalog, changes[..done], scope.max_level)
 
     :lend(loan) = change else continue
+    if not is_within_cap(loan.level, scope.max_level) { continue }
     loans.push(Loan { character: catalog.position(loan.character), level: loan.level })
   }
 
@@ -102,19 +110,21 @@ pub spec fn Terms.stand_for(
   applied: Rules,
 ) -> Bool {
   @cost_limit == applied.cost_limit
-    and are_loans_of(@loans, catalog, changes)
+    and scope.max_level == applied.max_level
+    and are_loans_of(@loans, catalog, changes, scope.max_level)
     and @needs.size == applied.slots.size
     and every i, need in @needs {
       need < scope.slots.size and scope.slots[need] == applied.slots[i]
     }
 }
 
-spec fn are_loans_of(loans: [Loan], catalog: Catalog, changes: [Change]) -> Bool {
-  every position, character in catalog.characters {
-    every level: Level {
-      grants(loans, position, level) == offers(changes, character.id, level)
+spec fn are_loans_of(loans: [Loan], catalog: Catalog, changes: [Change], cap: Level?) -> Bool {
+  (every loan in loans { is_within_cap(loan.level, cap) })
+    and every position, character in catalog.characters {
+      every level: Level {
+        grants(loans, position, level) == offers(changes, cap, character.id, level)
+      }
     }
-  }
 }
 
 spec fn Terms.accept(self, scope: Scope, levels: [Int], slot: Int, character: Int) -> Bool {
@@ -124,6 +134,7 @@ spec fn Terms.accept(self, scope: Scope, levels: [Int], slot: Int, character: In
     and character < need.suits.size
     and need.suits[character]
     and (levels[character] >= need.min_level or grants(@loans, character, need.min_level))
+    and is_within_cap(levels[character], need.max_level)
 }
 
 spec fn Terms.are_met_by(self, scope: Scope, levels: [Int], members: [Size]) -> Bool {
@@ -141,6 +152,7 @@ pub spec fn Terms.admit(self, scope: Scope, levels: [Int]) -> Bool {
 pub spec fn Terms.are_within(self, scope: Scope) -> Bool {
   @needs.size == scope.team_size
     and (every need in @needs { need < scope.needs.size })
+    and (every loan in @loans { is_within_cap(loan.level, scope.max_level) })
     and every character in 0..scope.costs.size {
       if grants(@loans, character, 1) { scope.lendable.has(character) }
     }
@@ -157,7 +169,7 @@ pub proof fn terms_are_true(
   changes: [Change],
   applied: Rules,
 ) {
-  require scope.is_for(catalog), is_collection_of(levels, player, rules.loans, catalog)
+  require scope.is_for(catalog), is_collection_of(levels, player, rules, catalog)
   require all_turn(changes, rules, applied), terms.stand_for(scope, catalog, changes, applied)
   claim terms.admit(scope, levels) == is_eligible(catalog, applied, player)
 }
@@ -233,7 +245,11 @@ fn first_accepted(need: Need, levels: [Int], held: [Size], count: Size) -> List<
 fn narrowed(need: Need, positions: [Size]) -> Need {
   claim is_narrowed(result, need, positions)
 
-  Need { suits: positions.map(position => need.suits[position]), min_level: need.min_level }
+  Need {
+    suits: positions.map(position => need.suits[position]),
+    min_level: need.min_level,
+    max_level: need.max_level,
+  }
 }
 
 // The answer is the one for the `whole` collection that the bench was chosen from.

@@ -1,8 +1,8 @@
 // The three ways in which a designer can open an event to more players.
 import error
 import json { Json }
-import ./catalog { Catalog, Character, Holding, Level, Tag }
-import ./meaning { is_eligible, is_team, lends }
+import ./catalog { Catalog, Character, Holding, Level, Tag, is_within_cap }
+import ./meaning { has_loan_of, is_eligible, is_team, lends }
 import ./players { Player }
 import ./rules { Rules, Slot, max_loans }
 import ./search { above_any_team }
@@ -40,7 +40,7 @@ pub fn is_as_loose(after: Slot, before: Slot) -> Bool {
 
 pub spec fn Change.is_valid_for(self, rules: Rules) -> Bool {
   match self {
-    :lend(loan) => rules.loans.size < max_loans or lends(rules.loans, loan.character, 1)
+    :lend(loan) => rules.loans.size < max_loans or has_loan_of(rules.loans, loan.character)
     :loosen(Loosening { slot, to }) =>
       slot < rules.slots.size and is_as_loose(to, rules.slots[slot])
     :raise_cost_limit(raise) => raise.to >= rules.cost_limit
@@ -83,31 +83,36 @@ pub fn Change.validate_in(self, catalog: Catalog, rules: Rules) {
 }
 
 // `after` lends all that `before` does, and the loan, and nothing else.
-pub spec fn adds_loan(before: [Holding], after: [Holding], loan: Holding) -> Bool {
+pub spec fn adds_loan(before: [Holding], after: [Holding], loan: Holding, cap: Level?) -> Bool {
   every id: Text {
-    every level: Level {
-      lends(after, id, level)
-        == (lends(before, id, level) or (id == loan.character and level <= loan.level))
-    }
+    has_loan_of(after, id) == (has_loan_of(before, id) or id == loan.character)
+      and every level: Level {
+        lends(after, cap, id, level)
+          == (lends(before, cap, id, level) or (id == loan.character and level <= loan.level))
+      }
   }
 }
 
 // The two differ by this change alone.
 pub spec fn Change.turns(self, before: Rules, after: Rules) -> Bool {
   cost_limit = if self is :raise_cost_limit(raise) { raise.to } else { before.cost_limit }
-  @is_valid_for(before) and after.cost_limit == cost_limit and match self {
-    :lend(loan) => after.slots == before.slots and adds_loan(before.loans, after.loans, loan)
-    :loosen(Loosening { slot, to }) =>
-      after.slots == before.slots.with_item_at(slot, to) and after.loans == before.loans
-    :raise_cost_limit(_) => after.slots == before.slots and after.loans == before.loans
-  }
+  cap = before.max_level
+  @is_valid_for(before)
+    and after.cost_limit == cost_limit
+    and after.max_level == cap
+    and match self {
+      :lend(loan) => after.slots == before.slots and adds_loan(before.loans, after.loans, loan, cap)
+      :loosen(Loosening { slot, to }) =>
+        after.slots == before.slots.with_item_at(slot, to) and after.loans == before.loans
+      :raise_cost_limit(_) => after.slots == before.slots and after.loans == before.loans
+    }
 }
 
 pub fn Change.applied_to(self, rules: Rules) -> Rules {
   claim never panics
   claim succeeds == @is_valid_for(rules)
   claim if succeeds { @turns(rules, result) }
-  spec is_new_loan = self is :lend(loan) and not lends(rules.loans, loan.character, 1)
+  spec is_new_loan = self is :lend(loan) and not has_loan_of(rules.loans, loan.character)
   claim if succeeds { result.loans.size == rules.loans.size + Int(is_new_loan) }
 
   @validate(rules)
@@ -115,13 +120,20 @@ pub fn Change.applied_to(self, rules: Rules) -> Rules {
   match self {
     :loosen(loosening) => changed.slots[loosening.slot] = loosening.to
     :lend(loan) => match rules.loans.find_where(each => each.character == loan.character) {
-      some(i) => changed.loans[i].level = max(rules.loans[i].level, loan.level)
+      some(i) =>
+        changed.loans[i].level = better_loan(rules.loans[i].level, loan.level, rules.max_level)
       none => changed.loans.push(loan)
     }
     :raise_cost_limit(raise) => changed.cost_limit = raise.to
   }
 
   changed
+}
+
+// Raising a loan over the cap would take it from the players who rely on it.
+fn better_loan(one: Level, other: Level, cap: Level?) -> Level {
+  (lower, higher) = (min(one, other), max(one, other))
+  if is_within_cap(lower, cap) and not is_within_cap(higher, cap) { lower } else { higher }
 }
 
 // Whatever a designer applies, each player keeps every team that they had. This is why a comparison

@@ -26,3 +26,12 @@ test "lending a character again keeps the higher level, even when there's no roo
     ..,
   }
 }
+
+test "of two loans of a character, one within the cap is kept before a higher one" {
+  for (first, second, kept) in [(5, 10, 10), (10, 11, 10), (11, 5, 5), (11, 12, 12), (12, 11, 12)] {
+    loans: List<Holding> = [Holding { character: "owl", level: first }]
+    capped = Rules { slots: [Slot {}], cost_limit: 1, max_level: 10, loans }
+    expect Change.lend(Holding { character: "owl", level: second }).applied_to(capped).loans
+      == [Holding { character: "owl", level: kept }]
+  }
+}

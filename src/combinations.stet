@@ -4,7 +4,7 @@ part proofs/combinations
 import error
 import ./catalog { Catalog, Holding, Level }
 import ./changes { Change }
-import ./meaning { is_eligible, is_team, lends }
+import ./meaning { has_loan_of, is_above, is_eligible, is_team, lends }
 import ./players { Player }
 import ./rules { Rules, Slot, max_loans }
 
@@ -29,7 +29,7 @@ spec fn are_independent(changes: [Change]) -> Bool {
 }
 
 spec fn count_new_loans(changes: [Change], rules: Rules) -> Int {
-  changes.count(change => change is :lend(loan) and not lends(rules.loans, loan.character, 1))
+  changes.count(change => change is :lend(loan) and not has_loan_of(rules.loans, loan.character))
 }
 
 pub spec fn can_be_combined(changes: [Change], rules: Rules) -> Bool {
@@ -42,8 +42,9 @@ pub spec fn can_be_combined(changes: [Change], rules: Rules) -> Bool {
 pub spec fn all_turn(changes: [Change], before: Rules, after: Rules) -> Bool {
   can_be_combined(changes, before)
     and sets_slots(changes, before.slots, after.slots)
-    and adds_loans(changes, before.loans, after.loans)
+    and adds_loans(changes, before.loans, after.loans, before.max_level)
     and sets_limit(changes, before.cost_limit, after.cost_limit)
+    and after.max_level == before.max_level
 }
 
 spec fn sets_slots(changes: [Change], before: [Slot], after: [Slot]) -> Bool {
@@ -56,17 +57,22 @@ spec fn sets_slots(changes: [Change], before: [Slot], after: [Slot]) -> Bool {
   }
 }
 
-pub spec fn offers(changes: [Change], id: Str, level: Int) -> Bool {
+pub spec fn offers(changes: [Change], cap: Level?, id: Str, level: Int) -> Bool {
   any change in changes {
-    change is :lend(loan) and loan.character == id and loan.level >= level
+    change is :lend(loan)
+      and loan.character == id
+      and loan.level >= level
+      and not is_above(loan.level, cap)
   }
 }
 
-spec fn adds_loans(changes: [Change], before: [Holding], after: [Holding]) -> Bool {
+spec fn adds_loans(changes: [Change], before: [Holding], after: [Holding], cap: Level?) -> Bool {
   every id: Text {
-    every level: Level {
-      lends(after, id, level) == (lends(before, id, level) or offers(changes, id, level))
-    }
+    has_loan_of(after, id) == (has_loan_of(before, id) or offers(changes, none, id, 1))
+      and every level: Level {
+        lends(after, cap, id, level)
+          == (lends(before, cap, id, level) or offers(changes, cap, id, level))
+      }
   }
 }
 

@@ -1,9 +1,9 @@
 // Decides whether one player can enter an event.
 part proofs/eligibility
 
-import ./catalog { Catalog, Holding, Level }
+import ./catalog { Catalog, Holding, Level, is_within_cap }
 import ./meaning {
-  Status, can_field, is_eligible, is_lowest_cost, is_team, lends, status_of, team_cost,
+  Status, holds, is_eligible, is_lowest_cost, is_team, lends, status_of, team_cost,
 }
 import ./players { Player }
 import ./rules { Rules, Slot }
@@ -20,13 +20,15 @@ pub fn Challenge.new(catalog: Catalog, rules: Rules) -> Challenge {
 
   formation = Formation {
     costs: catalog.characters.map(character => character.cost),
-    needs: rules.slots.map(slot => need_of(catalog, slot)),
+    needs: rules.slots.map(slot => need_of(catalog, slot, rules.max_level)),
   }
 
   var lent = List.filled(catalog.characters.size, 0)
   for done, loan in rules.loans {
-    invariant is_lent_by(lent, rules.loans[..done], catalog)
+    invariant is_lent_by(lent, rules.loans[..done], rules.max_level, catalog)
 
+    // It would lift a player's own copy over the cap, and so shut them out.
+    if not is_within_cap(loan.level, rules.max_level) { continue }
     grant(edit lent, catalog.position(loan.character), loan.level)
   }
 
@@ -34,9 +36,9 @@ pub fn Challenge.new(catalog: Catalog, rules: Rules) -> Challenge {
 }
 
 pub spec fn Challenge.is_for(self, catalog: Catalog) -> Bool {
-  is_formation_of(@formation, @rules.slots, catalog)
+  is_formation_of(@formation, @rules.slots, @rules.max_level, catalog)
     and @cost_limit == @rules.cost_limit
-    and is_lent_by(@lent, @rules.loans, catalog)
+    and is_lent_by(@lent, @rules.loans, @rules.max_level, catalog)
 }
 
 spec fn has_level_for_each(levels: [Int], catalog: Catalog) -> Bool {
@@ -44,36 +46,42 @@ spec fn has_level_for_each(levels: [Int], catalog: Catalog) -> Bool {
     and every level in levels { level == 0 or Level.of(level) is not none }
 }
 
-spec fn is_lent_by(levels: [Int], loans: [Holding], catalog: Catalog) -> Bool {
+spec fn is_lent_by(levels: [Int], loans: [Holding], cap: Level?, catalog: Catalog) -> Bool {
   has_level_for_each(levels, catalog) and every position, character in catalog.characters {
     every level: Level {
-      (levels[position] >= level) == lends(loans, character.id, level)
+      (levels[position] >= level) == lends(loans, cap, character.id, level)
     }
   }
 }
 
-pub spec fn is_formation_of(formation: Formation, slots: [Slot], catalog: Catalog) -> Bool {
+pub spec fn is_formation_of(
+  formation: Formation,
+  slots: [Slot],
+  cap: Level?,
+  catalog: Catalog,
+) -> Bool {
   formation.costs.size == catalog.characters.size
     and formation.needs.size == slots.size
     and (every position, character in catalog.characters {
       formation.costs[position] == character.cost
     })
-    and every i, slot in slots { stands_for(formation.needs[i], slot, catalog) }
+    and every i, slot in slots { stands_for(formation.needs[i], slot, cap, catalog) }
 }
 
-pub spec fn stands_for(need: Need, slot: Slot, catalog: Catalog) -> Bool {
+pub spec fn stands_for(need: Need, slot: Slot, cap: Level?, catalog: Catalog) -> Bool {
   need.min_level == slot.min_level
+    and need.max_level == cap
     and need.suits.size == catalog.characters.size
     and every position, character in catalog.characters {
       need.suits[position] == slot.suits(character.tags)
     }
 }
 
-pub fn need_of(catalog: Catalog, slot: Slot) -> Need {
-  claim stands_for(result, slot, catalog)
+pub fn need_of(catalog: Catalog, slot: Slot, cap: Level?) -> Need {
+  claim stands_for(result, slot, cap, catalog)
 
   suits = catalog.characters.map(character => slot.suits(character.tags))
-  Need { suits, min_level: slot.min_level }
+  Need { suits, min_level: slot.min_level, max_level: cap }
 }
 
 // Someone who already has the character keeps one copy, at the higher level.
@@ -92,7 +100,7 @@ pub fn grant(edit levels: List<Int>, character: Size, level: Level) {
 // Returns what a player can choose from, which is the characters that they own and the loans.
 pub fn Challenge.collection(self, catalog: Catalog, player: Player) -> List<Int> {
   proved require @is_for(catalog)
-  claim is_collection_of(result, player, @rules.loans, catalog)
+  claim is_collection_of(result, player, @rules, catalog)
 
   var levels = @lent
   for i, id in player.characters { grant(edit levels, catalog.position(id), player.levels[i]) }
@@ -103,12 +111,12 @@ pub fn Challenge.collection(self, catalog: Catalog, player: Player) -> List<Int>
 pub spec fn is_collection_of(
   levels: [Int],
   player: Player,
-  loans: [Holding],
+  rules: Rules,
   catalog: Catalog,
 ) -> Bool {
   has_level_for_each(levels, catalog) and every position, character in catalog.characters {
     every level: Level {
-      (levels[position] >= level) == can_field(player, loans, character.id, level)
+      (levels[position] >= level) == holds(player, rules, character.id, level)
     }
   }
 }
@@ -163,8 +171,7 @@ pub proof fn verdict_is_true(
   levels: [Int],
   verdict: Verdict,
 ) {
-  require challenge.is_for(catalog),
-    is_collection_of(levels, player, challenge.rules.loans, catalog)
+  require challenge.is_for(catalog), is_collection_of(levels, player, challenge.rules, catalog)
 
   spec rules = challenge.rules
 

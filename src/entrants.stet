@@ -6,11 +6,11 @@ import server/http { SignedIn }
 import server/owned
 import server/verbs { Verbs }
 import ./access
-import ./catalog { Catalog, Character, GameId, Holding, Level }
+import ./catalog { Catalog, Character, GameId, Level }
 import ./characters { load_catalog }
 import ./eligibility { Challenge, judge, verdict_is_true }
 import ./events { Event }
-import ./meaning { Status, can_field, is_lowest_cost, is_team, lends, owns, status_of }
+import ./meaning { Status, holds, is_lowest_cost, is_team, lends, owns, status_of }
 import ./players { Player }
 import ./rules { Rules }
 
@@ -25,12 +25,12 @@ pub fn add_routes(edit router: http.Router<Text>) {
 data Member { character: Text, level: Level, cost: Int, is_lent: Bool }
 
 // The member is this character, at the highest level at which it's owned or lent.
-spec fn Member.shows(self, character: Character, player: Player, loans: [Holding]) -> Bool {
+spec fn Member.shows(self, character: Character, player: Player, rules: Rules) -> Bool {
   @character == character.id
     and @cost == character.cost
     and @is_lent == not owns(player, character.id, @level)
     and every level: Level {
-      (@level >= level) == can_field(player, loans, character.id, level)
+      (@level >= level) == holds(player, rules, character.id, level)
     }
 }
 
@@ -61,9 +61,7 @@ spec fn shows_team(
 ) -> Bool {
   is_team(catalog, rules, player, members)
     and team.size == members.size
-    and every i, member in team {
-      member.shows(catalog.characters[members[i]], player, rules.loans)
-    }
+    and every i, member in team { member.shows(catalog.characters[members[i]], player, rules) }
 }
 
 fn Entrant.new(catalog: Catalog, challenge: Challenge, player: Player) -> Entrant {
@@ -88,7 +86,7 @@ fn Entrant.new(catalog: Catalog, challenge: Challenge, player: Player) -> Entran
       and team.all_distinct(member => member.character)
       and every member in team {
         if member.is_lent {
-          lends(rules.loans, member.character, member.level)
+          lends(rules.loans, rules.max_level, member.character, member.level)
         } else {
           owns(player, member.character, member.level)
         }

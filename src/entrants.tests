@@ -1,6 +1,9 @@
 import keys
 import server/scenarios { TestClient }
-import ./scenes { admin, post_event, set_up_players, set_up_weekend, test_keys, with_server }
+import ./scenes {
+  admin, apply, cup_rules, lend_owl, post_event, raise_to, replace_rules, set_up_cup,
+  set_up_players, set_up_weekend, test_keys, with_server,
+}
 
 with scenarios
 with Keys, keys.KeyChecks = test_keys()
@@ -52,5 +55,72 @@ test "the game server gets teams only once the event is published" {
     for path in paths { expect game.get(path).status() == 404 }
     _ = ann.post("/events/1/publish", `{"revision":1}`)
     for path in paths { expect game.get(path).status() == 200 }
+  })
+}
+
+// ## Level caps
+
+test "a character at the cap can play, and one above it can't" {
+  with_server(() => {
+    (_, ann) = set_up_cup()
+    expect summary(ann, "cy") == "eligible 5: sprite@10 owl@5"
+    expect summary(ann, "ada") == "over_cost_limit 7"
+    for id in ["bea", "di"] { expect summary(ann, id) == "missing_characters" }
+
+    expect scenes.apply_together(ann, 1, [lend_owl, raise_to(7)]).status() == 200
+    expect summary(ann, "ada") == "eligible 7: dryad@10 owl@10"
+  })
+}
+
+test "teams follow the cap as it's raised, lowered and removed" {
+  with_server(() => {
+    (_, ann) = set_up_cup()
+    expect replace_rules(ann, 1, cup_rules("11")).status() == 200
+    expect summary(ann, "ada") == "over_cost_limit 7"
+    expect summary(ann, "bea") == "eligible 5: sprite@11 owl@8"
+    expect summary(ann, "cy") == "eligible 5: sprite@10 owl@5"
+
+    expect replace_rules(ann, 2, cup_rules("5")).status() == 200
+    for id in ["ada", "bea", "cy", "di"] { expect summary(ann, id) == "missing_characters" }
+
+    no_cap = if each(true, false) { cup_rules("null") } else { cup_rules(none) }
+    expect replace_rules(ann, 3, no_cap).status() == 200
+    expect summary(ann, "ada") == "eligible 5: sprite@30 owl@10"
+    for id in ["bea", "cy"] { expect summary(ann, id).starts_with("eligible 5:") }
+  })
+}
+
+test "a player can outgrow a published event" {
+  with_server(() => {
+    (game, ann) = set_up_cup()
+    expect ann.post("/events/1/publish", `{"revision":1}`).status() == 200
+    expect game.get("/events/1").int_at("rules.max_level") == 10
+    expect summary(game, "cy") == "eligible 5: sprite@10 owl@5"
+
+    expect scenes.supply(game, [scenes.player("cy", "sprite@11 owl@5")]).status() == 200
+    expect summary(game, "cy") == "missing_characters"
+    expect ann.get("/events/1/report").int_at("total.eligible") == 0
+  })
+}
+
+test "a loan above the cap takes away neither a player's own copy nor an earlier loan" {
+  with_server(() => {
+    (_, ann) = set_up_cup()
+    too_high = lend_owl.replace("5", "11")
+    expect apply(ann, 1, too_high).status() == 200
+    expect summary(ann, "cy") == "eligible 5: sprite@10 owl@5"
+    expect summary(ann, "di") == "missing_characters"
+
+    expect apply(ann, 2, lend_owl).status() == 200 and apply(ann, 3, too_high).status() == 200
+    expect summary(ann, "di") == "eligible 5: sprite@3 owl@5*"
+  })
+}
+
+test "a loan doesn't bring a player's own copy down to the cap" {
+  with_server(() => {
+    (_, ann) = set_up_cup()
+    expect apply(ann, 1, `{"type":"lend","character":"sprite","level":10}`).status() == 200
+    expect summary(ann, "ada") == "over_cost_limit 7"
+    expect summary(ann, "bea") == "missing_characters"
   })
 }

@@ -23,9 +23,11 @@ pub fn enters_with_loan(
   proved require are_cheapest_rests(formation, cost_limit, levels, rests)
   claim result == can_enter(formation, cost_limit, granted(levels, character, level))
 
+  // If the player's own copy is above the cap, it stays there.
+  level_with_loan = max(levels[character], level)
   for slot, need in formation.needs {
     rest = rests[slot] else continue
-    if not need.accepts(character, level) { continue }
+    if not need.accepts(character, level_with_loan) { continue }
     if rest.cost + formation.costs[character] > cost_limit { continue }
     if not rest.members.has(character) {
       proof loan_completes_the_rest(

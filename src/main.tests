@@ -176,9 +176,10 @@ fn expect_entrant(entrant: Reply, world: World, person: Person) {
 
 test "reports, teams and the best change agree with the slow model, from upload to reply" {
   with_server(() => {
+    is_capped = each(false, true)
     var rng = random.new(5), useful = 0, supplied = Map<Text, Character>()
     for _ in 0..40 {
-      var world = draw_world(edit rng)
+      var world = draw_world(edit rng, is_capped)
       tried = draw_changes(edit rng, world)
 
       // No character is removed, so those of earlier games are still in the catalog.
@@ -214,9 +215,10 @@ test "reports, teams and the best change agree with the slow model, from upload 
 
 test "plans agree with the slow model, and so does the report once one is applied" {
   with_server(() => {
+    is_capped = each(false, true)
     var rng = random.new(6), of_several = 0
     for _ in 0..60 {
-      world = draw_world(edit rng)
+      world = draw_world(edit rng, is_capped)
       (listed, goals) = (draw_listed(edit rng, world), draw_goals(edit rng))
       best = world.best_plan(listed, goals)
       changed = world.after_all(best)

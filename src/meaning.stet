@@ -1,6 +1,6 @@
 // What SPEC.md's words mean, said of the saved rules and players. The claims about replies are in
 // these terms, so nothing here may depend on how the service works its answers out.
-import ./catalog { Catalog, Holding, Tag }
+import ./catalog { Catalog, Holding, Level, Tag }
 import ./players { Player }
 import ./rules { Rules, Slot }
 
@@ -9,21 +9,36 @@ pub spec fn owns(player: Player, id: Str, level: Int) -> Bool {
   any i, owned in player.characters { owned == id and player.levels[i] >= level }
 }
 
-pub spec fn lends(loans: [Holding], id: Str, level: Int) -> Bool {
-  any loan in loans { loan.character == id and loan.level >= level }
+pub spec fn is_above(level: Int, cap: Level?) -> Bool { cap is some(highest) and level > highest }
+
+pub spec fn has_loan_of(loans: [Holding], id: Str) -> Bool {
+  any loan in loans { loan.character == id }
 }
 
-pub spec fn can_field(player: Player, loans: [Holding], id: Str, level: Int) -> Bool {
-  owns(player, id, level) or lends(loans, id, level)
+// A loan above the cap counts for nothing.
+pub spec fn lends(loans: [Holding], cap: Level?, id: Str, level: Int) -> Bool {
+  any loan in loans {
+    loan.character == id and loan.level >= level and not is_above(loan.level, cap)
+  }
+}
+
+pub spec fn holds(player: Player, rules: Rules, id: Str, level: Int) -> Bool {
+  owns(player, id, level) or lends(rules.loans, rules.max_level, id, level)
+}
+
+// The player's one copy is then above the cap, whatever is lent.
+pub spec fn has_outgrown(player: Player, cap: Level?, id: Str) -> Bool {
+  any i, owned in player.characters { owned == id and is_above(player.levels[i], cap) }
 }
 
 // Each slot has a different character of the catalog, who has the slot's tags, and whom the player
-// owns or is lent at the slot's level.
+// owns or is lent at the slot's level, and doesn't own above the cap.
 pub spec fn is_team(catalog: Catalog, rules: Rules, player: Player, members: [Size]) -> Bool {
   members.size == rules.slots.size and every i, slot in rules.slots {
     catalog.characters.get(members[i]) is some(character)
       and slot.suits(character.tags)
-      and can_field(player, rules.loans, character.id, slot.min_level)
+      and holds(player, rules, character.id, slot.min_level)
+      and not has_outgrown(player, rules.max_level, character.id)
       and every earlier in 0..i { members[earlier] != members[i] }
   }
 }

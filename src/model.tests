@@ -2,7 +2,7 @@
 // games to try it on.
 import random { Rng }
 import time { Date }
-import ./catalog { Character, Holding, Tag, Tags }
+import ./catalog { Character, Holding, Level, Tag, Tags }
 import ./changes { Change, Loosening, Raise, is_as_loose }
 import ./combinations { Combination }
 import ./goals { Goal }
@@ -57,7 +57,15 @@ fn World.cheapest(self, slots: [Slot], bench: [Holding]) -> Int? {
 }
 
 pub fn World.lowest_cost(self, person: Person) -> Int? {
-  @cheapest(@rules.slots, person.owned + @rules.loans)
+  held = person.owned + @rules.loans
+  cap = @rules.max_level else return @cheapest(@rules.slots, held)
+
+  // A loan is no second copy of a character that's owned above the cap.
+  outgrown = person.owned.filter(own => own.level > cap).map(own => Text(own.character))
+  @cheapest(
+    @rules.slots,
+    held.filter(pick => pick.level <= cap and not outgrown.has(pick.character)),
+  )
 }
 
 pub fn World.after(self, change: Change) -> World {
@@ -184,15 +192,21 @@ fn draw_person(edit rng: Rng, characters: [Character]) -> Person {
   }
 }
 
-pub fn draw_world(edit rng: Rng, characters_below: Size = 10) -> World {
+// No slot asks for more, but some of what's owned and lent is above it.
+fn draw_cap(edit rng: Rng, slots: [Slot]) -> Level {
+  if slots.any(slot => slot.min_level == 3) { 3 } else { 2 + rng.below(2) }
+}
+
+pub fn draw_world(edit rng: Rng, is_capped: Bool, characters_below: Size = 10) -> World {
   characters = List.filled_by(rng.below(characters_below), n => {
     Character { id: "c{n}", cost: rng.below(6), tags: draw_tags(edit rng, 2) }
   })
 
   slots = List.filled_by(1 + rng.below(4), _ => draw_slot(edit rng))
   loans = draw_holdings(edit rng, characters, 10)
+  max_level: Level? = if is_capped { draw_cap(edit rng, slots) } else { none }
   World {
-    rules: Rules { cost_limit: rng.below(4 * slots.size), slots, loans },
+    rules: Rules { cost_limit: rng.below(4 * slots.size), max_level, slots, loans },
     people: List.filled_by(6, _ => draw_person(edit rng, characters)),
     characters,
   }

@@ -11,9 +11,10 @@ fn planner_of(world: World, listed: Combination) -> Planner {
 }
 
 test "the best plan is the model's, and admits whom the model does" {
+  is_capped = each(false, true)
   var rng = random.new(7), of_several = 0, falling_short = 0
   for _ in 0..400 {
-    world = draw_world(edit rng)
+    world = draw_world(edit rng, is_capped)
     (listed, goals) = (draw_listed(edit rng, world), draw_goals(edit rng))
     planner = planner_of(world, listed)
     best = planner.best(goals)
@@ -32,9 +33,10 @@ test "the best plan is the model's, and admits whom the model does" {
 
 // These catalogs are too large for the model, and most of each collection is left off the bench.
 test "every plan counts what a report would, once its changes were applied" {
+  is_capped = each(false, true)
   var rng = random.new(8), useful = 0
   for _ in 0..200 {
-    var world = draw_world(edit rng, characters_below: 40)
+    var world = draw_world(edit rng, is_capped, characters_below: 40)
     world.rules.cost_limit /= 3
     planner = planner_of(world, draw_listed(edit rng, world))
     for i, plan in planner.plans {

@@ -5,8 +5,8 @@ import ./catalog { Character, Holding }
 import ./rules { max_loans }
 import ./scenes {
   add_account, allow_jumpers, apply, apply_together, lend_dryad, lend_yeti, healer_at, raise_to,
-  refusal, set_up_grove, lend_owl, player, post_event, set_up_game, set_up_players, set_up_pond,
-  set_up_weekend, supply, test_keys, weekend_rules, with_server,
+  refusal, set_up_cup, set_up_grove, lend_owl, player, post_event, set_up_game, set_up_players,
+  set_up_pond, set_up_weekend, supply, test_keys, weekend_rules, with_server,
 }
 
 with scenarios
@@ -400,5 +400,40 @@ test "a plan request is refused for its caller, its goals, or a change that can'
       expect refusal(post_plan(ann, changes, [everyone(50)])) == expected
       expect refusal(post_comparison(ann, changes.map(change => change[..]))) == expected
     }
+  })
+}
+
+// ## Level caps
+
+test "a report, a comparison and the suggestions follow the cap" {
+  with_server(() => {
+    (_, ann) = set_up_cup()
+    expect ann.get("/events/1/report").json_at("total")
+      == `{"players":4,"eligible":1,"over_cost_limit":1,"missing_characters":2}`
+    expect bands(ann) == "1/2 0/0 0/0 0/0 0/2"
+
+    compared = post_comparison(ann, [no_tags_at(1), lend_owl, raise_to(7)])
+    outcomes = json.decode<Comparison>(compared.body).outcomes
+    expect outcomes.map(outcome => (json.encode(outcome.change), outcome.gained))
+      == [(Text(lend_owl), 1), (raise_to(7), 1), (no_tags_at(1), 0)]
+    expect outcomes[0].by_tenure.map(band => band.gained) == [1, 0, 0, 0, 0]
+    expect outcomes[1].by_tenure.map(band => band.gained) == [0, 0, 0, 0, 1]
+
+    // A sprite isn't suggested, since ada and bea have outgrown theirs.
+    expect suggested_to(ann).filter(((change, _)) => change.contains("lend"))
+      == [(Text(lend_owl), 1)]
+  })
+}
+
+test "a plan follows the cap, and applying it keeps the cap" {
+  with_server(() => {
+    (_, ann) = set_up_cup()
+    planned = plan_for(ann, [no_tags_at(1), lend_owl, raise_to(7)], [everyone(100)])
+    expect planned.written() == [lend_owl, raise_to(7)]
+    expect (planned.shortfall, planned.eligible) == (1, 3)
+
+    expect apply_together(ann, 1, planned.written()).int_at("revision") == 2
+    expect ann.get("/events/1").int_at("rules.max_level") == 10
+    expect ann.get("/events/1/report").int_at("total.eligible") == 3
   })
 }

@@ -7,7 +7,7 @@
 // each one for whom the others can make room by changing slots.
 part proofs/search
 
-import ./catalog { Cost, Level, max_cost }
+import ./catalog { Cost, Level, is_within_cap, max_cost }
 
 pub const max_slots = 12
 pub const above_any_team = max_slots * max_cost + 1
@@ -16,12 +16,12 @@ pub const above_any_team = max_slots * max_cost + 1
 pub type Costs = List<Cost> where it.is_sorted()
 
 // What one slot asks for. `suits` says of each character whether it has the right tags.
-pub data Need { suits: List<Bool>, min_level: Level }
+pub data Need { suits: List<Bool>, min_level: Level, max_level: Level? }
 
 pub fn Need.accepts(self, character: Size, level: Int) -> Bool {
   require character < @suits.size
 
-  level >= @min_level and @suits[character]
+  level >= @min_level and @suits[character] and is_within_cap(level, @max_level)
 }
 
 pub spec fn qualifies(need: Need, levels: [Int], character: Int) -> Bool {
@@ -29,6 +29,7 @@ pub spec fn qualifies(need: Need, levels: [Int], character: Int) -> Bool {
     and character < need.suits.size
     and need.suits[character]
     and levels[character] >= need.min_level
+    and is_within_cap(levels[character], need.max_level)
 }
 
 pub type Price = Int where 0 <= it <= above_any_team

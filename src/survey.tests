@@ -19,9 +19,10 @@ fn Survey.tallies(self) -> List<Tally> {
 }
 
 test "each band counts what the model does, both when a change is tried and once it's applied" {
+  is_capped = each(false, true)
   var rng = random.new(2), useful = 0, over_cost_limit = 0, missing_characters = 0
-  for _ in 0..1_500 {
-    world = draw_world(edit rng)
+  for _ in 0..2_000 {
+    world = draw_world(edit rng, is_capped)
     survey = survey_of(world, world.rules, draw_changes(edit rng, world))
     baseline = survey.tallies()
     expect baseline == world.by_tenure()
@@ -45,9 +46,10 @@ test "each band counts what the model does, both when a change is tried and once
 }
 
 test "no loan or loosening beats the first suggestion" {
+  is_capped = each(false, true)
   var rng = random.new(3)
   for _ in 0..500 {
-    world = draw_world(edit rng)
+    world = draw_world(edit rng, is_capped)
     tried = suggestions.candidates(Catalog(world.characters), world.rules)
     best = match survey_of(world, world.rules, tried).ranking().first() {
       some(gain) => world.after(gain.change).count_eligible()

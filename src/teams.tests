@@ -2,7 +2,12 @@ import random
 
 // Each slot is a row with an x for each character that suits it.
 fn formation(costs: [Cost], slots: [Str]) -> Formation {
-  needs = slots.map(row => Need { suits: row.bytes.map(mark => mark == 'x'), min_level: 1 })
+  needs = slots.map(row => Need {
+    suits: row.bytes.map(mark => mark == 'x'),
+    min_level: 1,
+    max_level: none,
+  })
+
   Formation { costs: copy costs, needs }
 }
 
@@ -47,7 +52,11 @@ test "the cheapest team costs what trying every team finds" {
     size = rng.below(9)
     costs = List.filled_by(size, _ => Cost(rng.below(6))).sorted()
     needs = List.filled_by(rng.below(6), _ => {
-      Need { suits: List.filled_by(size, _ => rng.below(2) == 0), min_level: 1 + rng.below(2) }
+      Need {
+        suits: List.filled_by(size, _ => rng.below(2) == 0),
+        min_level: 1 + rng.below(2),
+        max_level: none,
+      }
     })
 
     (drawn, levels) = (Formation { costs, needs }, List.filled_by<Int>(size, _ => rng.below(5)))
@@ -89,7 +98,7 @@ test "the cheapest team for six to twelve slots costs what a table of every subs
       costs = List.filled_by(size, _ => Cost(rng.below(highest_cost + 1))).sorted()
       needs = List.filled_by(slots, _ => {
         suits = List.filled_by(size, _ => rng.below(one_in) == 0)
-        Need { suits, min_level: 1 + rng.below(2) }
+        Need { suits, min_level: 1 + rng.below(2), max_level: none }
       })
 
       (drawn, levels) = (Formation { costs, needs }, List.filled_by<Int>(size, _ => rng.below(9)))

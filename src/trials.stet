@@ -1,12 +1,12 @@
 // Tries changes on one player, without applying them to the event.
-import ./catalog { Catalog, Level }
+import ./catalog { Catalog, Level, is_within_cap }
 import ./changes { Change }
 import ./eligibility {
   Challenge, can_enter, granted, is_collection_of, is_formation_of, judge, need_of,
   teams_are_the_same,
 }
 import ./loans { enters_with_loan }
-import ./meaning { is_eligible }
+import ./meaning { is_above, is_eligible }
 import ./players { Player }
 import ./rests { cheapest_rests, differs_only_in, enters_if_loosened }
 import ./rules { Rules }
@@ -15,24 +15,31 @@ import ./teams { Formation }
 // A change, worked out against the catalog. A loosening holds all of the slots as they would be.
 pub type Trial =
   | lend(character: Size, level: Level)
+  | lend_above_cap
   | loosen(slot: Size, looser: Formation)
   | raise_cost_limit(to: Int)
 
 pub spec fn Trial.is_of(self, change: Change, catalog: Catalog, rules: Rules) -> Bool {
   change.is_valid_for(rules) and match change {
+    :lend(loan) if is_above(loan.level, rules.max_level) => self is :lend_above_cap
     :lend(loan) => self is :lend(character, level)
       and character < catalog.characters.size
       and catalog.characters[character].id == loan.character
       and level == loan.level
     :loosen(loosening) => self is :loosen(slot, looser)
       and slot == loosening.slot
-      and is_formation_of(looser, rules.slots.with_item_at(loosening.slot, loosening.to), catalog)
+      and is_formation_of(
+        looser,
+        rules.slots.with_item_at(loosening.slot, loosening.to),
+        rules.max_level,
+        catalog,
+      )
     :raise_cost_limit(raise) => self is :raise_cost_limit(to) and to == raise.to
   }
 }
 
 pub fn Trial.new(catalog: Catalog, rules: Rules, formation: Formation, change: Change) -> Trial {
-  proved require is_formation_of(formation, rules.slots, catalog)
+  proved require is_formation_of(formation, rules.slots, rules.max_level, catalog)
   claim never panics
   claim succeeds == change.can_be_tried(catalog, rules)
   claim if succeeds { result.is_of(change, catalog, rules) }
@@ -41,9 +48,10 @@ pub fn Trial.new(catalog: Catalog, rules: Rules, formation: Formation, change: C
   match change {
     :loosen(loosening) => {
       var needs = formation.needs
-      needs[loosening.slot] = need_of(catalog, loosening.to)
+      needs[loosening.slot] = need_of(catalog, loosening.to, rules.max_level)
       :loosen(loosening.slot, Formation { costs: formation.costs, needs })
     }
+    :lend(loan) if not is_within_cap(loan.level, rules.max_level) => :lend_above_cap
     :lend(loan) => :lend(catalog.position(loan.character), loan.level)
     :raise_cost_limit(raise) => :raise_cost_limit(raise.to)
   }
@@ -52,6 +60,7 @@ pub fn Trial.new(catalog: Catalog, rules: Rules, formation: Formation, change: C
 pub spec fn admits(trial: Trial, formation: Formation, cost_limit: Int, levels: [Int]) -> Bool {
   match trial {
     :lend(character, level) => can_enter(formation, cost_limit, granted(levels, character, level))
+    :lend_above_cap => can_enter(formation, cost_limit, levels)
     :loosen(_, looser) => can_enter(looser, cost_limit, levels)
     :raise_cost_limit(to) => can_enter(formation, to, levels)
   }
@@ -69,7 +78,7 @@ pub fn try_each(
     match trial {
       :lend(character, _) => character < levels.size
       :loosen(slot, looser) => differs_only_in(slot, formation, looser)
-      :raise_cost_limit(_) => true
+      :lend_above_cap | :raise_cost_limit(_) => true
     }
   }
 
@@ -85,6 +94,7 @@ pub fn try_each(
         enters_if_loosened(formation, cost_limit, levels, rests, slot, looser)
       :lend(character, level) =>
         enters_with_loan(formation, cost_limit, levels, rests, character, level)
+      :lend_above_cap => false
       :raise_cost_limit(to) => judge(formation, to, levels) is :eligible(_)
     })
   }
@@ -102,8 +112,7 @@ pub proof fn trial_is_true(
   change: Change,
   applied: Rules,
 ) {
-  require challenge.is_for(catalog),
-    is_collection_of(levels, player, challenge.rules.loans, catalog)
+  require challenge.is_for(catalog), is_collection_of(levels, player, challenge.rules, catalog)
   require trial.is_of(change, catalog, challenge.rules), change.turns(challenge.rules, applied)
   claim admits(trial, challenge.formation, challenge.cost_limit, levels)
     == is_eligible(catalog, applied, player)
@@ -117,7 +126,7 @@ pub proof fn trial_is_true(
       granted(levels, character, level),
     )
     :loosen(_, looser) => teams_are_the_same(catalog, applied, player, looser, levels)
-    :raise_cost_limit(_) =>
+    :lend_above_cap | :raise_cost_limit(_) =>
       teams_are_the_same(catalog, applied, player, challenge.formation, levels)
   }
 }

@@ -18,6 +18,7 @@ spec fn lists_held(held: [Size], levels: [Int], end: Int) -> Bool {
 
 spec fn is_narrowed(narrow: Need, whole: Need, positions: [Size]) -> Bool {
   narrow.min_level == whole.min_level
+    and narrow.max_level == whole.max_level
     and narrow.suits.size == positions.size
     and every seat, position in positions {
       position < whole.suits.size and narrow.suits[seat] == whole.suits[position]
@@ -138,6 +139,7 @@ proof fn numbering_changes_nothing(
   seats: [Size],
   members: [Size],
 ) {
+  require terms.are_within(scope)
   require bench.is_of(scope, whole), bench.is_set_up_as(terms, formation, levels)
   require seats.size == members.size, seats.size == terms.needs.size
   require every slot, seat in seats {

@@ -10,7 +10,7 @@ proof fn only_room_can_run_out(changes: [Change], done: Size, rules: Rules, chan
   require done < changes.size, is_partway(changes[..done], rules, changed)
   require are_independent(changes), every change in changes { change.is_valid_for(rules) }
   claim if changes[done] is :lend(loan) {
-    lends(changed.loans, loan.character, 1) == lends(rules.loans, loan.character, 1)
+    has_loan_of(changed.loans, loan.character) == has_loan_of(rules.loans, loan.character)
   }
 
   claim if can_be_combined(changes, rules) { changes[done].is_valid_for(changed) }
@@ -28,7 +28,7 @@ proof fn one_more_is_made(
   require changes[done].turns(changed, next)
   require next.loans.size
     == changed.loans.size
-      + Int(changes[done] is :lend(loan) and not lends(changed.loans, loan.character, 1))
+      + Int(changes[done] is :lend(loan) and not has_loan_of(changed.loans, loan.character))
   claim is_partway(changes[..done + 1], rules, next)
 
   only_room_can_run_out(changes, done, rules, changed)

@@ -8,8 +8,8 @@ pub proof fn teams_are_the_same(
   formation: Formation,
   levels: [Int],
 ) {
-  require is_formation_of(formation, rules.slots, catalog)
-  require is_collection_of(levels, player, rules.loans, catalog)
+  require is_formation_of(formation, rules.slots, rules.max_level, catalog)
+  require is_collection_of(levels, player, rules, catalog)
   claim every members: List<Size> {
     fills(formation.needs, levels, members) == is_team(catalog, rules, player, members)
   }

@@ -4,6 +4,7 @@ part of loans
 spec fn has_room(
   formation: Formation,
   cost_limit: Int,
+  levels: [Int],
   rests: [Team?],
   slot: Int,
   character: Size,
@@ -12,8 +13,7 @@ spec fn has_room(
   0 <= slot < rests.size
     and slot < formation.needs.size
     and character < formation.costs.size
-    and formation.needs[slot].suits[character]
-    and level >= formation.needs[slot].min_level
+    and qualifies(formation.needs[slot], granted(levels, character, level), character)
     and rests[slot] is some(rest)
     and rest.cost + formation.costs[character] <= cost_limit
 }
@@ -29,7 +29,7 @@ proof fn loan_completes_the_rest(
 ) {
   require slot < formation.needs.size, character < levels.size, levels.size == formation.costs.size
   require fills(formation.needs.without(slot), levels, rest), not rest.has(character)
-  require formation.needs[slot].suits[character], level >= formation.needs[slot].min_level
+  require qualifies(formation.needs[slot], granted(levels, character, level), character)
   require cost_of(formation.costs, rest) + formation.costs[character] <= cost_limit
   claim can_enter(formation, cost_limit, granted(levels, character, level))
 
@@ -53,7 +53,7 @@ proof fn no_room_means_no_team(
   require not can_enter(formation, cost_limit, levels),
     are_cheapest_rests(formation, cost_limit, levels, rests)
   require every slot in 0..rests.size {
-    not has_room(formation, cost_limit, rests, slot, character, level)
+    not has_room(formation, cost_limit, levels, rests, slot, character, level)
   }
 
   claim not is_legal(formation, cost_limit, granted(levels, character, level), members)
@@ -64,7 +64,7 @@ proof fn no_room_means_no_team(
       qualifies(formation.needs[slot], levels, members[slot])
     } by {
       rest = members.without(slot)
-      prove not has_room(formation, cost_limit, rests, slot, character, level)
+      prove not has_room(formation, cost_limit, levels, rests, slot, character, level)
       if members[slot] == character {
         prove fills(formation.needs.without(slot), levels, rest)
         prove cost_of(formation.costs, members)

@@ -17,7 +17,7 @@ proof fn gain_stays_true(survey: Survey, i: Size, gain: Gain, player: Player, le
     and i < survey.trials.size
     and admits(survey.trials[i], challenge.formation, challenge.cost_limit, levels)
 
-  require i < survey.gains.size, is_collection_of(levels, player, challenge.rules.loans, catalog)
+  require i < survey.gains.size, is_collection_of(levels, player, challenge.rules, catalog)
   require gain.is_raised_from(survey.gains[i], tenure_on(survey.today, player.joined_on), is_gained)
 
   claim gain.is_true_of(survey.seen + [player], catalog, challenge.rules, survey.today)
