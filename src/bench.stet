@@ -8,8 +8,11 @@ part proofs/bench
 import ./catalog { Catalog, Level, is_within_cap }
 import ./changes { Change }
 import ./combinations { all_turn, offers }
-import ./eligibility { can_enter, grant, is_collection_of, is_legal, judge, need_of, stands_for }
-import ./meaning { is_eligible }
+import ./eligibility {
+  can_enter, grant, is_collection_of, is_legal, judge, need_of, only_the_outgrown_are_above,
+  stands_for,
+}
+import ./meaning { has_outgrown, holds, is_eligible }
 import ./players { Player }
 import ./rules { Rules, Slot }
 import ./search { Costs, Need, max_slots, qualifies }
@@ -172,6 +175,16 @@ pub proof fn terms_are_true(
   require scope.is_for(catalog), is_collection_of(levels, player, rules, catalog)
   require all_turn(changes, rules, applied), terms.stand_for(scope, catalog, changes, applied)
   claim terms.admit(scope, levels) == is_eligible(catalog, applied, player)
+
+  only_the_outgrown_are_above(catalog, rules, player, levels)
+  prove every i, slot in applied.slots {
+    every position, character in catalog.characters {
+      terms.accept(scope, levels, i, position)
+        == (slot.suits(character.tags)
+          and holds(player, applied, character.id, slot.min_level)
+          and not has_outgrown(player, applied.max_level, character.id))
+    }
+  }
 }
 
 // ## One player

@@ -2,7 +2,7 @@
 import error
 import json { Json }
 import ./catalog { Catalog, Character, Holding, Level, Tag, is_within_cap }
-import ./meaning { has_loan_of, is_eligible, is_team, lends }
+import ./meaning { has_loan_of, is_above, is_eligible, is_team, lends }
 import ./players { Player }
 import ./rules { Rules, Slot, max_loans }
 import ./search { above_any_team }
@@ -82,13 +82,14 @@ pub fn Change.validate_in(self, catalog: Catalog, rules: Rules) {
   }
 }
 
-// `after` lends all that `before` does, and the loan, and nothing else.
+// `after` lends all that `before` does, and the loan if it's within the cap, and nothing else.
 pub spec fn adds_loan(before: [Holding], after: [Holding], loan: Holding, cap: Level?) -> Bool {
   every id: Text {
     has_loan_of(after, id) == (has_loan_of(before, id) or id == loan.character)
       and every level: Level {
         lends(after, cap, id, level)
-          == (lends(before, cap, id, level) or (id == loan.character and level <= loan.level))
+          == (lends(before, cap, id, level)
+            or (id == loan.character and level <= loan.level and not is_above(loan.level, cap)))
       }
   }
 }

@@ -3,7 +3,8 @@ part proofs/eligibility
 
 import ./catalog { Catalog, Holding, Level, is_within_cap }
 import ./meaning {
-  Status, holds, is_eligible, is_lowest_cost, is_team, lends, status_of, team_cost,
+  Status, has_outgrown, holds, is_above, is_eligible, is_lowest_cost, is_team, lends, status_of,
+  team_cost,
 }
 import ./players { Player }
 import ./rules { Rules, Slot }

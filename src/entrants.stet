@@ -93,6 +93,13 @@ fn Entrant.new(catalog: Catalog, challenge: Challenge, player: Player) -> Entran
       }
   }
 
+  // Nor for a member's level.
+  claim if result.team is some(team) and rules.max_level is some(cap) {
+    every member in team {
+      member.level <= cap and not owns(player, member.character, cap + 1)
+    }
+  }
+
   levels = challenge.collection(catalog, player)
   verdict = judge(challenge.formation, challenge.cost_limit, levels)
   proof verdict_is_true(catalog, player, challenge, levels, verdict)

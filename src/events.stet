@@ -12,7 +12,7 @@ import ./catalog { Tag, is_within_cap }
 import ./changes { Change }
 import ./characters { load_catalog }
 import ./combinations { Combination, all_turn, apply_all }
-import ./meaning { is_known, names }
+import ./meaning { is_above, is_known, names }
 import ./rules { Rules }
 import ./tags { KnownTags }
 
@@ -59,6 +59,8 @@ fn add_event(designer: Designer, edit tx: Tx, new: NewEvent) -> Created<Saved> {
 }
 
 fn validate_slots(rules: Rules) {
+  claim fails == any slot in rules.slots { is_above(slot.min_level, rules.max_level) }
+
   for i, slot in rules.slots {
     if not is_within_cap(slot.min_level, rules.max_level) {
       fail error.bad_request("slot {i} asks for a level above max_level", code: "impossible_slot")

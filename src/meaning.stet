@@ -43,6 +43,21 @@ pub spec fn is_team(catalog: Catalog, rules: Rules, player: Player, members: [Si
   }
 }
 
+// A cap changes nothing for a player unless something that they own or are lent is above it.
+pub proof fn a_cap_only_matters_above_it(
+  catalog: Catalog,
+  capped: Rules,
+  open: Rules,
+  player: Player,
+) {
+  require open.max_level is none, open.slots == capped.slots, open.loans == capped.loans
+  require every level in player.levels { not is_above(level, capped.max_level) }
+  require every loan in capped.loans { not is_above(loan.level, capped.max_level) }
+  claim every members: List<Size> {
+    is_team(catalog, capped, player, members) == is_team(catalog, open, player, members)
+  }
+}
+
 pub spec fn team_cost(catalog: Catalog, members: [Size]) -> Int {
   members.sum(member => catalog.characters.get(member)?.cost else 0)
 }

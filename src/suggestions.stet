@@ -3,7 +3,7 @@ part proofs/suggestions
 
 import ./catalog { Catalog, Character, Holding }
 import ./changes { Change, Loosening, is_as_loose }
-import ./meaning { is_eligible, is_team, team_cost }
+import ./meaning { is_above, is_eligible, is_team, team_cost }
 import ./players { Player }
 import ./rules { Rules, Slot }
 

@@ -75,7 +75,7 @@ spec fn Bench.is_raised_to(self, levels: [Int], loans: [Loan]) -> Bool {
   levels.size == @positions.size
     and @levels.size == @positions.size
     and every seat, position in @positions {
-      every level: Level {
+      every level: Int {
         (levels[seat] >= level) == (@levels[seat] >= level or grants(loans, position, level))
       }
     }
@@ -148,6 +148,11 @@ proof fn numbering_changes_nothing(
 
   claim is_legal(formation, terms.cost_limit, levels, seats)
     == terms.are_met_by(scope, whole, members)
+
+  // A plan's loans lift nobody over the cap.
+  prove every seat, position in bench.positions {
+    is_within_cap(levels[seat], scope.max_level) == is_within_cap(whole[position], scope.max_level)
+  }
 }
 
 proof fn the_bench_is_enough(

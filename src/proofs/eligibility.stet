@@ -20,3 +20,17 @@ pub proof fn teams_are_the_same(
 
   claim can_enter(formation, rules.cost_limit, levels) == is_eligible(catalog, rules, player)
 }
+
+// No loan lifts a character over the cap.
+pub proof fn only_the_outgrown_are_above(
+  catalog: Catalog,
+  rules: Rules,
+  player: Player,
+  levels: [Int],
+) {
+  require is_collection_of(levels, player, rules, catalog)
+  claim every position, character in catalog.characters {
+    is_above(levels[position], rules.max_level)
+      == has_outgrown(player, rules.max_level, character.id)
+  }
+}

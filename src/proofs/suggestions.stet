@@ -1,9 +1,12 @@
 part of suggestions
 
 spec fn is_best_loan(change: Change, rules: Rules, character: Character) -> Bool {
-  change is :lend(loan) and loan.character == character.id and every slot in rules.slots {
-    if slot.suits(character.tags) { slot.min_level <= loan.level }
-  }
+  change is :lend(loan)
+    and loan.character == character.id
+    and (any slot in rules.slots { slot.min_level == loan.level })
+    and every slot in rules.slots {
+      if slot.suits(character.tags) { slot.min_level <= loan.level }
+    }
 }
 
 spec fn has_best_loans(tried: [Change], catalog: Catalog, rules: Rules) -> Bool {
@@ -53,6 +56,36 @@ proof fn no_loan_is_better(
 ) {
   require has_best_loans(tried, catalog, rules), Change.lend(loan).turns(rules, rival)
   claim can_match(tried, catalog, rules, rival)
+
+  // If that is above the cap, no loan could fill the slot.
+  if any slot in rules.slots { is_above(slot.min_level, rules.max_level) } {
+    prove every player: Player { not is_eligible(catalog, rival, player) }
+    return
+  }
+
+  prove every character in catalog.characters {
+    every change in tried {
+      every applied: Rules {
+        if character.id == loan.character
+            and is_best_loan(change, rules, character)
+            and change.turns(rules, applied) {
+          admits_all_of(catalog, applied, rival)
+        }
+      }
+    }
+  } by {
+    prove every player: Player {
+      every members: List<Size> {
+        if is_team(catalog, rival, player, members) { is_team(catalog, applied, player, members) }
+      }
+    }
+  }
+
+  is_useful = any character in catalog.characters {
+    character.id == loan.character and any slot in rules.slots { slot.suits(character.tags) }
+  }
+
+  if not is_useful { prove admits_all_of(catalog, rules, rival) }
 }
 
 // An open slot takes whoever any loosening of it would.
