@@ -25,9 +25,7 @@ pub fn Challenge.new(catalog: Catalog, rules: Rules) -> Challenge {
   }
 
   var lent = List.filled(catalog.characters.size, 0)
-  for done, loan in rules.loans {
-    invariant is_lent_by(lent, rules.loans[..done], rules.max_level, catalog)
-
+  for loan in rules.loans {
     // It would lift a player's own copy over the cap, and so shut them out.
     if not is_within_cap(loan.level, rules.max_level) { continue }
     grant(edit lent, catalog.position(loan.character), loan.level)

@@ -80,12 +80,6 @@ proof fn no_loan_is_better(
       }
     }
   }
-
-  is_useful = any character in catalog.characters {
-    character.id == loan.character and any slot in rules.slots { slot.suits(character.tags) }
-  }
-
-  if not is_useful { prove admits_all_of(catalog, rules, rival) }
 }
 
 // An open slot takes whoever any loosening of it would.
