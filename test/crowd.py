@@ -44,7 +44,7 @@ def count_legal_teams():
             assert sum(member["cost"] for member in members) <= rules["cost_limit"]
             for slot, member, shown in zip(rules["slots"], members, team):
                 assert set(slot["all_of"]) <= set(member["tags"])
-                assert shown["level"] >= slot["min_level"]
+                assert slot["min_level"] <= shown["level"] <= rules.get("max_level", 1_000_000)
             count += 1
     return count
 
@@ -63,3 +63,8 @@ with running():
 
     call("POST", "/events/1/changes", {"revision": 1, "change": best["change"]})
     assert count_legal_teams() == best["eligible"]
+
+    capped = {"slots": slots, "cost_limit": 25, "max_level": 35}
+    call("PUT", "/events/1", {"revision": 2, "name": "Rookie cup", "rules": capped})
+    eligible = timed("GET", "/events/1/report")["total"]["eligible"]
+    assert 0 < count_legal_teams() == eligible < total["eligible"]

@@ -63,6 +63,20 @@ with running():
         saved = timed("POST", f"{roomy}/changes", {"revision": revision, "changes": ten})
         assert saved["revision"] == revision + 1
 
+    # Everything that's owned or lent is exactly at the first cap, and above the second.
+    lower = [{**slot, "min_level": 999_999} for slot in slots]
+    for revision, (cap, eligible) in enumerate([(1_000_000, PLAYERS), (999_999, 0)], 3):
+        rules = {"slots": lower, "cost_limit": 12_000_000, "max_level": cap, "loans": loans[:90]}
+        timed("PUT", roomy, {"revision": revision, "name": "Capped", "rules": rules})
+        assert timed("GET", f"{roomy}/report")["total"]["eligible"] == eligible
+        page = timed("GET", f"{roomy}/players")["items"]
+        assert all(("team" in each) == (eligible > 0) for each in page)
+        assert timed("GET", f"{roomy}/suggestions?per_kind=5000")["outcomes"] == []
+        outcomes = timed("POST", f"{roomy}/comparison", {"changes": changes})["outcomes"]
+        assert [each["eligible"] for each in outcomes] == [eligible] * 100
+        plan = timed("POST", f"{roomy}/plan", {"changes": new_loans, "goals": goals})["plan"]
+        assert (plan["changes"], plan["eligible"]) == ([], eligible)
+
     assert timed("POST", "/events/2/publish", {"revision": 1})["revision"] == 1
     assert timed("DELETE", "/events/3?revision=1") is None
 
