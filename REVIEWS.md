@@ -60,3 +60,71 @@ published event, and a late upload brought back a deleted player.
 - **Size.** 416 players who each own all 5,000 characters, with the longest ids, twelve slots and a cap.
 - **By SQL.** The database refused to change or delete a published event. A saved id that isn't in the
   catalog made a report fail with 500, as README.md says, until that player was deleted.
+
+## 2027-01-08, a second look, at 55bcda3
+Two more bugs, both of speed, in games where many characters cost the same. The code is as it was for the
+review above. No wrong answer, lost data or panic was found.
+
+Both games are drawn as in test/speed.py, but with **costs of 3, 4 or 5**. Each character has one of six
+roles and one of six homes, and 100,000 players each own 5 to 155, at levels 1 to 50. The event has twelve
+slots, `{"all_of": [tag], "min_level": 5}` for each role and then each home, and no cap. The times are of
+tmp/main, on four cores, with no other caller.
+
+### Bug 1: a plan that needs five of ten loans takes minutes, and fails with 200,000 players
+**Input.** There are 490 such characters, and ten guests whom nobody owns. Each guest costs 1, and has just
+the tag of one of the first ten slots. Give the event a `cost_limit` of 26. Ask for a plan from the ten
+guests' loans at level 5, with the goal `{"percent": 50}`.
+
+**The right answer** is the first five loans, with 63,000 eligible in this draw, in well under a minute.
+README.md's slowest known plan takes 22 to 36 s, with ten times as many characters. A brute-force script
+for this event read the same players, counted all 1,024 sets, and had that answer in 31 s.
+
+**The program** gave the right plan after 334 s, and after 266 s on a second try. A report took 4 s.
+With 200,000 players, a report took 8 s, and the plan got **504 after ten minutes**.
+
+With 100,000 players and a limit of 34, where one loan is enough, the plan took 31 s. Six slots, each
+`{"any_of": [role, home], "min_level": 5}`, with a limit of 10, took 91 s.
+
+### Bug 2: suggestions take minutes when the cost limit is just too low
+**Input.** There are 5,000 such characters, and no guests. Give the event a `cost_limit` of 35, and ask
+for its suggestions.
+
+**The right answer** is that there are none, since any twelve characters cost at least 36. README.md says
+that with twelve slots, suggestions take two to six times as long as a report, and test/speed.py allows ten.
+
+**The program** gave that answer after 130 s, and after 140 s on a second try, which is 23 times a report
+or more. It was slow for an event that many can enter, too. In the last two rows, each slot asks for a
+role, any of four homes, and level 5.
+
+| Event | Eligible | Report | Suggestions |
+|-|-|-|-|
+| As above | 0 | 6 s | 130 s |
+| As above, limit 36 | 64% | 5 s | 40 s |
+| As above, limit 30 | 0 | 6 s | 21 s |
+| Twelve slots with homes to choose from, limit 36 | 45% | 6 s | 72 s |
+| Six of those, limit 17 | 0 | 5 s | 64 s |
+
+With 500 characters and 5,000 players, the worst of fifteen events took nine times as long as a report.
+
+### For the owner to decide
+1. **Should an event that nobody could ever enter be published without a warning?** The only healer was a
+   sprite that costs 2, and the only flier an owl. Publishing got 200 for a slot that needs both `healer` and
+   `flier`, for two healer slots, and for one healer slot with a limit of 1. None can then be edited or
+   withdrawn. An unknown tag is refused, but these are only caught if the designer reads the report.
+2. **Should an admin be able to list and close accounts?** A second admin made a spare admin account, whose
+   token worked on after its maker's was replaced. An added admin's token also outlives a change of
+   `ADMIN_TOKEN`. No route lists accounts, so after a leak the owner has to find them by SQL or by trying ids.
+
+### What else was tried
+- **Two copies of the server** on one database. Cursors, an ended token and idempotency keys carried over.
+- **Idempotency keys.** Repeats of drafting, applying, deleting and uploading, sixteen at once, a key reused
+  by another account or for another request, and a refused publish that was retried once its tag existed.
+- **Busy uploads.** About 9,000 overlapping uploads of players and of the catalog, with deletions, from up to
+  36 callers. None got a 5xx. Forty callers raced for the catalog's last ten places, and just ten got one.
+- **A job cut short.** Ending the database's connection during a report, or stopping the server during
+  suggestions, gave 503 and no partial count. Twelve callers who hung up freed their connections within 2 s.
+- **The game server under load.** Asking about one player took at most 0.1 s during twelve requests for
+  suggestions, and at most 1.3 s with 200 callers. It got the same replies for a draft as for no event.
+- **Odd input.** Ids and tags that mean something to Postgres, such as `null`, ids that differ only in case,
+  malformed changes, empty uploads, 100,000 characters at once, and a collection of 290,000.
+- **The database's settings.** A German date style and a time zone of UTC+14 changed no date or time.
