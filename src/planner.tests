@@ -66,3 +66,25 @@ test "a team of identical slots can need as many of a slot's candidates as there
   planner = planner_of(world, [:raise_cost_limit(changes.Raise { to: 66 })])
   expect planner.eligible.map(counts => counts.sum()) == [0, 1]
 }
+
+test "of the many sets of five loans that would do, the plan is the first that reaches the most" {
+  tags = "healer tank mage archer rogue knight forest desert sea cave city ice".words().list()
+  regulars = tags.map(tag => Character { id: tag, cost: 3, tags: [tag] })
+  guests = tags[..10].map(tag => Character { id: "guest_{tag}", cost: 1, tags: [tag] })
+  owned = regulars.map(regular => Holding { character: regular.id, level: 5 })
+  world = World {
+    characters: regulars + guests,
+    rules: Rules { slots: tags.map(tag => Slot { all_of: [tag], min_level: 5 }), cost_limit: 26 },
+    people: ["nothing", "cave", "ice"].map(lacking => {
+      model.Person { days_played: 0, owned: owned.filter(own => own.character != lacking) }
+    }),
+  }
+
+  loans = guests.map(guest => Change.lend(Holding { character: guest.id, level: 5 }))
+  planner = planner_of(world, loans)
+  for (percent, fifth, eligible, shortfall) in [(33, 4, 1, 0), (50, 9, 2, 0), (100, 9, 2, 1)] {
+    best = planner.best([Goal { percent }])
+    expect best.plan.changes == (copy loans[..4]) + [loans[fifth]]
+    expect (best.eligible.sum(), best.shortfall) == (eligible, shortfall)
+  }
+}

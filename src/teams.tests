@@ -22,6 +22,26 @@ test "members move along to make room for a cheaper character than the obvious o
   expect chain.cheapest_team([1, 1, 1, 1]) == Team { members: [2, 0, 1], cost: 4 }
 }
 
+// The game server shows these teams to players, so a change to the search mustn't reshuffle them.
+test "of teams that cost the same, the same one is always chosen, in the same order" {
+  expect formation([1, 1, 1, 1], ["xxxx"; 3]).cheapest_team([1; 4])?.members == [2, 1, 0]
+
+  var rng = random.new(9), checksum = 0
+  for _ in 0..5_000 {
+    (size, one_in) = (rng.below(40), 1 + rng.below(4))
+    costs = List.filled_by(size, _ => Cost(rng.below(3))).sorted()
+    needs = List.filled_by(1 + rng.below(max_slots), _ => {
+      Need { suits: List.filled_by(size, _ => rng.below(one_in) == 0), min_level: 2, max_level: 7 }
+    })
+
+    levels = List.filled_by<Int>(size, _ => rng.below(9))
+    team = Formation { costs, needs }.cheapest_team(levels) else continue
+    for member in team.members { checksum = (checksum * 41 + member) % 1_000_000_007 }
+  }
+
+  expect checksum == 217_338_320
+}
+
 test "the dearest possible team is still a team" {
   largest = formation([1_000_000; 12], ["xxxxxxxxxxxx"; 12])
   expect largest.cheapest_team([1; 12])?.cost == 12_000_000
