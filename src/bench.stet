@@ -15,8 +15,9 @@ import ./eligibility {
 import ./meaning { has_outgrown, holds, is_eligible }
 import ./players { Player }
 import ./rules { Rules, Slot }
-import ./search { Costs, Need, max_slots, qualifies }
-import ./teams { Formation, cost_of, fills, nobody_twice }
+import ./roster { held_in, is_rising, lists_held }
+import ./search { Costs, max_slots }
+import ./teams { Formation, Need, cost_of, fills, nobody_twice, qualifies }
 
 // ## What is the same for every player
 
@@ -221,13 +222,7 @@ fn shortlist(scope: Scope, levels: [Int]) -> List<Size> {
   require levels.size == scope.costs.size
   claim is_shortlist(result, scope, levels)
 
-  var held = List<Size>()
-  for character, level in levels {
-    invariant lists_held(held, levels, character)
-
-    if level > 0 { held.push(character) }
-  }
-
+  held = held_in(levels)
   var chosen = scope.lendable
   for need in scope.needs {
     invariant every character in chosen { character < levels.size }

@@ -8,8 +8,7 @@ import ./meaning {
 }
 import ./players { Player }
 import ./rules { Rules, Slot }
-import ./search { Need }
-import ./teams { Formation, Team, cost_of, fills, is_cheapest }
+import ./teams { Formation, Need, Team, cost_of, fills, is_cheapest }
 
 // An event's rules, worked out against the catalog once so that each player is quick to judge.
 // `lent` is a collection that has only the event's loans.

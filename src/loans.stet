@@ -7,8 +7,7 @@ part proofs/loans
 import ./catalog { Level }
 import ./eligibility { can_enter, grant, granted, is_legal, judge }
 import ./rests { are_cheapest_rests }
-import ./search { qualifies }
-import ./teams { Formation, Team, cost_of, fills }
+import ./teams { Formation, Team, cost_of, fills, qualifies }
 
 pub fn enters_with_loan(
   formation: Formation,

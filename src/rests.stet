@@ -2,6 +2,7 @@
 // only admit a player who can already afford a team for the rest, and most who can't enter have
 // none.
 import ./eligibility { can_enter, is_legal, judge }
+import ./roster { Roster }
 import ./teams { Formation, Team, cost_of, fills }
 
 // For each slot, `rests` has the cheapest team for the other slots, if one is within the limit.
@@ -27,16 +28,10 @@ pub fn cheapest_rests(formation: Formation, cost_limit: Int, levels: [Int]) -> L
   require levels.size == formation.costs.size
   claim are_cheapest_rests(formation, cost_limit, levels, result)
 
+  roster = Roster(formation, levels)
   var rests = List<Team?>()
-  for slot, floor in formation.floors_without_each_slot(levels) {
-    if floor > cost_limit {
-      rests.push(none)
-      continue
-    }
-
-    var needs = formation.needs
-    _ = needs.remove(slot)
-    rest = Formation { costs: copy formation.costs, needs }.cheapest_team(levels)
+  for slot in 0..formation.needs.size {
+    rest = roster.cheapest_without(slot)
     rests.push(if rest is some(team) and team.cost <= cost_limit { rest } else { none })
   }
 

@@ -47,11 +47,11 @@ test "the dearest possible team is still a team" {
   expect largest.cheapest_team([1; 12])?.cost == 12_000_000
 }
 
-test "the check refuses a repeat, a misfit, a gap and a character that isn't owned" {
+test "a legal team has no repeat, misfit or gap, and no character that isn't owned" {
   two_slots = formation([1, 2, 3], ["xxx", "x.x"])
-  expect two_slots.is_filled_by([1, 1, 0], [1, 0])
+  claim fills(two_slots.needs, [1, 1, 0], [1, 0])
   illegal: List<List<Size>> = [[0, 0], [0, 1], [0], [0, 2], [0, 3]]
-  for members in illegal { expect not two_slots.is_filled_by([1, 1, 0], members) }
+  claim every members in illegal { not fills(two_slots.needs, [1, 1, 0], members) }
 }
 
 // Tries every character in every slot.

@@ -1,21 +1,5 @@
 part of bench
 
-spec fn is_rising(positions: [Size]) -> Bool {
-  every i in 0..positions.size {
-    every earlier in 0..i { positions[earlier] < positions[i] }
-  }
-}
-
-// Of the characters before `end`, it has just those with a level.
-spec fn lists_held(held: [Size], levels: [Int], end: Int) -> Bool {
-  end <= levels.size
-    and is_rising(held)
-    and (every character in held { character < end })
-    and every character in 0..end {
-      if levels[character] > 0 { held.has(character) }
-    }
-}
-
 spec fn is_narrowed(narrow: Need, whole: Need, positions: [Size]) -> Bool {
   narrow.min_level == whole.min_level
     and narrow.max_level == whole.max_level

@@ -1,22 +1,22 @@
 part of search
 
-spec fn is_in(slots: Int, slot: Int) -> Bool { 0 <= slot < max_slots and has_bit(slots, slot) }
-
 // Every slot that would take this character is one of `slots`.
-spec fn is_confined(needs: [Need], levels: [Int], character: Int, slots: Int) -> Bool {
-  every slot, need in needs {
-    if qualifies(need, levels, character) { is_in(slots, slot) }
+spec fn is_confined(fits: [SlotSet], team_size: Int, character: Int, slots: SlotSet) -> Bool {
+  every slot in 0..team_size {
+    if can_fill(fits, character, slot) { slots.has(slot) }
   }
 }
 
 // Each slot that was tried since `before` has a member, who has nowhere untried to go.
-spec fn are_stuck(needs: [Need], levels: [Int], members: [Size?], before: Int, tried: Int) -> Bool {
+spec fn are_stuck(fits: [SlotSet], members: [Size?], before: SlotSet, tried: SlotSet) -> Bool {
   every slot in 0..members.size {
-    if is_in(tried, slot) and not is_in(before, slot) {
-      members[slot] is some(member) and is_confined(needs, levels, member, tried)
+    if tried.has(slot) and not before.has(slot) {
+      members[slot] is some(member) and is_confined(fits, members.size, member, tried)
     }
   }
 }
+
+spec fn vacancies_of(members: [Size?]) -> Int { members.count(member => member is none) }
 
 spec fn seats_of(members: [Size?], character: Int) -> Int {
   members.count(member => member is some(seated) and seated == character)
@@ -35,16 +35,16 @@ proof fn seats_are_counted(members: [Size?]) {
   if members.size > 0 { seats_are_counted(members[..members.size - 1]) }
 }
 
-spec fn untried(tried: Int, slots: Int) -> Int {
-  range_list(0, slots).count(slot => not is_in(tried, slot))
+spec fn untried(tried: SlotSet, slots: Int) -> Int {
+  range_list(0, slots).count(slot => not tried.has(slot))
 }
 
-proof fn fewer_are_untried(before: Int, after: Int, added: Size, slots: Size) {
+proof fn fewer_are_untried(before: SlotSet, after: SlotSet, added: Size, slots: Size) {
   require every slot in 0..slots {
-    if is_in(before, slot) { is_in(after, slot) }
+    if before.has(slot) { after.has(slot) }
   }
 
-  require is_in(after, added), not is_in(before, added)
+  require after.has(added), not before.has(added)
   claim untried(after, slots) + Int(added < slots) <= untried(before, slots)
 
   if slots > 0 { fewer_are_untried(before, after, added, slots - 1) }
@@ -54,12 +54,12 @@ proof fn fewer_are_untried(before: Int, after: Int, added: Size, slots: Size) {
 
 spec fn only_settled_are_priced(
   costs: [Cost],
-  prices: [Price],
-  settled: Int,
+  prices: [Int],
+  settled: SlotSet,
   offered: Int,
 ) -> Bool {
   every slot, price in prices {
-    if is_in(settled, slot) {
+    if settled.has(slot) {
       0 < offered <= costs.size and price <= costs[offered - 1]
     } else {
       price == above_any_team
@@ -69,10 +69,9 @@ spec fn only_settled_are_priced(
 
 spec fn are_seated_or_refused(
   costs: [Cost],
-  needs: [Need],
-  levels: [Int],
+  fits: [SlotSet],
   members: [Size?],
-  prices: [Price],
+  prices: [Int],
   offered: Int,
 ) -> Bool {
   every character in 0..costs.size {
@@ -80,8 +79,37 @@ spec fn are_seated_or_refused(
     if character >= offered {
       seats == 0
     } else {
-      seats == 1
-        or (seats == 0 and is_offered_at_most(needs, levels, prices, character, costs[character]))
+      seats == 1 or (seats == 0 and is_offered_at_most(fits, prices, character, costs[character]))
     }
   }
+}
+
+// The slots that have just turned a character away pay what it costs.
+spec fn repriced(prices: [Int], settled: SlotSet, tried: SlotSet, cost: Int) -> [Int] {
+  range_list(0, prices.size).map(slot => {
+    if tried.has(slot) and not settled.has(slot) { cost } else { prices.get(slot) else 0 }
+  })
+}
+
+// Once the team is full, no slot need pay more than the next character costs.
+proof fn a_full_team_is_stable(
+  costs: Costs,
+  fits: [SlotSet],
+  members: [Size?],
+  prices: [Int],
+  offered: Size,
+  lowered: [Int],
+) {
+  require offered < costs.size, vacancies_of(members) == 0
+  require members_are_content(costs, fits, members, prices)
+  require are_seated_or_refused(costs, fits, members, prices, offered)
+  require lowered == prices.map(price => min(price, costs[offered]))
+  claim is_stable(costs, fits, members, lowered)
+
+  seats_are_counted(members)
+  prove every later in 0..costs.size {
+    every earlier in 0..later { costs[earlier] <= costs[later] }
+  }
+
+  prove every member in members { member is some(seated) and seated < offered }
 }

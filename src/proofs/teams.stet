@@ -1,30 +1,39 @@
 part of teams
 
-// For the first `savings.size` characters, this is the most that each saves in any slot, or else 0.
-spec fn are_best_savings(
-  formation: Formation,
-  levels: [Int],
-  prices: [Price],
-  savings: [Int],
-) -> Bool {
-  savings.size <= formation.costs.size
-    and prices.size == formation.needs.size
-    and every character in 0..savings.size {
-      is_reached = savings[character] == 0 or any slot in 0..prices.size {
-        qualifies(formation.needs[slot], levels, character)
-          and savings[character] == prices[slot] - formation.costs[character]
-      }
-
-      is_reached and savings[character] >= 0 and every slot in 0..prices.size {
-        if qualifies(formation.needs[slot], levels, character) {
-          savings[character] >= prices[slot] - formation.costs[character]
-        }
-      }
+// Suppose that each slot cost its price. A character can save on that in at most one slot, so no
+// team costs less than the prices, less all of the characters' best savings. That floor is the dual
+// of the assignment problem, and a stable proposal reaches it.
+proof fn no_team_beats_a_stable_one(
+  costs: [Cost],
+  fits: [SlotSet],
+  members: [Size?],
+  prices: [Int],
+) {
+  require is_stable(costs, fits, members, prices), members.size <= max_slots
+  claim every other: List<Size> {
+    if is_seating(fits, members.size, other) {
+      bill(costs, members) <= cost_of(costs, other) < above_any_team
     }
+  }
+
+  savings = range_list(0, costs.size).map(character => saving_of(costs, members, prices, character))
+  floor_reaches_the_bill(costs, prices, savings, members)
+  prove every other: List<Size> {
+    if is_seating(fits, members.size, other) {
+      prices.sum() - savings.sum() <= cost_of(costs, other) < above_any_team
+    }
+  } by {
+    no_team_beats_the_floor(costs, prices, savings, other)
+  }
+}
+
+spec fn saving_of(costs: [Cost], members: [Size?], prices: [Int], character: Int) -> Int {
+  slot = members.find_where(member => member is some(seated) and seated == character) else return 0
+  (prices.get(slot) else 0) - (costs.get(character) else 0)
 }
 
 // By induction on the slots. The last member's saving is spent, since it fills no other slot.
-proof fn no_team_beats_the_floor(costs: [Cost], prices: [Price], savings: [Int], members: [Size]) {
+proof fn no_team_beats_the_floor(costs: [Cost], prices: [Int], savings: [Int], members: [Size]) {
   require prices.size == members.size, savings.size == costs.size, nobody_twice(members)
   require every saving in savings { saving >= 0 }
   require every slot, member in members {
@@ -40,8 +49,6 @@ proof fn no_team_beats_the_floor(costs: [Cost], prices: [Price], savings: [Int],
   }
 }
 
-// ## A stable proposal passes the check
-
 // An empty slot is charged more than any team costs.
 spec fn charge(costs: [Cost], member: Size?) -> Int {
   if member is some(character) { costs.get(character) else 0 } else { above_any_team }
@@ -52,7 +59,7 @@ spec fn bill(costs: [Cost], members: [Size?]) -> Int {
 }
 
 // Only the members save anything, and each saves the most in its own slot.
-proof fn floor_reaches_the_bill(costs: [Cost], prices: [Price], savings: [Int], members: [Size?]) {
+proof fn floor_reaches_the_bill(costs: [Cost], prices: [Int], savings: [Int], members: [Size?]) {
   require prices.size == members.size, savings.size == costs.size
   require every slot, member in members { charge(costs, member) <= prices[slot] }
   require every character, saving in savings {
@@ -75,12 +82,11 @@ proof fn floor_reaches_the_bill(costs: [Cost], prices: [Price], savings: [Int], 
   }
 }
 
-proof fn low_bill_has_no_gaps(costs: [Cost], members: [Size?]) {
-  require bill(costs, members) < above_any_team
+proof fn the_bill_is_the_cost(costs: [Cost], members: [Size?]) {
+  claim bill(costs, members) >= if members.has(none) { above_any_team } else { 0 }
+  claim if not members.has(none) {
+    cost_of(costs, members.map(member => member else 0)) == bill(costs, members)
+  }
 
-  spec team = members.filter_map(member => member)
-  claim team.size == members.size and every slot, member in team { members[slot] == member }
-  claim cost_of(costs, team) == bill(costs, members)
-
-  if members.size > 0 { low_bill_has_no_gaps(costs, members[..members.size - 1]) }
+  if members.size > 0 { the_bill_is_the_cost(costs, members[..members.size - 1]) }
 }

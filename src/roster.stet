@@ -1,0 +1,106 @@
+// The characters that one player has, and the slots that each could fill. Making a roster takes a
+// pass over the catalog, but the searches on it don't.
+part proofs/roster
+
+import ./catalog { Cost }
+import ./search { Costs, max_slots }
+import ./slot_sets { SlotSet }
+import ./teams {
+  Formation, Need, Team, cheapest_seating, cost_of, fills, is_cheapest, is_cheapest_seating,
+  is_seating, qualifies,
+}
+
+pub spec fn is_rising(positions: [Size]) -> Bool {
+  every i in 0..positions.size {
+    every earlier in 0..i { positions[earlier] < positions[i] }
+  }
+}
+
+// Of the characters before `end`, it has all those with a level.
+pub spec fn lists_held(held: [Size], levels: [Int], end: Int) -> Bool {
+  end <= levels.size
+    and is_rising(held)
+    and (every character in held { character < end })
+    and every character in 0..end {
+      if levels[character] > 0 { held.has(character) }
+    }
+}
+
+// The cheapest comes first.
+pub fn held_in(levels: [Int]) -> List<Size> {
+  claim lists_held(result, levels, levels.size)
+
+  var held = List<Size>()
+  for character, level in levels {
+    invariant lists_held(held, levels, character)
+
+    if level > 0 { held.push(character) }
+  }
+
+  held
+}
+
+pub fn slots_for(needs: [Need], character: Size, level: Int) -> SlotSet {
+  proved require needs.size <= max_slots, every need in needs { character < need.suits.size }
+  claim every slot, need in needs { result.has(slot) == need.accepts(character, level) }
+
+  SlotSet.of(needs.size, slot => needs[slot].accepts(character, level))
+}
+
+// `costs[seat]` and `fits[seat]` are about the character `held[seat]`.
+pub type Roster {
+  pub readonly formation: read Formation,
+  pub readonly levels: [Int],
+  held: List<Size>,
+  costs: Costs,
+  fits: List<SlotSet>,
+}
+  claim @levels.size == @formation.costs.size and are_costs_of(@costs, @held, @formation.costs)
+  claim are_fits_of(@fits, @held, @formation.needs, @levels)
+
+pub fn Roster.new(formation: Formation, levels: [Int]) -> Roster {
+  require levels.size == formation.costs.size
+  claim result.formation == formation and result.levels == levels
+
+  held = held_in(levels)
+  Roster {
+    formation,
+    levels,
+    costs: held.map(character => formation.costs[character]),
+    fits: held.map(character => slots_for(formation.needs, character, levels[character])),
+    held,
+  }
+}
+
+pub fn Roster.cheapest_team(self) -> Team? {
+  claim is_cheapest(@formation.costs, @formation.needs, @levels, result)
+
+  @search(@fits, @formation.needs.size, proof_only(@formation.needs), proof_only(@levels))
+}
+
+pub fn Roster.cheapest_without(self, slot: Size) -> Team? {
+  require slot < @formation.needs.size
+  spec needs = @formation.needs.without(slot)
+  claim is_cheapest(@formation.costs, needs, @levels, result)
+
+  fits = @fits.map(slots => slots.without(slot))
+  @search(fits, @formation.needs.size - 1, proof_only(needs), proof_only(@levels))
+}
+
+fn Roster.search(
+  self,
+  fits: [SlotSet],
+  team_size: Size,
+  needs: ProofOnly<List<Need>>,
+  levels: ProofOnly<List<Int>>,
+) -> Team? {
+  proved require are_fits_of(fits, @held, needs, levels), team_size == needs.size <= max_slots
+  claim is_cheapest(@formation.costs, needs, levels, result)
+
+  seating = cheapest_seating(@costs, fits, team_size)
+  proof every_team_is_a_seating(self, fits, needs, levels)
+  found = try seating
+  members = found.members.map(seat => @held[seat])
+  proof numbering_changes_nothing(self, fits, needs, levels, found.members, members)
+  Team { members, cost: found.cost }
+}
