@@ -8,21 +8,19 @@ part proofs/bench
 import ./catalog { Catalog, Level, is_within_cap }
 import ./changes { Change }
 import ./combinations { all_turn, offers }
-import ./eligibility {
-  can_enter, grant, is_collection_of, is_legal, judge, need_of, only_the_outgrown_are_above,
-  stands_for,
-}
+import ./eligibility { is_collection_of, need_of, only_the_outgrown_are_above, stands_for }
 import ./meaning { has_outgrown, holds, is_eligible }
 import ./players { Player }
 import ./rules { Rules, Slot }
 import ./roster { held_in, is_rising, lists_held }
 import ./search { Costs, max_slots }
-import ./teams { Formation, Need, cost_of, fills, nobody_twice, qualifies }
+import ./slot_sets { SlotSet, set_in_each }
+import ./teams { Need, cheapest_seating, cost_of, is_seating, nobody_twice, qualifies }
 
 // ## What is the same for every player
 
 // All that a plan could ask for or lend, worked out against the catalog. `needs[i]` is for
-// `slots[i]`.
+// `slots[i]`, and the first `team_size` of them are the event's own.
 pub data Scope {
   costs: Costs,
   slots: List<Slot>,
@@ -32,6 +30,7 @@ pub data Scope {
   max_level: Level?,
 }
   where team_size <= max_slots
+    and team_size <= needs.size
     and (every need in needs {
       need.suits.size == costs.size and need.max_level == max_level
     })
@@ -77,7 +76,14 @@ pub spec fn Scope.covers(self, catalog: Catalog, rules: Rules, changes: [Change]
     }
 }
 
-data Loan { character: Size, level: Level }
+// `slots` is those of the plan that the lent copy could fill.
+data Loan { character: Size, level: Level, slots: SlotSet }
+
+spec fn Loan.has_its_slots(self, scope: Scope, needs: [Size]) -> Bool {
+  @character < scope.costs.size and every slot, need in needs {
+    need < scope.needs.size and @slots.has(slot) == scope.needs[need].accepts(@character, @level)
+  }
+}
 
 spec fn grants(loans: [Loan], character: Int, level: Int) -> Bool {
   any loan in loans { loan.character == character and loan.level >= level }
@@ -92,17 +98,21 @@ pub fn Terms.new(scope: Scope, catalog: Catalog, changes: [Change], applied: Rul
   proved require scope.is_for(catalog), scope.max_level == applied.max_level
   claim result.stand_for(scope, catalog, changes, applied)
 
+  needs: List<Size> =
+    applied.slots.map(slot => scope.slots.find(slot) else panic("a plan's changes are listed"))
+
   var loans = List<Loan>()
   for done, change in changes {
     invariant are_loans_of(loans, catalog, changes[..done], scope.max_level)
+    invariant every each in loans { each.has_its_slots(scope, needs) }
 
     :lend(loan) = change else continue
     if not is_within_cap(loan.level, scope.max_level) { continue }
-    loans.push(Loan { character: catalog.position(loan.character), level: loan.level })
+    character = catalog.position(loan.character)
+    slots = SlotSet.of(needs.size, slot => scope.needs[needs[slot]].accepts(character, loan.level))
+    loans.push(Loan { character, level: loan.level, slots })
   }
 
-  needs: List<Size> =
-    applied.slots.map(slot => scope.slots.find(slot) else panic("a plan's changes are listed"))
   Terms { needs, loans, cost_limit: applied.cost_limit }
 }
 
@@ -116,6 +126,7 @@ pub spec fn Terms.stand_for(
   @cost_limit == applied.cost_limit
     and scope.max_level == applied.max_level
     and are_loans_of(@loans, catalog, changes, scope.max_level)
+    and (every loan in @loans { loan.has_its_slots(scope, @needs) })
     and @needs.size == applied.slots.size
     and every i, need in @needs {
       need < scope.slots.size and scope.slots[need] == applied.slots[i]
@@ -131,14 +142,18 @@ spec fn are_loans_of(loans: [Loan], catalog: Catalog, changes: [Change], cap: Le
     }
 }
 
+spec fn takes(need: Need, levels: [Int], loans: [Loan], character: Int) -> Bool {
+  0 <= character < levels.size
+    and character < need.suits.size
+    and need.suits[character]
+    and (levels[character] >= need.min_level or grants(loans, character, need.min_level))
+    and is_within_cap(levels[character], need.max_level)
+}
+
 spec fn Terms.accept(self, scope: Scope, levels: [Int], slot: Int, character: Int) -> Bool {
   @needs.get(slot) is some(index)
     and scope.needs.get(index) is some(need)
-    and 0 <= character < levels.size
-    and character < need.suits.size
-    and need.suits[character]
-    and (levels[character] >= need.min_level or grants(@loans, character, need.min_level))
-    and is_within_cap(levels[character], need.max_level)
+    and takes(need, levels, @loans, character)
 }
 
 spec fn Terms.are_met_by(self, scope: Scope, levels: [Int], members: [Size]) -> Bool {
@@ -157,6 +172,7 @@ pub spec fn Terms.are_within(self, scope: Scope) -> Bool {
   @needs.size == scope.team_size
     and (every need in @needs { need < scope.needs.size })
     and (every loan in @loans { is_within_cap(loan.level, scope.max_level) })
+    and (every loan in @loans { loan.has_its_slots(scope, @needs) })
     and every character in 0..scope.costs.size {
       if grants(@loans, character, 1) { scope.lendable.has(character) }
     }
@@ -190,18 +206,27 @@ pub proof fn terms_are_true(
 
 // ## One player
 
-// A Scope and a collection, with only the characters at these `positions` of the catalog.
-pub data Bench { positions: List<Size>, costs: Costs, needs: List<Need>, levels: List<Int> }
+// The characters at these `positions` of the catalog. `fits` has the event's own slots that each
+// could fill, and `accepted[i]` says which of them the Scope's `needs[i]` would take.
+pub data Bench {
+  positions: List<Size>,
+  costs: Costs,
+  fits: List<SlotSet>,
+  accepted: List<List<Bool>>,
+}
 
 pub fn Bench.new(scope: Scope, levels: [Int]) -> Bench {
   require levels.size == scope.costs.size
   claim result.is_of(scope, levels)
 
   positions = shortlist(scope, levels)
+  accepted = scope.needs.map(need => positions.map(each => need.accepts(each, levels[each])))
   Bench {
     costs: positions.map(position => scope.costs[position]),
-    needs: scope.needs.map(need => narrowed(need, positions)),
-    levels: positions.map(position => levels[position]),
+    fits: List.filled_by(positions.size, seat => {
+      SlotSet.of(scope.team_size, slot => accepted[slot][seat])
+    }),
+    accepted,
     positions,
   }
 }
@@ -209,12 +234,16 @@ pub fn Bench.new(scope: Scope, levels: [Int]) -> Bench {
 pub spec fn Bench.is_of(self, scope: Scope, levels: [Int]) -> Bool {
   is_shortlist(@positions, scope, levels)
     and @costs.size == @positions.size
-    and @levels.size == @positions.size
-    and @needs.size == scope.needs.size
-    and (every seat, position in @positions {
-      @costs[seat] == scope.costs[position] and @levels[seat] == levels[position]
-    })
-    and every i, need in @needs { is_narrowed(need, scope.needs[i], @positions) }
+    and @fits.size == @positions.size
+    and @accepted.size == scope.needs.size
+    and (every answers in @accepted { answers.size == @positions.size })
+    and every seat, position in @positions {
+      @costs[seat] == scope.costs[position]
+        and (every i, need in scope.needs {
+          @accepted[i][seat] == qualifies(need, levels, position)
+        })
+        and every slot in 0..scope.team_size { @fits[seat].has(slot) == @accepted[slot][seat] }
+    }
 }
 
 // The cheapest comes first.
@@ -250,33 +279,43 @@ fn first_accepted(need: Need, levels: [Int], held: [Size], count: Size) -> List<
   accepted
 }
 
-fn narrowed(need: Need, positions: [Size]) -> Need {
-  claim is_narrowed(result, need, positions)
+// The answer is the one for the whole collection that the bench was chosen from.
+pub fn Bench.meets(self, terms: Terms, scope: Scope, levels: [Int]) -> Bool {
+  proved require @is_of(scope, levels), terms.are_within(scope)
+  claim result == terms.admit(scope, levels)
 
-  Need {
-    suits: positions.map(position => need.suits[position]),
-    min_level: need.min_level,
-    max_level: need.max_level,
-  }
+  fits = @fits_under(terms, scope, levels)
+  proof the_bench_is_enough(self, scope, levels, terms, fits)
+  cheapest_seating(@costs, fits, scope.team_size) is some(team) and team.cost <= terms.cost_limit
 }
 
-// The answer is the one for the `whole` collection that the bench was chosen from.
-pub fn Bench.meets(
-  self,
-  terms: Terms,
-  scope: ProofOnly<Scope>,
-  whole: ProofOnly<List<Int>>,
-) -> Bool {
-  proved require @is_of(scope, whole), terms.are_within(scope)
-  claim result == terms.admit(scope, whole)
+fn Bench.fits_under(self, terms: Terms, scope: Scope, levels: [Int]) -> List<SlotSet> {
+  proved require @is_of(scope, levels), terms.are_within(scope)
+  claim @is_set_up_as(terms, scope, levels, result)
 
-  var levels = @levels
-  for loan in terms.loans {
-    seat = @positions.find(loan.character) else panic("whoever may be lent is on the bench")
-    grant(edit levels, seat, loan.level)
+  var fits = @fits
+  for slot, need in terms.needs {
+    invariant fits.size == @fits.size and every seat, slots in fits {
+      every other, each in terms.needs {
+        slots.has(other) == @accepted[if other < slot { each } else { other }][seat]
+      }
+    }
+
+    if need != slot { set_in_each(edit fits, slot, @accepted[need]) }
   }
 
-  formation = Formation { costs: @costs, needs: terms.needs.map(need => @needs[need]) }
-  proof the_bench_is_enough(self, scope, whole, terms, formation, levels)
-  judge(formation, terms.cost_limit, levels) is :eligible(_)
+  for done, loan in terms.loans {
+    invariant fits.size == @fits.size and every seat, position in @positions {
+      every slot, need in terms.needs {
+        fits[seat].has(slot) == takes(scope.needs[need], levels, terms.loans[..done], position)
+      }
+    }
+
+    // If the player's own copy is above the cap, it stays there.
+    if not is_within_cap(levels[loan.character], scope.max_level) { continue }
+    seat = @positions.find(loan.character) else panic("whoever may be lent is on the bench")
+    fits[seat] = fits[seat].union(loan.slots)
+  }
+
+  fits
 }

@@ -178,7 +178,7 @@ fn Planner.try_each(self, player: Player) -> List<Bool> {
       and every i in 0..done { admitted[i] == is_eligible(catalog, @plans[i].rules, player) }
 
     if answers[plan.subset] is none {
-      answer = bench.meets(plan.terms, proof_only(@scope), proof_only(levels))
+      answer = bench.meets(plan.terms, @scope, levels)
       proof terms_are_true(
         catalog, player, @baseline.challenge.rules, levels, @scope, plan.terms, plan.changes,
         plan.rules,

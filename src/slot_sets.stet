@@ -61,3 +61,14 @@ pub fn SlotSet.first_outside(self, other: SlotSet) -> Size {
 
   (@bits & ~other.bits).trailing_zeros()
 }
+
+pub fn set_in_each(edit sets: [SlotSet], slot: Size, is_in: [Bool]) {
+  require slot < width, is_in.size == sets.size
+  claim every i, set in sets {
+    every other in 0..width {
+      set.has(other) == if other == slot { is_in[i] } else { (old sets)[i].has(other) }
+    }
+  }
+
+  for i in 0..sets.size { sets[i] = sets[i].setting(slot, is_in[i]) }
+}

@@ -1,14 +1,5 @@
 part of bench
 
-spec fn is_narrowed(narrow: Need, whole: Need, positions: [Size]) -> Bool {
-  narrow.min_level == whole.min_level
-    and narrow.max_level == whole.max_level
-    and narrow.suits.size == positions.size
-    and every seat, position in positions {
-      position < whole.suits.size and narrow.suits[seat] == whole.suits[position]
-    }
-}
-
 // The spare comes earlier in the catalog than the member, and isn't in the team yet.
 spec fn can_stand_in(spare: Size, member: Size, team: [Size], need: Need, levels: [Int]) -> Bool {
   spare < member and qualifies(need, levels, spare) and not team.has(spare)
@@ -55,16 +46,6 @@ proof fn the_first_few_stand_in(first: [Size], need: Need, levels: [Int], count:
   }
 }
 
-spec fn Bench.is_raised_to(self, levels: [Int], loans: [Loan]) -> Bool {
-  levels.size == @positions.size
-    and @levels.size == @positions.size
-    and every seat, position in @positions {
-      every level: Int {
-        (levels[seat] >= level) == (@levels[seat] >= level or grants(loans, position, level))
-      }
-    }
-}
-
 spec fn Bench.has_team(self, scope: Scope, whole: [Int], terms: Terms) -> Bool {
   any members: List<Size> {
     terms.are_met_by(scope, whole, members) and every member in members { @positions.has(member) }
@@ -103,13 +84,22 @@ proof fn a_team_moves_to_the_bench(
   }
 }
 
-spec fn Bench.is_set_up_as(self, terms: Terms, formation: Formation, levels: [Int]) -> Bool {
-  @is_raised_to(levels, terms.loans)
-    and formation.costs == @costs
-    and formation.needs.size == terms.needs.size
-    and every slot, need in terms.needs {
-      need < @needs.size and formation.needs[slot] == @needs[need]
+spec fn Bench.is_set_up_as(
+  self,
+  terms: Terms,
+  scope: Scope,
+  whole: [Int],
+  fits: [SlotSet],
+) -> Bool {
+  fits.size == @positions.size and every seat, position in @positions {
+    every slot in 0..terms.needs.size {
+      fits[seat].has(slot) == terms.accept(scope, whole, slot, position)
     }
+  }
+}
+
+spec fn Bench.is_legal(self, terms: Terms, fits: [SlotSet], seats: [Size]) -> Bool {
+  is_seating(fits, terms.needs.size, seats) and cost_of(@costs, seats) <= terms.cost_limit
 }
 
 // `seats` and `members` are one team, numbered by the bench and by the catalog.
@@ -118,25 +108,18 @@ proof fn numbering_changes_nothing(
   scope: Scope,
   whole: [Int],
   terms: Terms,
-  formation: Formation,
-  levels: [Int],
+  fits: [SlotSet],
   seats: [Size],
   members: [Size],
 ) {
   require terms.are_within(scope)
-  require bench.is_of(scope, whole), bench.is_set_up_as(terms, formation, levels)
+  require bench.is_of(scope, whole), bench.is_set_up_as(terms, scope, whole, fits)
   require seats.size == members.size, seats.size == terms.needs.size
   require every slot, seat in seats {
     seat < bench.positions.size and bench.positions[seat] == members[slot]
   }
 
-  claim is_legal(formation, terms.cost_limit, levels, seats)
-    == terms.are_met_by(scope, whole, members)
-
-  // A plan's loans lift nobody over the cap.
-  prove every seat, position in bench.positions {
-    is_within_cap(levels[seat], scope.max_level) == is_within_cap(whole[position], scope.max_level)
-  }
+  claim bench.is_legal(terms, fits, seats) == terms.are_met_by(scope, whole, members)
 }
 
 proof fn the_bench_is_enough(
@@ -144,19 +127,18 @@ proof fn the_bench_is_enough(
   scope: Scope,
   whole: [Int],
   terms: Terms,
-  formation: Formation,
-  levels: [Int],
+  fits: [SlotSet],
 ) {
   require bench.is_of(scope, whole),
     terms.are_within(scope),
-    bench.is_set_up_as(terms, formation, levels)
-  claim can_enter(formation, terms.cost_limit, levels) == terms.admit(scope, whole)
+    bench.is_set_up_as(terms, scope, whole, fits)
+  claim terms.admit(scope, whole) == any seats: List<Size> { bench.is_legal(terms, fits, seats) }
 
   prove every seats: List<Size> {
-    if is_legal(formation, terms.cost_limit, levels, seats) { terms.admit(scope, whole) }
+    if bench.is_legal(terms, fits, seats) { terms.admit(scope, whole) }
   } by {
     members: List<Size> = seats.map(seat => bench.positions.get(seat) else 0)
-    numbering_changes_nothing(bench, scope, whole, terms, formation, levels, seats, members)
+    numbering_changes_nothing(bench, scope, whole, terms, fits, seats, members)
   }
 
   prove every members: List<Size> {
@@ -168,10 +150,10 @@ proof fn the_bench_is_enough(
   prove every members: List<Size> {
     if terms.are_met_by(scope, whole, members)
         and every member in members { bench.positions.has(member) } {
-      can_enter(formation, terms.cost_limit, levels)
+      any found: List<Size> { bench.is_legal(terms, fits, found) }
     }
   } by {
     seats: List<Size> = members.map(member => bench.positions.find(member) else 0)
-    numbering_changes_nothing(bench, scope, whole, terms, formation, levels, seats, members)
+    numbering_changes_nothing(bench, scope, whole, terms, fits, seats, members)
   }
 }
