@@ -72,9 +72,16 @@ fn all_plans(listed: Combination, catalog: Catalog, rules: Rules, scope: Scope) 
     if Plan.of(subset, listed, catalog, rules, scope) is some(plan) { plans.push(plan) }
   }
 
-  // The smallest and largest plans are judged first, since their answers settle the most others.
-  plans.sort_by(plan => min(plan.changes.size, listed.size - plan.changes.size))
+  plans.sort_by(plan => plan.turn(listed))
   plans
+}
+
+// The smallest and largest plans are judged first, since their answers settle the most others. If
+// the rest went from the outside in too, a player who needs half of the changes would be judged
+// under every plan. So a remainder mixes their sizes up, and about half are skipped.
+fn Plan.turn(self, listed: Combination) -> (Int, Int) {
+  from_outside = min(@changes.size, listed.size - @changes.size)
+  (min(from_outside, 2), @subset % 37)
 }
 
 // Of the subsets below `end`, each one whose changes go together is a plan.
