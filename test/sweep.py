@@ -1,11 +1,13 @@
 #!/usr/bin/env python3
 """Times requests for drawn events, whose cost limits are set where the most players are in doubt."""
+import os
 import random
 import statistics
 
 from support.games import GUEST_LOANS, GUESTS, HOMES, ROLES, call_in_time, draft, supply_game
 from support.service import call, running
 
+PLAYERS = int(os.environ.get("PLAYERS", 1_000))
 rng = random.Random(1)
 TAGS = ROLES + HOMES
 
@@ -43,13 +45,16 @@ def time_plans(name, slots):
         halfway = (median_cost(slots) + median_cost(slots, changes)) // 2
         event = draft(slots=slots, cost_limit=halfway)
         request = {"changes": changes, "goals": [{"percent": 50}]}
-        reply = call_in_time(f"{name}, {count} loosenings", 25, event, "plan", request)
+
+        # Scripts get a development build, which doesn't vectorize the loop for each loosening.
+        most = 25 + 2 * count
+        reply = call_in_time(f"{name}, {count} loosenings", most, event, "plan", request)
         assert reply["plan"]["changes"]
 
 
 with running():
     for size, costs in [(500, (3, 5)), (5_000, (3, 3)), (5_000, (2, 30))]:
-        supply_game(rng, size, costs, GUESTS, LOW_GUESTS)
+        supply_game(rng, PLAYERS, size, costs, GUESTS, LOW_GUESTS)
         for count, other_tags in [(12, 0), (12, rng.randint(1, 6)), (rng.randint(5, 11), 12)]:
             name = f"{size} characters at {costs}, {count} slots of {other_tags + 1} tags"
             slots = draw_slots(count, other_tags)

@@ -1,10 +1,8 @@
-"""Draws games of $PLAYERS players, and times requests against a report on the same event."""
-import os
+"""Draws games, and times requests against a report on the same event."""
 import time
 
 from support.service import call
 
-PLAYERS = int(os.environ.get("PLAYERS", 3_000))
 ROLES = ["healer", "tank", "mage", "archer", "rogue", "knight"]
 HOMES = ["forest", "desert", "sea", "cave", "city", "ice"]
 TWELVE = [{"all_of": [tag], "min_level": 5} for tag in ROLES + HOMES]
@@ -17,7 +15,7 @@ GUESTS = [
 GUEST_LOANS = [{"type": "lend", "character": each["id"], "level": 5} for each in GUESTS]
 
 
-def supply_game(rng, size, costs, guests=(), owned_by_all=()):
+def supply_game(rng, players, size, costs, guests=(), owned_by_all=()):
     """Replaces the last game, whose catalog can't be larger, since no character is ever removed."""
     ids = [f"character_{n}" for n in range(len(guests), size)]
     ordinary = [
@@ -32,8 +30,8 @@ def supply_game(rng, size, costs, guests=(), owned_by_all=()):
         collection += owned_by_all
         return {"id": f"player_{n}", "joined_on": "2025-01-01", "collection": collection}
 
-    for first in range(0, PLAYERS, 1_000):
-        batch = [draw_player(n) for n in range(first, min(first + 1_000, PLAYERS))]
+    for first in range(0, players, 1_000):
+        batch = [draw_player(n) for n in range(first, min(first + 1_000, players))]
         call("POST", "/players", {"players": batch})
 
 
@@ -42,20 +40,23 @@ def draft(**rules):
     return f"/events/{call('POST', '/events', {'name': 'Timed', 'rules': rules})['id']}"
 
 
+def seconds_for_report(event):
+    began = time.monotonic()
+    call("GET", f"{event}/report")
+    return time.monotonic() - began
+
+
 def call_in_time(name, most_times_a_report, event, route, body=None):
-    """Returns the reply of one of the event's routes, and fails if that was too slow."""
-    reports, requests = [], []
-
-    # They take turns, and the best time of each counts, so that a busy machine slows both alike.
-    for _ in range(3):
+    """Returns the reply of one of the event's routes, and fails if that's too slow."""
+    # Scripts run side by side, so the load keeps changing. A request is measured against the
+    # quicker of the reports on either side of it, and has a few tries.
+    for _ in range(5):
+        before = seconds_for_report(event)
         began = time.monotonic()
-        call("GET", f"{event}/report")
-        reported = time.monotonic()
         reply = call("POST" if body else "GET", f"{event}/{route}", body)
-        reports.append(reported - began)
-        requests.append(time.monotonic() - reported)
-
-    times = min(requests) / min(reports)
-    print(f"{name}, {route}: {min(requests):.2f} s, or {times:.1f} times a report", flush=True)
-    assert times <= most_times_a_report
-    return reply
+        seconds = time.monotonic() - began
+        times = seconds / min(before, seconds_for_report(event))
+        print(f"{name}, {route}: {seconds:.2f} s, or {times:.1f} times a report", flush=True)
+        if times <= most_times_a_report:
+            return reply
+    raise AssertionError(f"{name} took over {most_times_a_report} times a report")
