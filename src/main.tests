@@ -1,3 +1,4 @@
+import error
 import json
 import random
 import sql
@@ -7,7 +8,7 @@ import server/test_db
 import ./catalog { Character, Holding }
 import ./model { Person, Tally, World, draw_changes, draw_goals, draw_listed, draw_world, fits }
 import ./scenes {
-  add_account, admin, allow_jumpers, lend_owl, player, post_event, set_up_players, supply,
+  add_account, admin, allow_jumpers, lend_owl, player, post_event, refusal, set_up_players, supply,
   test_keys, weekend_rules, with_server, with_token,
 }
 
@@ -65,6 +66,31 @@ test "an upgrade ends a token that the first admin was issued, and no other" {
     expect with_token("first", "first").get("/characters").status() == 401
     expect with_token("bo", "second").get("/characters").status() == 200
     expect admin().get("/characters").status() == 200
+  })
+}
+
+// The migrations of the last build that knew nothing of caps.
+type BeforeCaps {}
+BeforeCaps is db.Schema { steps = copy database.Migrations.steps[..10] }
+
+test "an upgrade keeps every event as it was, and a build from before caps then can't start" {
+  saved: [Sql] = [
+    `insert into event (name, rules, published_at) values ('Cup', '{"slots":[{}],"cost_limit":6,"max_level":10,"loans":[{"character":"owl","level":11}]}', now())`,
+    `insert into event (name, rules) values ('Next cup', '{"slots":[{}],"cost_limit":6,"max_level":10}')`,
+  ]
+
+  test_db.run(main, BeforeCaps.steps, inserts: saved, scene: () => {
+    (published, draft) = (admin().get("/events/1"), admin().get("/events/2"))
+    expect published.json_at("rules.loans") == `[{"character":"owl","level":11}]`
+    expect refusal(admin().post("/events/1/publish", `{"revision":1}`)) == "409 published"
+    expect draft.int_at("revision") == 1 and draft.int_at("rules.max_level") == 10
+
+    var opened = test_db.of_scene()
+    expect opened.migrate<BeforeCaps>() fails error.Error { status: 500, .. }
+    opened.migrate<database.Migrations>()
+
+    scenarios.start([])
+    expect admin().get("/events").json_at("items") == "[{published.body},{draft.body}]"
   })
 }
 
