@@ -30,6 +30,8 @@ The level cap's ticket doesn't mention loans. Does the game treat them as we do 
 16. No sample team has a member above the event's cap.
 17. A cap only matters to characters and loans that are above it. An event with no cap turns no level
     away for being too high.
+18. A database that an earlier build wrote still opens, with nothing lost. A build that would then erase
+    part of an event's rules refuses to start on it.
 
 ## Other rules
 - One deployment serves one game. Live operations staff use the `designer` role.

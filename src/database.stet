@@ -77,5 +77,7 @@ pub Migrations is db.Schema {
           check (id <> 1 or token_hash is null)
         """,
     ),
+    // A build from before caps would ignore one, and erase it when it saved the draft.
+    db.step("rules_may_have_a_cap", "select 1 as rules_may_have_a_cap").block_rollback(),
   ]
 }
