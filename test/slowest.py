@@ -3,7 +3,9 @@
 import os
 import random
 
-from support.games import GUEST_LOANS, GUESTS, TWELVE, call_in_time, draft, supply_game
+from support.games import (
+    GUEST_LOANS, GUESTS, HOMES, ROLES, TWELVE, call_in_time, draft, supply_game,
+)
 from support.service import call, running
 
 PLAYERS = int(os.environ.get("PLAYERS", 3_000))
@@ -26,5 +28,20 @@ def plan_five_of_ten_loans():
         assert reported["eligible"] == planned["eligible"]
 
 
+def suggest_near_the_lowest_cost():
+    supply_game(rng, PLAYERS, 5_000, (3, 5))
+    with_homes = [
+        {"all_of": [role], "any_of": rng.sample(HOMES, 4), "min_level": 5} for role in ROLES * 2
+    ]
+
+    # Any twelve characters cost at least 36.
+    events = [("one tag", TWELVE, 35), ("one tag", TWELVE, 36), ("four homes", with_homes, 36)]
+    for name, slots, limit in events:
+        event = draft(slots=slots, cost_limit=limit)
+        outcomes = call_in_time(f"{name}, limit {limit}", 10, event, "suggestions")["outcomes"]
+        assert bool(outcomes) == (limit == 36)
+
+
 with running():
     plan_five_of_ten_loans()
+    suggest_near_the_lowest_cost()
