@@ -52,6 +52,13 @@ def time_plans(name, slots):
         assert reply["plan"]["changes"]
 
 
+def time_suggestions(name, slots):
+    median = median_cost(slots)
+    for too_low_by in [0, 1, rng.randint(2, 5)]:
+        event = draft(slots=slots, cost_limit=median - too_low_by)
+        call_in_time(f"{name}, {too_low_by} too low", 10, event, "suggestions")
+
+
 with running():
     for size, costs in [(500, (3, 5)), (5_000, (3, 3)), (5_000, (2, 30))]:
         supply_game(rng, PLAYERS, size, costs, GUESTS, LOW_GUESTS)
@@ -59,3 +66,4 @@ with running():
             name = f"{size} characters at {costs}, {count} slots of {other_tags + 1} tags"
             slots = draw_slots(count, other_tags)
             time_plans(name, slots)
+            time_suggestions(name, slots)
