@@ -1,51 +1,52 @@
 // Decides quickly whether a loan would admit a player who can't enter without it.
 //
 // The lent character has to take one of the slots. So once the cheapest way to fill all but each
-// slot is known, hundreds of loans can be judged with hardly another search.
+// slot is known, thousands of loans can be judged with hardly another search.
 part proofs/loans
 
 import ./catalog { Level }
-import ./eligibility { can_enter, grant, granted, is_legal, judge }
-import ./rests { are_cheapest_rests }
+import ./eligibility { can_enter, granted, is_legal }
+import ./rests { Rests, are_cheapest_rests }
+import ./roster { Roster, are_slots_for }
+import ./slot_sets { SlotSet }
 import ./teams { Formation, Team, cost_of, fills, qualifies }
 
+// `slots` is those that the lent copy could fill.
 pub fn enters_with_loan(
-  formation: Formation,
-  cost_limit: Int,
-  levels: [Int],
-  rests: [Team?],
+  roster: Roster,
+  rests: Rests,
   character: Size,
   level: Level,
+  slots: SlotSet,
 ) -> Bool {
-  require character < levels.size, levels.size == formation.costs.size
-  proved require not can_enter(formation, cost_limit, levels)
-  proved require are_cheapest_rests(formation, cost_limit, levels, rests)
+  spec formation = roster.formation
+  spec levels = roster.levels
+  spec cost_limit = rests.cost_limit
+  proved require character < levels.size, are_slots_for(slots, formation.needs, character, level)
+  proved require not can_enter(formation, cost_limit, levels), rests.are_of(roster)
   claim result == can_enter(formation, cost_limit, granted(levels, character, level))
 
-  // If the player's own copy is above the cap, it stays there.
-  level_with_loan = max(levels[character], level)
-  for slot, need in formation.needs {
-    rest = rests[slot] else continue
-    if not need.accepts(character, level_with_loan) { continue }
-    if rest.cost + formation.costs[character] > cost_limit { continue }
-    if not rest.members.has(character) {
-      proof loan_completes_the_rest(
-        formation, cost_limit, levels, rest.members, slot, character, level,
-      )
-      return true
+  // This includes a player whose own copy is above the cap.
+  if roster.levels[character] >= level { return false }
+
+  slot = rests.first_with_room(slots, roster.formation.costs[character]) else {
+    prove every members: List<Size> {
+      not is_legal(formation, cost_limit, granted(levels, character, level), members)
+    } by {
+      no_room_means_no_team(formation, cost_limit, levels, rests.by_slot, character, level, members)
     }
 
-    // The player's own copy is in another slot, and only a search can tell if it can be spared.
-    var with_loan = copy levels
-    grant(edit with_loan, character, level)
-    return judge(formation, cost_limit, with_loan) is :eligible(_)
+    return false
   }
 
-  prove every members: List<Size> {
-    not is_legal(formation, cost_limit, granted(levels, character, level), members)
-  } by {
-    no_room_means_no_team(formation, cost_limit, levels, rests, character, level, members)
+  rest = rests.by_slot[slot] else never
+  if not rest.members.has(character) {
+    proof loan_completes_the_rest(
+      formation, cost_limit, levels, rest.members, slot, character, level,
+    )
+    return true
   }
 
-  false
+  // The player's own copy is in another slot, and only a search can tell if it can be spared.
+  roster.cheapest_with_level(character, level) is some(team) and team.cost <= rests.cost_limit
 }

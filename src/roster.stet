@@ -2,9 +2,10 @@
 // pass over the catalog, but the searches on it don't.
 part proofs/roster
 
-import ./catalog { Cost }
+import ./catalog { Cost, Level }
+import ./meaning { is_above }
 import ./search { Costs, max_slots }
-import ./slot_sets { SlotSet }
+import ./slot_sets { SlotSet, set_in_each }
 import ./teams {
   Formation, Need, Team, cheapest_seating, cost_of, fills, is_cheapest, is_cheapest_seating,
   is_seating, qualifies,
@@ -40,9 +41,20 @@ pub fn held_in(levels: [Int]) -> List<Size> {
   held
 }
 
+// The slots that would take this character at this level.
+pub spec fn are_slots_for(slots: SlotSet, needs: [Need], character: Size, level: Int) -> Bool {
+  every slot, need in needs {
+    character < need.suits.size
+      and slots.has(slot)
+        == (need.suits[character]
+          and level >= need.min_level
+          and not is_above(level, need.max_level))
+  }
+}
+
 pub fn slots_for(needs: [Need], character: Size, level: Int) -> SlotSet {
   proved require needs.size <= max_slots, every need in needs { character < need.suits.size }
-  claim every slot, need in needs { result.has(slot) == need.accepts(character, level) }
+  claim are_slots_for(result, needs, character, level)
 
   SlotSet.of(needs.size, slot => needs[slot].accepts(character, level))
 }
@@ -85,6 +97,26 @@ pub fn Roster.cheapest_without(self, slot: Size) -> Team? {
 
   fits = @fits.map(slots => slots.without(slot))
   @search(fits, @formation.needs.size - 1, proof_only(needs), proof_only(@levels))
+}
+
+pub fn Roster.cheapest_with_need(self, slot: Size, need: Need) -> Team? {
+  require slot < @formation.needs.size, need.suits.size == @levels.size
+  spec needs = @formation.needs.with_item_at(slot, need)
+  claim is_cheapest(@formation.costs, needs, @levels, result)
+
+  var fits = @fits
+  set_in_each(edit fits, slot, @held.map(character => need.accepts(character, @levels[character])))
+  @search(fits, @formation.needs.size, proof_only(needs), proof_only(@levels))
+}
+
+pub fn Roster.cheapest_with_level(self, character: Size, level: Level) -> Team? {
+  require character < @levels.size, @levels[character] > 0
+  spec levels = @levels.with_item_at(character, level)
+  claim is_cheapest(@formation.costs, @formation.needs, levels, result)
+
+  var fits = @fits
+  fits[@held.find(character) else never] = slots_for(@formation.needs, character, level)
+  @search(fits, @formation.needs.size, proof_only(@formation.needs), proof_only(levels))
 }
 
 fn Roster.search(

@@ -8,13 +8,16 @@ import ./eligibility {
 import ./loans { enters_with_loan }
 import ./meaning { is_above, is_eligible }
 import ./players { Player }
-import ./rests { cheapest_rests, differs_only_in, enters_if_loosened }
+import ./rests { Rests, differs_only_in, enters_if_loosened }
+import ./roster { Roster, are_slots_for, slots_for }
 import ./rules { Rules }
+import ./slot_sets { SlotSet }
 import ./teams { Formation }
 
-// A change, worked out against the catalog. A loosening holds all of the slots as they would be.
+// A change, worked out against the catalog. A loan holds the slots that the lent copy could fill,
+// and a loosening holds all of the slots as they would be.
 pub type Trial =
-  | lend(character: Size, level: Level)
+  | lend(character: Size, level: Level, slots: SlotSet)
   | lend_above_cap
   | loosen(slot: Size, looser: Formation)
   | raise_cost_limit(to: Int)
@@ -22,10 +25,13 @@ pub type Trial =
 pub spec fn Trial.is_of(self, change: Change, catalog: Catalog, rules: Rules) -> Bool {
   change.is_valid_for(rules) and match change {
     :lend(loan) if is_above(loan.level, rules.max_level) => self is :lend_above_cap
-    :lend(loan) => self is :lend(character, level)
+    :lend(loan) => self is :lend(character, level, slots)
       and character < catalog.characters.size
       and catalog.characters[character].id == loan.character
       and level == loan.level
+      and every i, slot in rules.slots {
+        slots.has(i) == (slot.suits(catalog.characters[character].tags) and level >= slot.min_level)
+      }
     :loosen(loosening) => self is :loosen(slot, looser)
       and slot == loosening.slot
       and is_formation_of(
@@ -52,14 +58,18 @@ pub fn Trial.new(catalog: Catalog, rules: Rules, formation: Formation, change: C
       :loosen(loosening.slot, Formation { costs: formation.costs, needs })
     }
     :lend(loan) if not is_within_cap(loan.level, rules.max_level) => :lend_above_cap
-    :lend(loan) => :lend(catalog.position(loan.character), loan.level)
+    :lend(loan) => {
+      character = catalog.position(loan.character)
+      :lend(character, loan.level, slots_for(formation.needs, character, loan.level))
+    }
     :raise_cost_limit(raise) => :raise_cost_limit(raise.to)
   }
 }
 
 pub spec fn admits(trial: Trial, formation: Formation, cost_limit: Int, levels: [Int]) -> Bool {
   match trial {
-    :lend(character, level) => can_enter(formation, cost_limit, granted(levels, character, level))
+    :lend(character, level, _) =>
+      can_enter(formation, cost_limit, granted(levels, character, level))
     :lend_above_cap => can_enter(formation, cost_limit, levels)
     :loosen(_, looser) => can_enter(looser, cost_limit, levels)
     :raise_cost_limit(to) => can_enter(formation, to, levels)
@@ -76,7 +86,8 @@ pub fn try_each(
   proved require levels.size == formation.costs.size
   proved require every trial in trials {
     match trial {
-      :lend(character, _) => character < levels.size
+      :lend(character, level, slots) =>
+        character < levels.size and are_slots_for(slots, formation.needs, character, level)
       :loosen(slot, looser) => differs_only_in(slot, formation, looser)
       :lend_above_cap | :raise_cost_limit(_) => true
     }
@@ -86,14 +97,13 @@ pub fn try_each(
   claim result.size == trials.size
   claim every i, trial in trials { result[i] == admits(trial, formation, cost_limit, levels) }
 
-  rests = cheapest_rests(formation, cost_limit, levels)
+  roster = Roster(formation, levels)
+  rests = Rests(roster, cost_limit)
   var answers = List<Bool>()
   for trial in trials {
     answers.push(match trial {
-      :loosen(slot, looser) =>
-        enters_if_loosened(formation, cost_limit, levels, rests, slot, looser)
-      :lend(character, level) =>
-        enters_with_loan(formation, cost_limit, levels, rests, character, level)
+      :loosen(slot, looser) => enters_if_loosened(roster, rests, slot, looser)
+      :lend(character, level, slots) => enters_with_loan(roster, rests, character, level, slots)
       :lend_above_cap => false
       :raise_cost_limit(to) => judge(formation, to, levels) is :eligible(_)
     })
@@ -118,7 +128,7 @@ pub proof fn trial_is_true(
     == is_eligible(catalog, applied, player)
 
   match trial {
-    :lend(character, level) => teams_are_the_same(
+    :lend(character, level, _) => teams_are_the_same(
       catalog,
       applied,
       player,
