@@ -42,6 +42,28 @@ def suggest_near_the_lowest_cost():
         assert bool(outcomes) == (limit == 36)
 
 
+def lowest_costs(event):
+    costs, after = [], ""
+    while after is not None:
+        page = call("GET", f"{event}/players?after={after}")
+        after = page.get("next")
+        costs += [each["cost"] for each in page["items"] if "cost" in each]
+    return costs
+
+
+def compare_a_hundred_limits():
+    supply_game(rng, PLAYERS, 5_000, (1, 30))
+    event = draft(slots=[{**slot, "min_level": 1} for slot in TWELVE], cost_limit=100, max_level=10)
+    changes = [{"type": "raise_cost_limit", "to": limit} for limit in range(101, 201)]
+    outcomes = call_in_time("100 limits", 5, event, "comparison", {"changes": changes})["outcomes"]
+
+    costs = lowest_costs(event)
+    eligible = {each["change"]["to"]: each["eligible"] for each in outcomes}
+    assert eligible == {limit: sum(cost <= limit for cost in costs) for limit in range(101, 201)}
+    assert eligible[101] < eligible[200]
+
+
 with running():
     plan_five_of_ten_loans()
     suggest_near_the_lowest_cost()
+    compare_a_hundred_limits()
