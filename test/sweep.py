@@ -59,6 +59,20 @@ def time_suggestions(name, slots):
         call_in_time(f"{name}, {too_low_by} too low", 10, event, "suggestions")
 
 
+def time_comparisons(name, slots):
+    limit = median_cost(slots) - 1
+    event = draft(slots=slots, cost_limit=limit)
+    raises = [{"type": "raise_cost_limit", "to": limit + n} for n in range(100)]
+    for kind, most, choices in [
+        ("limits", 5, raises),
+        ("loans", 10, GUEST_LOANS),
+        ("loosenings", 10, lower_levels(slots)),
+    ]:
+        request = {"changes": rng.choices(choices, k=100)}
+        reply = call_in_time(f"{name}, 100 {kind}", most, event, "comparison", request)
+        assert reply["outcomes"][0]["gained"] > 0
+
+
 with running():
     for size, costs in [(500, (3, 5)), (5_000, (3, 3)), (5_000, (2, 30))]:
         supply_game(rng, PLAYERS, size, costs, GUESTS, LOW_GUESTS)
@@ -67,3 +81,4 @@ with running():
             slots = draw_slots(count, other_tags)
             time_plans(name, slots)
             time_suggestions(name, slots)
+            time_comparisons(name, slots)
