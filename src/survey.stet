@@ -129,7 +129,7 @@ pub fn Survey.add(edit self, player: Player) {
   proof verdict_is_true(@catalog, player, @challenge, levels, verdict)
   @participation.add(tenure, verdict)
   if verdict is not :eligible(_) and not @trials.is_empty() {
-    admitted = try_each(@trials, @challenge.formation, @challenge.cost_limit, levels)
+    admitted = try_each(@trials, @challenge.formation, @challenge.cost_limit, levels, verdict)
     credit(edit @gains, tenure, admitted)
   }
 

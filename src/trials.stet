@@ -2,7 +2,7 @@
 import ./catalog { Catalog, Level, is_within_cap }
 import ./changes { Change }
 import ./eligibility {
-  Challenge, can_enter, granted, is_collection_of, is_formation_of, judge, need_of,
+  Challenge, Verdict, can_enter, granted, is_collection_of, is_formation_of, judge, need_of,
   teams_are_the_same,
 }
 import ./loans { enters_with_loan }
@@ -82,6 +82,7 @@ pub fn try_each(
   formation: Formation,
   cost_limit: Int,
   levels: [Int],
+  verdict: Verdict,
 ) -> List<Bool> {
   proved require levels.size == formation.costs.size
   proved require every trial in trials {
@@ -93,7 +94,7 @@ pub fn try_each(
     }
   }
 
-  proved require not can_enter(formation, cost_limit, levels)
+  proved require verdict == judge(formation, cost_limit, levels), verdict is not :eligible(_)
   claim result.size == trials.size
   claim every i, trial in trials { result[i] == admits(trial, formation, cost_limit, levels) }
 
@@ -105,7 +106,7 @@ pub fn try_each(
       :loosen(slot, looser) => enters_if_loosened(roster, rests, slot, looser)
       :lend(character, level, slots) => enters_with_loan(roster, rests, character, level, slots)
       :lend_above_cap => false
-      :raise_cost_limit(to) => judge(formation, to, levels) is :eligible(_)
+      :raise_cost_limit(to) => verdict is :over_cost_limit(lowest_cost) and lowest_cost <= to
     })
   }
 
