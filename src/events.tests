@@ -20,8 +20,8 @@ fn set_limit(client: TestClient, revision: Int, cost_limit: Int) -> Reply {
   replace_rules(client, revision, weekend_rules(cost_limit))
 }
 
-fn publish(client: TestClient, revision: Int) -> Reply {
-  client.post("/events/1/publish", json.encode(Approval { revision }))
+fn publish(client: TestClient, revision: Int, id: Int = 1) -> Reply {
+  client.post("/events/{id}/publish", json.encode(Approval { revision }))
 }
 
 fn delete(client: TestClient, revision: Int) -> Reply {
@@ -270,6 +270,51 @@ test "a cap has to be a level, and no lower than any slot's" {
 
     expect replace_rules(ann, 1, cup_rules("5")).int_at("revision") == 2
     expect post_event(ann, `{"slots":[{}],"cost_limit":6,"max_level":1}`).status() == 201
+  })
+}
+
+// The rookie cup's rules, with each of these characters lent at its level.
+fn cup_lending(lent: [(Str, Int)]) -> Rules {
+  loans = lent.map(((character, level)) => Holding { character, level })
+  Rules { ..json.decode<Rules>(cup_rules("10")), loans }
+}
+
+test "a draft that lends a character above its cap isn't published until the loan is mended" {
+  with_server(() => {
+    (game, ann) = set_up_cup()
+    expect post_event(ann, json.encode(cup_lending([("owl", 11)]))).int_at("id") == 2
+    expect ann.get("/events/2/players/di").text_at("status") == "missing_characters"
+
+    draft = ann.get("/events/2").body
+    refused = publish(ann, 1, id: 2)
+    expect conflict_of(refused) == "loan_above_cap" and refused.text_at("error").contains("owl")
+    expect ann.get("/events/2").body == draft and game.get("/events/2").status() == 404
+
+    at_cap = `{"revision":1,"change":{"type":"lend","character":"owl","level":10}}`
+    expect ann.post("/events/2/changes", at_cap).int_at("revision") == 2
+    expect publish(ann, 2, id: 2).status() == 200
+    expect game.get("/events/2").json_at("rules.loans") == `[{"character":"owl","level":10}]`
+    di = game.get("/events/2/players/di")
+    expect di.text_at("status") == "eligible" and di.int_at("cost") == 5
+  })
+}
+
+test "a loan above the cap is the last reason not to publish, and with no cap it's none" {
+  with_server(() => {
+    (_, ann) = set_up_cup()
+    capped = cup_lending([("owl", 11), ("sprite", 12)])
+    misspelled = json.encode(capped).replace("flier", "flyer")
+    uncapped = json.encode(Rules { ..copy capped, max_level: none })
+    for draft in [json.encode(capped), misspelled, uncapped] {
+      expect post_event(ann, draft).status() == 201
+    }
+
+    refused = publish(ann, 1, id: 2)
+    expect conflict_of(refused) == "loan_above_cap"
+    expect refused.text_at("error").contains("owl, sprite")
+    expect conflict_of(publish(ann, 2, id: 2)) == "stale_revision"
+    expect conflict_of(publish(ann, 1, id: 3)) == "unknown_tag"
+    expect publish(ann, 1, id: 4).status() == 200
   })
 }
 
