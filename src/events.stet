@@ -12,7 +12,7 @@ import ./catalog { Tag, is_within_cap }
 import ./changes { Change }
 import ./characters { load_catalog }
 import ./combinations { Combination, all_turn, apply_all }
-import ./meaning { is_above, is_known, names }
+import ./meaning { is_above, is_known, lends_as_promised, names }
 import ./rules { Rules }
 import ./tags { KnownTags }
 
@@ -163,6 +163,11 @@ fn publish_event(designer: Designer, edit tx: Tx, id: Int, approval: Approval) -
         }
       }
     }
+  }
+
+  // Every loan that the final rules promise is one that counts toward a team.
+  claim before Tx.must_change {
+    every find_seen_draft returned seen { lends_as_promised(seen.rules.value) }
   }
 
   draft = find_seen_draft(designer, edit tx, id, approval.revision)

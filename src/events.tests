@@ -1,10 +1,11 @@
 import keys
+import random
 import tasks
 import server/scenarios { Reply, TestClient }
 import server/test_db
 import server/two_worlds
-import ./catalog { Holding }
-import ./rules { Slot }
+import ./catalog { Character, Holding }
+import ./rules { Slot, max_loans }
 import ./search { max_slots }
 import ./scenes {
   add_account, admin, allow_jumpers, apply, apply_together, healer_at, lend_dryad, lend_yeti,
@@ -315,6 +316,35 @@ test "a loan above the cap is the last reason not to publish, and with no cap it
     expect conflict_of(publish(ann, 2, id: 2)) == "stale_revision"
     expect conflict_of(publish(ann, 1, id: 3)) == "unknown_tag"
     expect publish(ann, 1, id: 4).status() == 200
+  })
+}
+
+test "a draft is published just if no loan is above its cap, and a refusal names just those" {
+  with_server(() => {
+    ids = List.filled_by(max_loans, n => n.zero_pad(64))
+    characters = json.object().put("characters", ids.map(id => Character { id, cost: 1, tags: [] }))
+    expect admin().post("/characters", characters.finish()).status() == 200
+
+    // Every loan is above the first cap, so that refusal is as long as one can be.
+    var rng = random.new(10), published = 0
+    for cap in 1..=30 {
+      lent = ids.filter(_ => rng.below(cap) == 0)
+      loans = lent.map(character => Holding { character, level: 2 + rng.below(25) })
+      drawn = Rules { slots: [Slot {}], cost_limit: 1, max_level: cap, loans }
+      id = post_event(admin(), json.encode(drawn)).int_at("id")
+      reply = publish(admin(), 1, id)
+
+      above = loans.filter(loan => loan.level > cap).map(loan => Text(loan.character))
+      expect admin().get("/events/{id}").contains("published_at") == above.is_empty()
+      if above.is_empty() {
+        published += 1
+      } else {
+        expect conflict_of(reply) == "loan_above_cap"
+        expect ids.filter(each => reply.body.contains(each)) == above
+      }
+    }
+
+    expect 5 <= published <= 25  // Both answers were tried often.
   })
 }
 
