@@ -32,6 +32,7 @@ The level cap's ticket doesn't mention loans. Does the game treat them as we do 
     away for being too high.
 18. A database that an earlier build wrote still opens, with nothing lost. A build that would then erase
     part of an event's rules refuses to start on it.
+19. No event becomes published while it lends a character above its cap.
 
 ## Other rules
 - One deployment serves one game. Live operations staff use the `designer` role.
@@ -42,7 +43,7 @@ The level cap's ticket doesn't mention loans. Does the game treat them as we do 
 - Lending a character that the event already lends keeps the higher level, unless only the lower is
   within the cap.
 - A loan above the cap is accepted, in a draft or as a change, and takes up one of the 100. It admits
-  nobody, and leaves a player's own copy as it is.
+  nobody, and leaves a player's own copy as it is. An event that's already published with one stays so.
 - A replacement is refused for its body first, then a missing event, `published`, `stale_revision`,
   `impossible_slot`, and last its loans.
 - A change that an event's rules can't take is refused by a comparison too, and is never suggested.
@@ -67,7 +68,8 @@ The level cap's ticket doesn't mention loans. Does the game treat them as we do 
 - Applying gets 400 unless the body has just one of `change` and `changes`, and neither may be null.
   Then it's refused for a missing event, `published`, `stale_revision`, the first change that would be
   refused by itself, `conflicting_changes`, and last `too_many_loans`.
-- Publishing is refused for `published` first, then `stale_revision`, and then `unknown_tag`.
+- Publishing is refused for `published` first, then `stale_revision`, `unknown_tag`, and last
+  `loan_above_cap`, whose message names the characters in the order of the draft's loans.
 - Deleting an event gets 400 if the revision is missing or isn't an integer. Otherwise it's refused
   for a missing event first (404), then `published`, and then `stale_revision`.
 - Ids have up to 64 letters, digits, `_`, `-` or `:`. Tags have up to 32, with no capitals.

@@ -23,7 +23,7 @@ pub fn add_routes(edit router: http.Router<Text>) {
   router.change("PUT /events/:id", replace_event)
   router.change("DELETE /events/:id", delete_event)
   router.change("POST /events/:id/changes", apply_changes)
-  router.with_errors(name_unknown_tags, group => {
+  router.with_errors(name_every_fault, group => {
     group.change("POST /events/:id/publish", publish_event)
   })
 }
@@ -171,11 +171,20 @@ fn publish_event(designer: Designer, edit tx: Tx, id: Int, approval: Approval) -
   }
 
   draft = find_seen_draft(designer, edit tx, id, approval.revision)
-  unknown = KnownTags(load_catalog(edit tx)).unknown_in(draft.rules.value.slots)
+  rules = draft.rules.value
+  unknown = KnownTags(load_catalog(edit tx)).unknown_in(rules.slots)
   if not unknown.is_empty() {
     refusal = error.conflict(code: "unknown_tag")
     fail error.with_sentence(refusal, `no character has these tags: {tags}`, [
       ("tags", unknown.join(", ")),
+    ])
+  }
+
+  useless = rules.loans.filter(loan => not is_within_cap(loan.level, rules.max_level))
+  if not useless.is_empty() {
+    refusal = error.conflict(code: "loan_above_cap")
+    fail error.with_sentence(refusal, `these characters are lent above max_level: {characters}`, [
+      ("characters", useless.map(loan => Text(loan.character)).join(", ")),
     ])
   }
 
@@ -184,8 +193,8 @@ fn publish_event(designer: Designer, edit tx: Tx, id: Int, approval: Approval) -
 }
 
 // An error's own message would cut a long list short.
-fn name_unknown_tags(_: http.Request, refusal: error.Error) -> http.Response {
-  if refusal.client_code() != "unknown_tag" { fail refusal }
+fn name_every_fault(_: http.Request, refusal: error.Error) -> http.Response {
+  if refusal.client_code() is not "unknown_tag" | "loan_above_cap" { fail refusal }
   (sentence, values) = refusal.sentence() else fail refusal
   var message = sentence
   for (name, value) in values { message = message.replace("\{{name}}", value) }

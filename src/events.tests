@@ -316,6 +316,9 @@ test "a loan above the cap is the last reason not to publish, and with no cap it
     expect conflict_of(publish(ann, 2, id: 2)) == "stale_revision"
     expect conflict_of(publish(ann, 1, id: 3)) == "unknown_tag"
     expect publish(ann, 1, id: 4).status() == 200
+
+    expect replace_rules(ann, 1, json.encode(capped)).status() == 200
+    expect conflict_of(publish(ann, 2)) == "loan_above_cap"
   })
 }
 

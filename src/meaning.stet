@@ -23,7 +23,9 @@ pub spec fn lends(loans: [Holding], cap: Level?, id: Str, level: Int) -> Bool {
 }
 
 pub spec fn lends_as_promised(rules: Rules) -> Bool {
-  every loan in rules.loans { lends(rules.loans, rules.max_level, loan.character, loan.level) }
+  every loan in rules.loans {
+    lends(rules.loans, rules.max_level, loan.character, loan.level)
+  }
 }
 
 pub spec fn holds(player: Player, rules: Rules, id: Str, level: Int) -> Bool {
