@@ -6,6 +6,7 @@ part proofs/loans
 
 import ./catalog { Level }
 import ./eligibility { can_enter, granted, is_legal }
+import ./meaning { is_above }
 import ./rests { Rests, are_cheapest_rests }
 import ./roster { Roster, are_slots_for }
 import ./slot_sets { SlotSet }
@@ -23,6 +24,7 @@ pub fn enters_with_loan(
   spec levels = roster.levels
   spec cost_limit = rests.cost_limit
   proved require character < levels.size, are_slots_for(slots, formation.needs, character, level)
+  proved require every need in formation.needs { not is_above(level, need.max_level) }
   proved require not can_enter(formation, cost_limit, levels), rests.are_of(roster)
   claim result == can_enter(formation, cost_limit, granted(levels, character, level))
 

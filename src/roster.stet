@@ -4,11 +4,11 @@ part proofs/roster
 
 import ./catalog { Cost, Level }
 import ./meaning { is_above }
-import ./search { Costs, max_slots }
-import ./slot_sets { SlotSet, set_in_each }
+import ./search { Costs, can_fill, max_slots }
+import ./slot_sets { SlotSet }
 import ./teams {
   Formation, Need, Team, cheapest_seating, cost_of, fills, is_cheapest, is_cheapest_seating,
-  is_seating, qualifies,
+  is_seating, nobody_twice, qualifies,
 }
 
 pub spec fn is_rising(positions: [Size]) -> Bool {
@@ -75,12 +75,47 @@ pub fn Roster.new(formation: Formation, levels: [Int]) -> Roster {
   claim result.formation == formation and result.levels == levels
 
   held = held_in(levels)
-  Roster {
-    formation,
-    levels,
-    costs: held.map(character => formation.costs[character]),
-    fits: held.map(character => slots_for(formation.needs, character, levels[character])),
-    held,
+  var fits = List.filled(held.size, SlotSet.empty())
+  for slot, need in formation.needs {
+    invariant are_fits_of(fits, held, formation.needs[..slot], levels)
+    invariant every slots in fits {
+      every later in slot..max_slots { not slots.has(later) }
+    }
+
+    mark(edit fits, slot, need, held, levels)
+  }
+
+  Roster { formation, levels, costs: held.map(character => formation.costs[character]), fits, held }
+}
+
+// Gives the slot to the cheapest few whom its need accepts. The other slots can't take all of
+// those, so no dearer one is ever needed, and a large collection takes little longer than a small.
+fn mark(edit fits: [SlotSet], slot: Size, need: Need, held: [Size], levels: [Int]) {
+  proved require slot < max_slots, fits.size == held.size, need.suits.size == levels.size
+  proved require lists_held(held, levels, levels.size), all_qualify(fits, slot, need, held, levels)
+  claim is_marked(fits, slot, need, held, levels)
+  claim every seat, slots in fits {
+    every other in 0..max_slots {
+      other == slot or slots.has(other) == (old fits)[seat].has(other)
+    }
+  }
+
+  var count = 0
+  spec var marked: List<Size> = []
+  for seat, character in held {
+    invariant count == marked.size and count < max_slots and is_rising(marked)
+    invariant every each in marked { each < seat and fits[each].has(slot) }
+    invariant all_qualify(fits, slot, need, held, levels)
+    invariant every done in 0..seat { fits[done].has(slot) == qualifies(need, levels, held[done]) }
+
+    is_accepted = need.accepts(character, levels[character])
+    fits[seat] = fits[seat].setting(slot, is_accepted)
+    count += Int(is_accepted)
+    spec marked = if is_accepted { marked + [seat] } else { marked }
+    if count == max_slots {
+      proof one_is_always_spare(marked)
+      break
+    }
   }
 }
 
@@ -104,13 +139,14 @@ pub fn Roster.cheapest_with_need(self, slot: Size, need: Need) -> Team? {
   spec needs = @formation.needs.with_item_at(slot, need)
   claim is_cheapest(@formation.costs, needs, @levels, result)
 
-  var fits = @fits
-  set_in_each(edit fits, slot, @held.map(character => need.accepts(character, @levels[character])))
+  var fits = @fits.map(slots => slots.setting(slot, false))
+  mark(edit fits, slot, need, @held, @levels)
   @search(fits, @formation.needs.size, proof_only(needs), proof_only(@levels))
 }
 
 pub fn Roster.cheapest_with_level(self, character: Size, level: Level) -> Team? {
-  require character < @levels.size, @levels[character] > 0
+  proved require character < @levels.size, 0 < @levels[character] <= level
+  proved require every need in @formation.needs { not is_above(level, need.max_level) }
   spec levels = @levels.with_item_at(character, level)
   claim is_cheapest(@formation.costs, @formation.needs, levels, result)
 
@@ -130,9 +166,9 @@ fn Roster.search(
   claim is_cheapest(@formation.costs, needs, levels, result)
 
   seating = cheapest_seating(@costs, fits, team_size)
-  proof every_team_is_a_seating(self, fits, needs, levels)
+  proof no_team_beats_every_seating(self, fits, needs, levels)
   found = try seating
   members = found.members.map(seat => @held[seat])
-  proof numbering_changes_nothing(self, fits, needs, levels, found.members, members)
+  proof numbering_changes_nothing(self, found.members, members)
   Team { members, cost: found.cost }
 }

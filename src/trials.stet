@@ -87,8 +87,9 @@ pub fn try_each(
   proved require levels.size == formation.costs.size
   proved require every trial in trials {
     match trial {
-      :lend(character, level, slots) =>
-        character < levels.size and are_slots_for(slots, formation.needs, character, level)
+      :lend(character, level, slots) => character < levels.size
+        and are_slots_for(slots, formation.needs, character, level)
+        and every need in formation.needs { not is_above(level, need.max_level) }
       :loosen(slot, looser) => differs_only_in(slot, formation, looser)
       :lend_above_cap | :raise_cost_limit(_) => true
     }
