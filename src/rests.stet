@@ -44,18 +44,18 @@ pub type Rests {
 pub fn Rests.new(roster: Roster, cost_limit: Int) -> Rests {
   claim result.cost_limit == cost_limit and result.are_of(roster)
 
-  var by_slot = List<Team?>(), most_to_spend = 0
+  var by_slot = List<Team?>(), hopeless = SlotSet.empty(), most_to_spend = 0
   for slot in 0..roster.formation.needs.size {
     rest = roster.cheapest_without(slot)
     if rest is some(team) and team.cost <= cost_limit {
       most_to_spend = max(most_to_spend, cost_limit - team.cost)
       by_slot.push(rest)
     } else {
+      hopeless = hopeless.setting(slot, true)
       by_slot.push(none)
     }
   }
 
-  hopeless = SlotSet.of(by_slot.size, slot => by_slot[slot] is none)
   Rests { cost_limit, by_slot, hopeless, most_to_spend }
 }
 

@@ -131,6 +131,10 @@ pub fn Roster.cheapest_without(self, slot: Size) -> Team? {
   claim is_cheapest(@formation.costs, needs, @levels, result)
 
   fits = @fits.map(slots => slots.without(slot))
+  prove every now, need in needs { is_marked(fits, now, need, @held, @levels) } by {
+    marks_carry_over(@fits, if now < slot { now } else { now + 1 }, fits, now, need, @held, @levels)
+  }
+
   @search(fits, @formation.needs.size - 1, proof_only(needs), proof_only(@levels))
 }
 
@@ -141,6 +145,12 @@ pub fn Roster.cheapest_with_need(self, slot: Size, need: Need) -> Team? {
 
   var fits = @fits.map(slots => slots.setting(slot, false))
   mark(edit fits, slot, need, @held, @levels)
+  prove every other, each in needs { is_marked(fits, other, each, @held, @levels) } by {
+    if other != slot {
+      marks_carry_over(@fits, other, fits, other, each, @held, @levels)
+    }
+  }
+
   @search(fits, @formation.needs.size, proof_only(needs), proof_only(@levels))
 }
 
@@ -163,6 +173,7 @@ fn Roster.search(
   levels: ProofOnly<List<Int>>,
 ) -> Team? {
   proved require are_fits_of(fits, @held, needs, levels), team_size == needs.size <= max_slots
+  proved require levels.size == @levels.size
   claim is_cheapest(@formation.costs, needs, levels, result)
 
   seating = cheapest_seating(@costs, fits, team_size)

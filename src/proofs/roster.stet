@@ -36,6 +36,21 @@ spec fn are_fits_of(fits: [SlotSet], held: [Size], needs: [Need], levels: [Int])
     and every slot, need in needs { is_marked(fits, slot, need, held, levels) }
 }
 
+// The same characters have slot `from` in `before` as have slot `to` in `after`.
+proof fn marks_carry_over(
+  before: [SlotSet],
+  from: Int,
+  after: [SlotSet],
+  to: Int,
+  need: Need,
+  held: [Size],
+  levels: [Int],
+) {
+  require is_marked(before, from, need, held, levels), after.size == before.size
+  require every seat, slots in after { slots.has(to) == before[seat].has(from) }
+  claim is_marked(after, to, need, held, levels)
+}
+
 // A team that has somebody else can't have all of them too.
 proof fn one_is_always_spare(marked: [Size]) {
   require is_rising(marked)
