@@ -102,10 +102,7 @@ pub fn Terms.new(scope: Scope, catalog: Catalog, changes: [Change], applied: Rul
     applied.slots.map(slot => scope.slots.find(slot) else panic("a plan's changes are listed"))
 
   var loans = List<Loan>()
-  for done, change in changes {
-    invariant are_loans_of(loans, catalog, changes[..done], scope.max_level)
-    invariant every each in loans { each.has_its_slots(scope, needs) }
-
+  for change in changes {
     :lend(loan) = change else continue
     if not is_within_cap(loan.level, scope.max_level) { continue }
     character = catalog.position(loan.character)

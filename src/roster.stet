@@ -33,8 +33,6 @@ pub fn held_in(levels: [Int]) -> List<Size> {
 
   var held = List<Size>()
   for character, level in levels {
-    invariant lists_held(held, levels, character)
-
     if level > 0 { held.push(character) }
   }
 
@@ -78,9 +76,6 @@ pub fn Roster.new(formation: Formation, levels: [Int]) -> Roster {
   var fits = List.filled(held.size, SlotSet.empty())
   for slot, need in formation.needs {
     invariant are_fits_of(fits, held, formation.needs[..slot], levels)
-    invariant every slots in fits {
-      every later in slot..max_slots { not slots.has(later) }
-    }
 
     mark(edit fits, slot, need, held, levels)
   }
@@ -105,7 +100,6 @@ fn mark(edit fits: [SlotSet], slot: Size, need: Need, held: [Size], levels: [Int
   for seat, character in held {
     invariant count == marked.size and count < max_slots and is_rising(marked)
     invariant every each in marked { each < seat and fits[each].has(slot) }
-    invariant all_qualify(fits, slot, need, held, levels)
     invariant every done in 0..seat { fits[done].has(slot) == qualifies(need, levels, held[done]) }
 
     is_accepted = need.accepts(character, levels[character])
@@ -180,6 +174,8 @@ fn Roster.search(
   proof no_team_beats_every_seating(self, fits, needs, levels)
   found = try seating
   members = found.members.map(seat => @held[seat])
+
+  // The team is as legal, and costs the same, by its positions in the catalog.
   proof numbering_changes_nothing(self, found.members, members)
   Team { members, cost: found.cost }
 }

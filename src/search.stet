@@ -145,10 +145,6 @@ fn seat(character: Size, fits: [SlotSet], edit members: [Size?], edit tried: Slo
 
   loop {
     invariant members == old members and are_stuck(fits, members, old tried, tried)
-    invariant every other in 0..members.size {
-      if (old tried).has(other) { tried.has(other) }
-    }
-
     decreases untried(tried, members.size)
 
     slot = fits[character].first_outside(tried)

@@ -110,13 +110,11 @@ proof fn stand_ins_take_over(
     return
   }
 
-  prove is_marked(fits, slot, needs[slot], roster.held, levels)
   prove every spare in 0..seat {
     if can_stand_in(spare, seat, seats, fits, slot) {
       roster.can_seat(fits, needs.size, cost_of(roster.costs, seats))
     }
   } by {
-    prove roster.costs[spare] <= roster.costs[seat]
     stand_ins_take_over(roster, fits, needs, levels, seats.with_item_at(slot, spare), slot)
   }
 }

@@ -106,10 +106,7 @@ proof fn a_full_team_is_stable(
   require lowered == prices.map(price => min(price, costs[offered]))
   claim is_stable(costs, fits, members, lowered)
 
-  seats_are_counted(members)
   prove every later in 0..costs.size {
     every earlier in 0..later { costs[earlier] <= costs[later] }
   }
-
-  prove every member in members { member is some(seated) and seated < offered }
 }
