@@ -262,7 +262,7 @@ fn shortlist(scope: Scope, levels: [Int]) -> List<Size> {
 }
 
 fn first_accepted(need: Need, levels: [Int], held: [Size], count: Size) -> List<Size> {
-  proved require need.suits.size == levels.size, lists_held(held, levels, levels.size)
+  proved require need.suits.size == levels.size, lists_held(held, levels)
   claim every character in result { character < levels.size }
   claim has_stand_ins(result, need, levels, count)
 

@@ -17,19 +17,17 @@ pub spec fn is_rising(positions: [Size]) -> Bool {
   }
 }
 
-// Of the characters before `end`, it has all those with a level.
-pub spec fn lists_held(held: [Size], levels: [Int], end: Int) -> Bool {
-  end <= levels.size
-    and is_rising(held)
-    and (every character in held { character < end })
-    and every character in 0..end {
+pub spec fn lists_held(held: [Size], levels: [Int]) -> Bool {
+  is_rising(held)
+    and (every character in held { character < levels.size })
+    and every character in 0..levels.size {
       if levels[character] > 0 { held.has(character) }
     }
 }
 
 // The cheapest comes first.
 pub fn held_in(levels: [Int]) -> List<Size> {
-  claim lists_held(result, levels, levels.size)
+  claim lists_held(result, levels)
 
   var held = List<Size>()
   for character, level in levels {
@@ -57,7 +55,8 @@ pub fn slots_for(needs: [Need], character: Size, level: Int) -> SlotSet {
   SlotSet.of(needs.size, slot => needs[slot].accepts(character, level))
 }
 
-// `costs[seat]` and `fits[seat]` are about the character `held[seat]`.
+// `costs[seat]` and `fits[seat]` are about the character `held[seat]`. Only a slot's cheapest few
+// candidates have it in `fits`.
 pub type Roster {
   pub readonly formation: read Formation,
   pub readonly levels: [Int],
@@ -87,7 +86,7 @@ pub fn Roster.new(formation: Formation, levels: [Int]) -> Roster {
 // those, so no dearer one is ever needed, and a large collection takes little longer than a small.
 fn mark(edit fits: [SlotSet], slot: Size, need: Need, held: [Size], levels: [Int]) {
   proved require slot < max_slots, fits.size == held.size, need.suits.size == levels.size
-  proved require lists_held(held, levels, levels.size), all_qualify(fits, slot, need, held, levels)
+  proved require lists_held(held, levels), all_qualify(fits, slot, need, held, levels)
   claim is_marked(fits, slot, need, held, levels)
   claim every seat, slots in fits {
     every other in 0..max_slots {

@@ -1,4 +1,5 @@
-// Sets of an event's slots, which take one instruction or so to work with.
+// Sets of an event's slots. A plan makes hundreds of searches for each player, so these have to be
+// quick.
 
 // It has a bit for each slot.
 pub type SlotSet { bits: u16 }

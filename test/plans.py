@@ -78,5 +78,5 @@ with running():
     check("nothing helps", 10, 3, loans)
     check("four loans and four lower levels", 51, 4, loans[:6] + lower_levels)
 
-    # This is the slowest that we know of, since so few plans' answers follow from each other's.
+    # This is the slowest of these, since so few plans' answers follow from each other's.
     check("any four loans", 10, 4, loans)

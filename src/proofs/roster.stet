@@ -31,7 +31,7 @@ spec fn is_marked(fits: [SlotSet], slot: Int, need: Need, held: [Size], levels: 
 }
 
 spec fn are_fits_of(fits: [SlotSet], held: [Size], needs: [Need], levels: [Int]) -> Bool {
-  lists_held(held, levels, levels.size)
+  lists_held(held, levels)
     and fits.size == held.size
     and every slot, need in needs { is_marked(fits, slot, need, held, levels) }
 }
