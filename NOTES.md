@@ -1,11 +1,7 @@
 # Notes
 
 ## Open questions
-The level cap's ticket doesn't mention loans. Does the game treat them as we do here?
-- **A loan above the cap counts for nothing.** Taking the higher of two levels would lift a player's own
-  copy, or an earlier loan, over the cap. That would shut players out, which SPEC.md and rule 4 forbid.
-- **A loan doesn't help a player who owns that character above the cap.** As the owner settled, they
-  have one copy, at the higher level. If the game lets them field the lent one, we count too few.
+None.
 
 ## Rules that must always hold
 1. One character fills only one slot, even when it qualifies for several.
@@ -86,7 +82,8 @@ The owner has settled these:
   to the event's cap.
 - Tenure is counted today, in UTC, and not on the event's day.
 - A player who owns a lent character has one copy, at the higher of the two levels. It still fills
-  only one slot. (For a loan above the cap, see the open questions.)
+  only one slot. So a loan doesn't help a player who owns that character above the cap.
+- A loan above the cap counts for nothing, so it never lifts a player's own copy over the cap.
 - A lent character counts toward the cost limit, but nobody has to use it.
 - A team that costs exactly the limit is legal.
 - Publishing freezes only the event's name and rules, and not the characters' costs and tags.
@@ -94,3 +91,5 @@ The owner has settled these:
 - Of two uploads of a player, the last to arrive wins.
 - The game server may learn that a draft exists, from a gap in the ids of published events. It never
   learns what the draft says.
+- An event that nobody can enter may be published.
+- No route lists or closes accounts, and an added account's token outlives a change of `ADMIN_TOKEN`.
