@@ -1,3 +1,5 @@
+import ./model { all_slots, is_loosening }
+
 test "a slot is loosened by dropping a tag, offering a choice or lowering its level" {
   before = Slot { all_of: ["forest", "elite"], any_of: ["flier", "jumper"], min_level: 5 }
   for after in [
@@ -13,6 +15,15 @@ test "a slot is loosened by dropping a tag, offering a choice or lowering its le
 
   for after in [Slot { all_of: ["flier"] }, Slot { any_of: ["flier"] }, Slot { min_level: 6 }] {
     expect not is_as_loose(after, before) and not is_as_loose(after, Slot {})
+  }
+}
+
+test "just the slots that the model calls loosenings are accepted" {
+  slots = all_slots()
+  for before in slots {
+    for after in slots {
+      expect is_as_loose(after, before) == is_loosening(after, before)
+    }
   }
 }
 

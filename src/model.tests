@@ -3,7 +3,7 @@
 import random { Rng }
 import time { Date }
 import ./catalog { Character, Holding, Level, Tag, Tags }
-import ./changes { Change, Loosening, Raise, is_as_loose }
+import ./changes { Change, Loosening, Raise }
 import ./combinations { Combination }
 import ./goals { Goal }
 import ./participation { Tenure }
@@ -212,13 +212,13 @@ pub fn draw_world(edit rng: Rng, is_capped: Bool, characters_below: Size = 10) -
   }
 }
 
-// A loan of each character, and some of the loosenings and raises that the service accepts.
+// A loan of each character, and some loosenings and raises.
 pub fn draw_changes(edit rng: Rng, world: World) -> List<Change> {
   var drawn = draw_holdings(edit rng, world.characters, 100).map(loan => Change.lend(loan))
   for slot, before in world.rules.slots {
     for _ in 0..4 {
       to = draw_slot(edit rng)
-      if is_as_loose(to, before) { drawn.push(:loosen(Loosening { slot, to })) }
+      if is_loosening(to, before) { drawn.push(:loosen(Loosening { slot, to })) }
     }
   }
 
@@ -246,21 +246,42 @@ pub fn draw_goals(edit rng: Rng) -> List<Goal> {
   groups.map(tenure => Goal { tenure, percent: 1 + rng.below(100) })
 }
 
+// Every set of tags that a character or a slot of these games could have.
+fn tag_lists() -> List<List<Tag>> {
+  var lists: List<List<Tag>> = [[]]
+  for tag in game_tags { lists.append(lists.map(tags => (copy tags) + [tag])) }
+  lists
+}
+
+pub fn all_slots() -> List<Slot> {
+  var slots = List<Slot>()
+  for min_level in 1..=4 {
+    for all_of in tag_lists() {
+      for any_of in tag_lists() { slots.push(Slot { all_of, any_of, min_level }) }
+    }
+  }
+
+  slots
+}
+
+// The new slot takes every character that the old one would, even at the old one's lowest level.
+pub fn is_loosening(after: Slot, before: Slot) -> Bool {
+  tag_lists().all(tags => {
+    character = Character { id: "any", cost: 0, tags }
+    not fits(before, character, before.min_level) or fits(after, character, before.min_level)
+  })
+}
+
 // Tries every loan and every loosening that can be written with these games' tags and levels.
 pub fn World.most_after_one_change(self) -> Int {
-  var tag_lists: List<List<Tag>> = [[]]
-  for tag in game_tags { tag_lists.append(tag_lists.map(tags => (copy tags) + [tag])) }
-
   var all = List<Change>()
   for level in 1..=4 {
     for each in @characters { all.push(:lend(Holding { character: each.id, level })) }
-    for all_of in tag_lists {
-      for any_of in tag_lists {
-        to = Slot { all_of, any_of, min_level: level }
-        for slot, before in @rules.slots {
-          if is_as_loose(to, before) { all.push(:loosen(Loosening { slot, to })) }
-        }
-      }
+  }
+
+  for to in all_slots() {
+    for slot, before in @rules.slots {
+      if is_loosening(to, before) { all.push(:loosen(Loosening { slot, to })) }
     }
   }
 
