@@ -1,20 +1,24 @@
 import random
+import ./formations { Shape, draw_formation, draw_need }
 
 // Most of these collections have more candidates for a slot than a roster marks.
 test "a roster that's edited gives the team that a new one would" {
   var rng = random.new(11), found = 0
   for _ in 0..3_000 {
-    (size, one_in) = (1 + rng.below(80), 1 + rng.below(4))
-    costs: Costs = List.filled_by(size, _ => Cost(rng.below(9))).sorted()
-    var needs = List.filled_by(2 + rng.below(max_slots), _ => {
-      suits = List.filled_by(size, _ => rng.below(one_in) == 0)
-      Need { suits, min_level: 1 + rng.below(4), max_level: 7 }
-    })
+    shape = Shape {
+      characters: 1 + rng.below(80),
+      suits_one_in: 1 + rng.below(4),
+      highest_cost: 8,
+      slots: (1, max_slots),
+      min_level: (1, 4),
+      max_level: 7,
+    }
 
-    other_need = needs.pop() else never
-    var levels = List.filled_by<Int>(size, _ => rng.below(9))
-    (formation, owned) = (Formation { costs, needs }, copy levels)
-    (roster, slot, character) = (Roster(formation, owned), rng.below(needs.size), rng.below(size))
+    (formation, owned) = draw_formation(edit rng, shape)
+    (costs, other_need) = (formation.costs, draw_need(edit rng, shape))
+    var needs = copy formation.needs, levels = copy owned
+    (slot, character) = (rng.below(needs.size), rng.below(costs.size))
+    roster = Roster(formation, owned)
     if roster.cheapest_team() is not none { found += 1 }
 
     needs[slot] = other_need

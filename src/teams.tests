@@ -1,4 +1,5 @@
 import random
+import ./formations { Shape, draw_formation }
 
 // Each slot is a row with an x for each character that suits it.
 fn formation(costs: [Cost], slots: [Str]) -> Formation {
@@ -28,14 +29,17 @@ test "of teams that cost the same, the same one is always chosen, in the same or
 
   var rng = random.new(9), checksum = 0
   for _ in 0..5_000 {
-    (size, one_in) = (rng.below(40), 1 + rng.below(4))
-    costs = List.filled_by(size, _ => Cost(rng.below(3))).sorted()
-    needs = List.filled_by(1 + rng.below(max_slots), _ => {
-      Need { suits: List.filled_by(size, _ => rng.below(one_in) == 0), min_level: 2, max_level: 7 }
-    })
+    shape = Shape {
+      characters: rng.below(40),
+      suits_one_in: 1 + rng.below(4),
+      highest_cost: 2,
+      slots: (1, max_slots),
+      min_level: (2, 2),
+      max_level: 7,
+    }
 
-    levels = List.filled_by<Int>(size, _ => rng.below(9))
-    team = Formation { costs, needs }.cheapest_team(levels) else continue
+    (drawn, levels) = draw_formation(edit rng, shape)
+    team = drawn.cheapest_team(levels) else continue
     for member in team.members { checksum = (checksum * 41 + member) % 1_000_000_007 }
   }
 
@@ -69,17 +73,16 @@ fn cheapest_by_trial(formation: Formation, levels: [Int], chosen: List<Int>) -> 
 test "the cheapest team costs what trying every team finds" {
   var rng = random.new(1), found = 0
   for _ in 0..20_000 {
-    size = rng.below(9)
-    costs = List.filled_by(size, _ => Cost(rng.below(6))).sorted()
-    needs = List.filled_by(rng.below(6), _ => {
-      Need {
-        suits: List.filled_by(size, _ => rng.below(2) == 0),
-        min_level: 1 + rng.below(2),
-        max_level: none,
-      }
-    })
+    shape = Shape {
+      characters: rng.below(9),
+      suits_one_in: 2,
+      highest_cost: 5,
+      slots: (0, 5),
+      min_level: (1, 2),
+      highest_level: 4,
+    }
 
-    (drawn, levels) = (Formation { costs, needs }, List.filled_by<Int>(size, _ => rng.below(5)))
+    (drawn, levels) = draw_formation(edit rng, shape)
     team = drawn.cheapest_team(levels)
     expect team?.cost == cheapest_by_trial(drawn, levels, [])
     if team is not none { found += 1 }
@@ -113,15 +116,15 @@ test "the cheapest team for six to twelve slots costs what a table of every subs
   for slots in 6..=max_slots {
     var found = 0
     for round in 0..200 {
-      (size, one_in) = (slots + rng.below(slots), 2 + rng.below(4))
-      highest_cost = if round % 2 == 0 { 3 } else { catalog.max_cost }
-      costs = List.filled_by(size, _ => Cost(rng.below(highest_cost + 1))).sorted()
-      needs = List.filled_by(slots, _ => {
-        suits = List.filled_by(size, _ => rng.below(one_in) == 0)
-        Need { suits, min_level: 1 + rng.below(2), max_level: none }
-      })
+      shape = Shape {
+        characters: slots + rng.below(slots),
+        suits_one_in: 2 + rng.below(4),
+        highest_cost: if round % 2 == 0 { 3 } else { catalog.max_cost },
+        slots: (slots, slots),
+        min_level: (1, 2),
+      }
 
-      (drawn, levels) = (Formation { costs, needs }, List.filled_by<Int>(size, _ => rng.below(9)))
+      (drawn, levels) = draw_formation(edit rng, shape)
       team = drawn.cheapest_team(levels)
       expect team?.cost == cheapest_by_subsets(drawn, levels)
       if team is not none { found += 1 }
