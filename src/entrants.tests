@@ -1,9 +1,10 @@
 import keys
 import server/scenarios { TestClient }
-import ./scenes {
-  admin, apply, cup_rules, lend_owl, post_event, raise_to, replace_rules, set_up_cup,
-  set_up_players, set_up_weekend, test_keys, with_server,
+import ./games { cup_rules, set_up_cup, set_up_players, set_up_weekend }
+import ./requests {
+  apply, apply_together, lend_owl, player, post_event, raise_to, replace_rules, supply,
 }
+import ./scenes { admin, test_keys, with_server }
 
 with scenarios
 with Keys, keys.KeyChecks = test_keys()
@@ -43,7 +44,7 @@ test "a loan raises a level, but never lowers one or gives a second copy" {
     expect summary(admin(), "fay") == "eligible 10: dragon@7* frog@5"
     expect summary(admin(), "dev") == "missing_characters"
 
-    _ = scenes.supply(admin(), [scenes.player("dev", "dragon@5 frog")])
+    _ = supply(admin(), [player("dev", "dragon@5 frog")])
     expect summary(admin(), "dev") == "eligible 10: dragon@7* frog@1"
   })
 }
@@ -67,7 +68,7 @@ test "a character at the cap can play, and one above it can't" {
     expect summary(ann, "ada") == "over_cost_limit 7"
     for id in ["bea", "di"] { expect summary(ann, id) == "missing_characters" }
 
-    expect scenes.apply_together(ann, 1, [lend_owl, raise_to(7)]).status() == 200
+    expect apply_together(ann, 1, [lend_owl, raise_to(7)]).status() == 200
     expect summary(ann, "ada") == "eligible 7: dryad@10 owl@10"
   })
 }
@@ -97,7 +98,7 @@ test "a player can outgrow a published event" {
     expect game.get("/events/1").int_at("rules.max_level") == 10
     expect summary(game, "cy") == "eligible 5: sprite@10 owl@5"
 
-    expect scenes.supply(game, [scenes.player("cy", "sprite@11 owl@5")]).status() == 200
+    expect supply(game, [player("cy", "sprite@11 owl@5")]).status() == 200
     expect summary(game, "cy") == "missing_characters"
     expect ann.get("/events/1/report").int_at("total.eligible") == 0
   })

@@ -5,14 +5,17 @@ import server/scenarios { Reply, TestClient }
 import server/test_db
 import server/two_worlds
 import ./catalog { Character, Holding }
-import ./rules { Slot, max_loans }
-import ./search { max_slots }
-import ./scenes {
-  add_account, admin, allow_jumpers, apply, apply_together, healer_at, lend_dryad, lend_yeti,
-  raise_to, refusal, set_up_grove, lend_owl, post_event, set_up_game, set_up_players, set_up_pond,
-  set_up_weekend, supply_characters, test_keys, weekend_rules, with_server, cup_rules,
-  replace_rules, set_up_cup,
+import ./games {
+  cup_rules, set_up_cup, set_up_game, set_up_grove, set_up_players, set_up_pond, set_up_weekend,
+  weekend_rules,
 }
+import ./requests {
+  allow_jumpers, apply, apply_together, healer_at, lend_dryad, lend_owl, lend_yeti, post_event,
+  raise_to, refusal, replace_rules, supply_characters,
+}
+import ./rules { Slot, max_loans }
+import ./scenes { add_account, admin, test_keys, with_server }
+import ./search { max_slots }
 
 with scenarios
 with Keys, keys.KeyChecks = test_keys()

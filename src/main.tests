@@ -6,11 +6,10 @@ import server/access_test { Customer }
 import server/scenarios { Reply, TestClient, anonymous }
 import server/test_db
 import ./catalog { Character, Holding }
+import ./games { set_up_players, weekend_rules }
 import ./model { Person, Tally, World, draw_changes, draw_goals, draw_listed, draw_world, fits }
-import ./scenes {
-  add_account, admin, allow_jumpers, lend_owl, player, post_event, refusal, set_up_players, supply,
-  test_keys, weekend_rules, with_server, with_token,
-}
+import ./requests { allow_jumpers, lend_owl, player, post_event, refusal, supply }
+import ./scenes { add_account, admin, test_keys, with_server, with_token }
 
 with scenarios
 with Keys, KeyChecks = test_keys()

@@ -1,7 +1,9 @@
 import keys
 import tasks
 import server/scenarios { kill, start }
-import ./scenes { add_account, player, set_up_game, supply, test_keys, with_server }
+import ./games { set_up_game }
+import ./requests { player, supply }
+import ./scenes { add_account, test_keys, with_server }
 
 with scenarios
 with Keys, keys.KeyChecks = test_keys()

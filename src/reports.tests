@@ -2,12 +2,15 @@ import keys
 import tasks
 import server/scenarios { TestClient, day, kill, start, wait }
 import ./catalog { Character, Holding }
-import ./rules { max_loans }
-import ./scenes {
-  add_account, allow_jumpers, apply, apply_together, lend_dryad, lend_yeti, healer_at, raise_to,
-  refusal, set_up_cup, set_up_grove, lend_owl, player, post_event, set_up_game, set_up_players,
-  set_up_pond, set_up_weekend, supply, test_keys, weekend_rules, with_server,
+import ./games {
+  set_up_cup, set_up_game, set_up_grove, set_up_players, set_up_pond, set_up_weekend, weekend_rules,
 }
+import ./requests {
+  allow_jumpers, apply, apply_together, healer_at, lend_dryad, lend_owl, lend_yeti, player,
+  post_event, raise_to, refusal, supply,
+}
+import ./rules { max_loans }
+import ./scenes { add_account, test_keys, with_server }
 
 with scenarios
 with Keys, keys.KeyChecks = test_keys()

@@ -1,15 +1,14 @@
 // Helpers for the tests that run the real server beside an empty database, on a simulated network
-// and clock. The clock starts on 2027-03-01.
+// and clock. The clock starts on 2027-03-01. requests.tests has what they send, and games.tests the
+// games that they're played in.
 import json
 import keys { FakeKeys }
 import server/db { Schema }
-import server/scenarios { Reply, TestClient, as_user }
+import server/scenarios { TestClient, as_user }
 import server/test_db
 import ./access { Role }
-import ./catalog { Character, Holding }
 import ./database
 import ./main
-import ./rules { Rules, Slot }
 
 const admin_token: Str = "the admin's token for tests"
 
@@ -30,182 +29,4 @@ pub fn add_account(name: Str, role: Role) -> TestClient {
   body = json.object().put("name", name).put("role", role).finish()
   id = admin().post("/accounts", body).int_at("id")
   with_token(name, admin().post("/accounts/{id}/token", "").text_at("token"))
-}
-
-pub fn supply_characters(game: TestClient, characters: [Str]) {
-  expect game.post("/characters", "\{\"characters\":[{characters.join(",")}]}").status() == 200
-}
-
-// Supplies a small catalog, and returns the game server.
-pub fn set_up_game() -> TestClient {
-  game = add_account("game", :game_server)
-  characters = [
-    `{"id":"cleric","cost":3,"tags":["healer"]}`,
-    `{"id":"dryad","cost":4,"tags":["healer","forest"]}`,
-    `{"id":"elk","cost":2,"tags":["forest"]}`,
-    `{"id":"wolf","cost":3,"tags":["forest"]}`,
-    `{"id":"owl","cost":3,"tags":["forest","flier"]}`,
-    `{"id":"dragon","cost":9,"tags":["flier"]}`,
-    `{"id":"frog","cost":1,"tags":["jumper"]}`,
-  ]
-
-  supply_characters(game, characters)
-  game
-}
-
-// A player's JSON. In `collection`, "elk owl@5" is an elk at level 1 and an owl at level 5.
-pub fn player(id: Str, collection: Str, joined_on: Str = "2027-03-01") -> Text {
-  holdings = collection.words().map(word => {
-    (character, level) = word.cut('@')
-    "\{\"character\":\"{character}\",\"level\":{level else "1"}}"
-  })
-
-  "\{\"id\":\"{id}\",\"joined_on\":\"{joined_on}\",\"collection\":[{holdings.join(",")}]}"
-}
-
-pub fn supply(game: TestClient, players: [Text]) -> Reply {
-  game.post("/players", "\{\"players\":[{players.join(",")}]}")
-}
-
-// A healer, two forest characters and a flier of level 5.
-pub fn weekend_rules(cost_limit: Int = 12) -> Text {
-  forest = `{"all_of":["forest"]}`
-  slots = [`{"all_of":["healer"]}`, forest, forest, `{"all_of":["flier"],"min_level":5}`]
-  "\{\"slots\":[{slots.join(",")}],\"cost_limit\":{cost_limit}}"
-}
-
-pub fn post_event(designer: TestClient, rules: Str) -> Reply {
-  designer.post("/events", "\{\"name\":\"Weekend\",\"rules\":{rules}}")
-}
-
-// Drafts the weekend challenge as event 1, and returns its designer.
-pub fn set_up_weekend() -> TestClient {
-  ann = add_account("ann", :designer)
-  expect post_event(ann, weekend_rules()).body == `{"id":1,"revision":1}`
-  ann
-}
-
-// Against the weekend challenge, only ada and bea can enter.
-pub fn set_up_players() -> TestClient {
-  game = set_up_game()
-  players = [
-    player("ada", "cleric elk wolf owl@5 dragon@9", "2020-01-01"),
-    player("bea", "dryad elk wolf owl@5", "2027-02-22"),      // Exactly at the cost limit.
-    player("cal", "dryad elk owl@5", "2027-02-23"),           // Three can't fill four slots.
-    player("dev", "cleric elk wolf dragon@5", "2026-12-01"),  // The team costs 17.
-    player("eli", "cleric elk wolf owl@4", "2027-03-01"),     // The flier is a level short.
-    player("fay", "cleric elk wolf frog@5", "2027-03-02"),    // There's no flier.
-  ]
-
-  expect supply(game, players).status() == 200
-  game
-}
-
-// A game of an owl and a frog, in which ada and bea own only the frog. Drafts event 1 with these
-// slots, and returns the game server and the designer.
-pub fn set_up_pond(slots: [Str], cost_limit: Int = 5) -> (TestClient, TestClient) {
-  (game, ann) = (add_account("game", :game_server), add_account("ann", :designer))
-  characters = [
-    `{"id":"owl","cost":9,"tags":["flier"]}`,
-    `{"id":"frog","cost":1,"tags":["jumper"]}`,
-  ]
-  supply_characters(game, characters)
-  expect supply(game, [player("ada", "frog@2"), player("bea", "frog@5")]).status() == 200
-  rules = "\{\"slots\":[{slots.join(",")}],\"cost_limit\":{cost_limit}}"
-  expect post_event(ann, rules).status() == 201
-  (game, ann)
-}
-
-pub const lend_owl: Str = `{"type":"lend","character":"owl","level":5}`
-
-pub const allow_jumpers: Str =
-  `{"type":"loosen","slot":3,"to":{"all_of":[],"any_of":["flier","jumper"],"min_level":5}}`
-
-pub fn apply(designer: TestClient, revision: Int, change: Str) -> Reply {
-  designer.post("/events/1/changes", "\{\"revision\":{revision},\"change\":{change}}")
-}
-
-// Drafts event 1, which asks for a healer and a flier of level 5 at a cost of 8, so that only ada
-// can enter. It also lends `extras` more characters, who have no tags. Returns the game server and
-// the designer.
-pub fn set_up_grove(extras: Size = 0) -> (TestClient, TestClient) {
-  (game, ann) = (add_account("game", :game_server), add_account("ann", :designer))
-  supply_characters(game, [
-    `{"id":"dryad","cost":4,"tags":["healer"]}`,
-    `{"id":"owl","cost":3,"tags":["flier"]}`,
-    `{"id":"roc","cost":6,"tags":["flier"]}`,
-    `{"id":"frog","cost":1,"tags":["jumper"]}`,
-  ])
-
-  players = [
-    player("ada", "dryad@9 owl@9", "2026-01-25"),
-    player("bea", "dryad@9 roc@9", "2026-01-25"),
-    player("cy", "dryad@2 frog@2", "2027-02-27"),
-    player("di", "dryad", "2027-02-27"),
-    player("eve", "frog", "2027-02-27"),
-  ]
-
-  expect supply(game, players).status() == 200
-  lent = List.filled_by(extras, n => Character { id: "c{n}", cost: 1, tags: [] })
-  expect game.post("/characters", json.object().put("characters", lent).finish()).status() == 200
-
-  rules = Rules {
-    slots: [Slot { all_of: ["healer"], min_level: 5 }, Slot { all_of: ["flier"], min_level: 5 }],
-    cost_limit: 8,
-    loans: lent.map(extra => Holding { character: extra.id, level: 1 }),
-  }
-
-  expect post_event(ann, json.encode(rules)).status() == 201
-  (game, ann)
-}
-
-pub fn healer_at(level: Int) -> Text {
-  `{"type":"loosen","slot":0,"to":{"all_of":["healer"],"any_of":[],"min_level":N}}`.replace(
-    "N",
-    "{level}",
-  )
-}
-
-pub fn raise_to(limit: Int) -> Text { "\{\"type\":\"raise_cost_limit\",\"to\":{limit}}" }
-
-// Its status and its code.
-pub fn refusal(reply: Reply) -> Text { "{reply.status()} {reply.text_at("code")}" }
-
-pub fn apply_together(designer: TestClient, revision: Int, changes: [Text]) -> Reply {
-  designer.post("/events/1/changes", "\{\"revision\":{revision},\"changes\":[{changes.join(",")}]}")
-}
-
-pub const lend_dryad: Str = `{"type":"lend","character":"dryad","level":5}`
-pub const lend_yeti: Str = `{"type":"lend","character":"yeti","level":5}`
-
-// A healer and a flier of level 5, at a cost of 6. `max_level` is JSON, or none to leave it out.
-pub fn cup_rules(max_level: Str?) -> Text {
-  slots = `[{"all_of":["healer"]},{"all_of":["flier"],"min_level":5}]`
-  cap = max_level else return "\{\"slots\":{slots},\"cost_limit\":6}"
-  "\{\"slots\":{slots},\"cost_limit\":6,\"max_level\":{cap}}"
-}
-
-// Drafts the rookie cup as event 1, with a cap of 10. Returns the game server and the designer.
-pub fn set_up_cup() -> (TestClient, TestClient) {
-  (game, ann) = (add_account("game", :game_server), add_account("ann", :designer))
-  supply_characters(game, [
-    `{"id":"sprite","cost":2,"tags":["healer"]}`,
-    `{"id":"dryad","cost":4,"tags":["healer"]}`,
-    `{"id":"owl","cost":3,"tags":["flier"]}`,
-  ])
-
-  players = [
-    player("ada", "sprite@30 dryad@10 owl@10", "2026-01-25"),
-    player("bea", "sprite@11 owl@8", "2026-01-25"),
-    player("cy", "sprite@10 owl@5", "2027-02-27"),
-    player("di", "sprite@3", "2027-02-27"),
-  ]
-
-  expect supply(game, players).status() == 200
-  expect post_event(ann, cup_rules("10")).status() == 201
-  (game, ann)
-}
-
-pub fn replace_rules(designer: TestClient, revision: Int, rules: Str) -> Reply {
-  designer.put("/events/1", "\{\"revision\":{revision},\"name\":\"Edited\",\"rules\":{rules}}")
 }
