@@ -2,7 +2,8 @@ import keys
 import server/scenarios { TestClient }
 import ./games { cup_rules, set_up_cup, set_up_players, set_up_weekend }
 import ./requests {
-  apply, apply_together, lend_owl, player, post_event, raise_to, replace_rules, supply,
+  apply, apply_together, lend, lend_owl, player, post_event, publish, raise_to, replace_rules,
+  supply,
 }
 import ./scenes { admin, test_keys, with_server }
 
@@ -54,7 +55,7 @@ test "the game server gets teams only once the event is published" {
     (game, ann) = (set_up_players(), set_up_weekend())
     paths = ["/events/1/players", "/events/1/players/ada"]
     for path in paths { expect game.get(path).status() == 404 }
-    _ = ann.post("/events/1/publish", `{"revision":1}`)
+    _ = publish(ann, 1)
     for path in paths { expect game.get(path).status() == 200 }
   })
 }
@@ -94,7 +95,7 @@ test "teams follow the cap as it's raised, lowered and removed" {
 test "a player can outgrow a published event" {
   with_server(() => {
     (game, ann) = set_up_cup()
-    expect ann.post("/events/1/publish", `{"revision":1}`).status() == 200
+    expect publish(ann, 1).status() == 200
     expect game.get("/events/1").int_at("rules.max_level") == 10
     expect summary(game, "cy") == "eligible 5: sprite@10 owl@5"
 
@@ -107,7 +108,7 @@ test "a player can outgrow a published event" {
 test "a loan above the cap takes away neither a player's own copy nor an earlier loan" {
   with_server(() => {
     (_, ann) = set_up_cup()
-    too_high = lend_owl.replace("5", "11")
+    too_high = lend("owl", 11)
     expect apply(ann, 1, too_high).status() == 200
     expect summary(ann, "cy") == "eligible 5: sprite@10 owl@5"
     expect summary(ann, "di") == "missing_characters"
@@ -120,7 +121,7 @@ test "a loan above the cap takes away neither a player's own copy nor an earlier
 test "a loan doesn't bring a player's own copy down to the cap" {
   with_server(() => {
     (_, ann) = set_up_cup()
-    expect apply(ann, 1, `{"type":"lend","character":"sprite","level":10}`).status() == 200
+    expect apply(ann, 1, lend("sprite", 10)).status() == 200
     expect summary(ann, "ada") == "over_cost_limit 7"
     expect summary(ann, "bea") == "missing_characters"
   })

@@ -4,14 +4,14 @@ import tasks
 import server/scenarios { Reply, TestClient }
 import server/test_db
 import server/two_worlds
-import ./catalog { Character, Holding }
+import ./catalog { Holding }
 import ./games {
   cup_rules, set_up_cup, set_up_game, set_up_grove, set_up_players, set_up_pond, set_up_weekend,
   weekend_rules,
 }
 import ./requests {
-  allow_jumpers, apply, apply_together, healer_at, lend_dryad, lend_owl, lend_yeti, post_event,
-  raise_to, refusal, replace_rules, supply_characters,
+  allow_jumpers, apply, apply_together, character, delete, healer_at, lend, lend_dryad, lend_owl,
+  lend_yeti, post_event, publish, raise_to, refusal, replace_rules, supply_characters,
 }
 import ./rules { Slot, max_loans }
 import ./scenes { add_account, admin, test_keys, with_server }
@@ -24,19 +24,6 @@ fn set_limit(client: TestClient, revision: Int, cost_limit: Int) -> Reply {
   replace_rules(client, revision, weekend_rules(cost_limit))
 }
 
-fn publish(client: TestClient, revision: Int, id: Int = 1) -> Reply {
-  client.post("/events/{id}/publish", json.encode(Approval { revision }))
-}
-
-fn delete(client: TestClient, revision: Int) -> Reply {
-  client.delete("/events/1?revision={revision}")
-}
-
-fn conflict_of(reply: Reply) -> Text {
-  expect reply.status() == 409
-  reply.text_at("code")
-}
-
 test "only the latest revision can be edited or published, and publishing is final" {
   with_server(() => {
     (_, ann) = (set_up_game(), set_up_weekend())
@@ -45,7 +32,7 @@ test "only the latest revision can be edited or published, and publishing is fin
     expect publish(ann, 1).text_at("code") == "stale_revision"
     expect publish(ann, 2).status() == 200
     for reply in [set_limit(ann, 2, 17), publish(ann, 2), delete(ann, 2)] {
-      expect reply.status() == 409 and reply.text_at("code") == "published"
+      expect refusal(reply) == "409 published"
     }
 
     expect ann.get("/events/1").int_at("rules.cost_limit") == 15
@@ -70,7 +57,7 @@ test "deleting a draft can't discard an edit that the caller never saw" {
   with_server(() => {
     (_, ann) = set_up_pond([`{"all_of":["flier"]}`])
     expect set_limit(ann, 1, 15).int_at("revision") == 2
-    expect conflict_of(delete(ann, 1)) == "stale_revision"
+    expect refusal(delete(ann, 1)) == "409 stale_revision"
     for query in ["", "?revision=", "?revision=x", "?revision=2.5"] {
       for id in [1, 99] { expect ann.delete("/events/{id}{query}").status() == 400 }
     }
@@ -95,7 +82,7 @@ test "no write to a draft goes ahead at any revision but the latest" {
           publish(ann, named),
           delete(ann, named),
         ] {
-          expect conflict_of(reply) == "stale_revision"
+          expect refusal(reply) == "409 stale_revision"
         }
       }
 
@@ -125,7 +112,7 @@ test "a published event isn't deleted, whichever revision is named" {
   with_server(() => {
     (_, ann) = set_up_pond([`{"all_of":["flier"]}`])
     expect publish(ann, 1).status() == 200
-    for revision in [1, 7] { expect conflict_of(delete(ann, revision)) == "published" }
+    for revision in [1, 7] { expect refusal(delete(ann, revision)) == "409 published" }
     expect ann.delete("/events/1").status() == 400
   })
 }
@@ -136,10 +123,10 @@ test "a draft may have misspelled tags, but it isn't published with them" {
     (game, ann) = set_up_pond(slots, cost_limit: 20)
     draft = ann.get("/events/1").body
     expect ann.get("/events/1/report").json_at("unknown_tags") == `["forrest","healr","jumpr"]`
-    expect conflict_of(publish(ann, 2)) == "stale_revision"
+    expect refusal(publish(ann, 2)) == "409 stale_revision"
 
     refused = publish(ann, 1)
-    expect conflict_of(refused) == "unknown_tag"
+    expect refusal(refused) == "409 unknown_tag"
     expect refused.text_at("error").contains("forrest, healr, jumpr")
     expect ann.get("/events/1").body == draft and game.get("/events/1").status() == 404
   })
@@ -148,14 +135,14 @@ test "a draft may have misspelled tags, but it isn't published with them" {
 test "publishing waits for a tag's first character, and outlasts its last" {
   with_server(() => {
     (game, ann) = set_up_pond([`{"all_of":["swimmer"]}`])
-    expect conflict_of(publish(ann, 1)) == "unknown_tag"
-    supply_characters(game, [`{"id":"seal","cost":3,"tags":["swimmer"]}`])
+    expect refusal(publish(ann, 1)) == "409 unknown_tag"
+    supply_characters(game, [character("seal", 3, "swimmer")])
     expect publish(ann, 1).status() == 200
 
-    supply_characters(game, [`{"id":"seal","cost":3,"tags":[]}`])
+    supply_characters(game, [character("seal", 3)])
     expect game.get("/events/1").status() == 200 and game.get("/events/1/players").status() == 200
     expect ann.get("/events/1/report").json_at("unknown_tags") == `["swimmer"]`
-    expect conflict_of(publish(ann, 1)) == "published"
+    expect refusal(publish(ann, 1)) == "409 published"
   })
 }
 
@@ -168,17 +155,12 @@ test "an unknown tag in either list of any slot stops a draft being published, u
       edit listed = if n % 2 == 0 { slots[n / 2].all_of } else { slots[n / 2].any_of }
       listed.push("slip_{n}")
       id = post_event(ann, json.encode(Rules { slots, cost_limit: 5 })).int_at("id")
-      refused = ann.post("/events/{id}/publish", `{"revision":1}`)
-      expect conflict_of(refused) == "unknown_tag" and refused.contains("slip_{n}")
+      refused = publish(ann, 1, id)
+      expect refusal(refused) == "409 unknown_tag" and refused.contains("slip_{n}")
 
-      mended = Replacement {
-        revision: 1,
-        name: "Mended",
-        rules: Rules { slots: sound, cost_limit: 5 },
-      }
-
-      expect ann.put("/events/{id}", json.encode(mended)).status() == 200
-      expect ann.post("/events/{id}/publish", `{"revision":2}`).status() == 200
+      mended = json.encode(Rules { slots: sound, cost_limit: 5 })
+      expect replace_rules(ann, 1, mended, id).status() == 200
+      expect publish(ann, 2, id).status() == 200
     }
   })
 }
@@ -198,12 +180,10 @@ test "a draft that is published as its tag is taken away is either published or 
     (game, ann) = set_up_pond([`{"all_of":["flier"]}`])
     publisher = each(0, 1)
     tasks.each_index(2, task => {
-      if task != publisher {
-        return supply_characters(game, [`{"id":"owl","cost":9,"tags":[]}`])
-      }
+      if task != publisher { return supply_characters(game, [character("owl", 9)]) }
 
       reply = publish(ann, 1)
-      if reply.status() != 200 { expect conflict_of(reply) == "unknown_tag" }
+      if reply.status() != 200 { expect refusal(reply) == "409 unknown_tag" }
       expect game.get("/events/1").status() == if reply.status() == 200 { 200 } else { 404 }
     })
   })
@@ -279,7 +259,7 @@ test "a cap has to be a level, and no lower than any slot's" {
 
 // The rookie cup's rules, with each of these characters lent at its level.
 fn cup_lending(lent: [(Str, Int)]) -> Rules {
-  loans = lent.map(((character, level)) => Holding { character, level })
+  loans = lent.map(((id, level)) => Holding { character: id, level })
   Rules { ..json.decode<Rules>(cup_rules("10")), loans }
 }
 
@@ -291,11 +271,10 @@ test "a draft that lends a character above its cap isn't published until the loa
 
     draft = ann.get("/events/2").body
     refused = publish(ann, 1, id: 2)
-    expect conflict_of(refused) == "loan_above_cap" and refused.text_at("error").contains("owl")
+    expect refusal(refused) == "409 loan_above_cap" and refused.text_at("error").contains("owl")
     expect ann.get("/events/2").body == draft and game.get("/events/2").status() == 404
 
-    at_cap = `{"revision":1,"change":{"type":"lend","character":"owl","level":10}}`
-    expect ann.post("/events/2/changes", at_cap).int_at("revision") == 2
+    expect apply(ann, 1, lend("owl", 10), id: 2).int_at("revision") == 2
     expect publish(ann, 2, id: 2).status() == 200
     expect game.get("/events/2").json_at("rules.loans") == `[{"character":"owl","level":10}]`
     di = game.get("/events/2/players/di")
@@ -314,28 +293,27 @@ test "a loan above the cap is the last reason not to publish, and with no cap it
     }
 
     refused = publish(ann, 1, id: 2)
-    expect conflict_of(refused) == "loan_above_cap"
+    expect refusal(refused) == "409 loan_above_cap"
     expect refused.text_at("error").contains("owl, sprite")
-    expect conflict_of(publish(ann, 2, id: 2)) == "stale_revision"
-    expect conflict_of(publish(ann, 1, id: 3)) == "unknown_tag"
+    expect refusal(publish(ann, 2, id: 2)) == "409 stale_revision"
+    expect refusal(publish(ann, 1, id: 3)) == "409 unknown_tag"
     expect publish(ann, 1, id: 4).status() == 200
 
     expect replace_rules(ann, 1, json.encode(capped)).status() == 200
-    expect conflict_of(publish(ann, 2)) == "loan_above_cap"
+    expect refusal(publish(ann, 2)) == "409 loan_above_cap"
   })
 }
 
 test "a draft is published just if no loan is above its cap, and a refusal names just those" {
   with_server(() => {
     ids = List.filled_by(max_loans, n => n.zero_pad(64))
-    characters = json.object().put("characters", ids.map(id => Character { id, cost: 1, tags: [] }))
-    expect admin().post("/characters", characters.finish()).status() == 200
+    supply_characters(admin(), ids.map(id => character(id, 1)))
 
     // Every loan is above the first cap, so that refusal is as long as one can be.
     var rng = random.new(10), published = 0
     for cap in 1..=30 {
       lent = ids.filter(_ => rng.below(cap) == 0)
-      loans = lent.map(character => Holding { character, level: 2 + rng.below(25) })
+      loans = lent.map(id => Holding { character: id, level: 2 + rng.below(25) })
       drawn = Rules { slots: [Slot {}], cost_limit: 1, max_level: cap, loans }
       id = post_event(admin(), json.encode(drawn)).int_at("id")
       reply = publish(admin(), 1, id)
@@ -345,7 +323,7 @@ test "a draft is published just if no loan is above its cap, and a refusal names
       if above.is_empty() {
         published += 1
       } else {
-        expect conflict_of(reply) == "loan_above_cap"
+        expect refusal(reply) == "409 loan_above_cap"
         expect ids.filter(each => reply.body.contains(each)) == above
       }
     }
@@ -374,7 +352,7 @@ test "a retry doesn't draft twice, even if a reply is lost" {
     client = admin().with_header("idempotency-key", "k")
     _ = simulate(only: [:lost_reply], () => post_event(client, weekend_rules()))
     id = post_event(client, weekend_rules()).int_at("id")
-    expect admin().delete("/events/{id}?revision=1").status() == 204
+    expect delete(admin(), 1, id).status() == 204
     expect admin().get("/events").int_at("items.size") == 0
   })
 }
@@ -383,7 +361,7 @@ test "a designer applies a loan or a loosening to a draft" {
   with_server(() => {
     (game, ann) = (set_up_game(), set_up_weekend())
     for (change, code) in [
-      (`{"type":"lend","character":"yeti","level":1}`, "unknown_character"),
+      (lend("yeti", 1), "unknown_character"),
       (`{"type":"loosen","slot":4,"to":{}}`, "unknown_slot"),
       (`{"type":"loosen","slot":0,"to":{"min_level":2}}`, "not_looser"),
     ] {
@@ -406,7 +384,7 @@ test "a designer applies a loan or a loosening to a draft" {
 test "several changes are saved as one revision" {
   with_server(() => {
     (game, ann) = set_up_grove()
-    changes = [healer_at(1), raise_to(10), Text(lend_owl)]
+    changes = [healer_at(1), raise_to(10), lend_owl]
     expect apply_together(game, 1, changes).status() == 403
     expect apply_together(ann, 1, changes).int_at("revision") == 2
     expect json.decode<Rules>(ann.get("/events/1").json_at("rules")) == Rules {
@@ -416,7 +394,7 @@ test "several changes are saved as one revision" {
     }
 
     expect publish(ann, 2).status() == 200
-    expect conflict_of(apply_together(ann, 1, [lend_yeti, lend_yeti])) == "published"
+    expect refusal(apply_together(ann, 1, [lend_yeti, lend_yeti])) == "409 published"
   })
 }
 
@@ -424,7 +402,7 @@ test "if any of several changes is refused, or two are alternatives, none is sav
   with_server(() => {
     (_, ann) = set_up_grove()
     draft = ann.get("/events/1").body
-    lower_owl = lend_owl.replace("5", "4")
+    lower_owl = lend("owl", 4)
     refused: List<(List<Text>, Text)> = [
       ([lend_owl, healer_at(2), healer_at(1)], "400 conflicting_changes"),
       ([healer_at(1), lend_owl, healer_at(2)], "400 conflicting_changes"),
@@ -479,7 +457,7 @@ test "loans that each have room are refused if together they don't, after every 
     expect ann.get("/events/1").body == draft
 
     // Raising a loan's level needs no room.
-    higher = `{"type":"lend","character":"c7","level":2}`
+    higher = lend("c7", 2)
     expect apply_together(ann, 1, [lend_owl, higher]).int_at("revision") == 2
     expect ann.get("/events/1").int_at("rules.loans.size") == 100
 
@@ -493,7 +471,7 @@ test "of two sets of changes that are applied at the same time, one is saved who
     (_, ann) = set_up_grove()
     loans = [lend_owl, lend_dryad]
     statuses =
-      tasks.map_index(2, i => apply_together(ann, 1, [raise_to(10 + i), Text(loans[i])]).status())
+      tasks.map_index(2, i => apply_together(ann, 1, [raise_to(10 + i), loans[i]]).status())
     expect statuses.sorted() == [200, 409]
 
     (event, winner) = (ann.get("/events/1"), if statuses[0] == 200 { 0 } else { 1 })
@@ -550,9 +528,9 @@ test "no reply to the game server depends on a draft" {
     (game, ann) = (set_up_players(), set_up_weekend())
     expect publish(ann, 1).status() == 200
     _ = worlds.secretly(owner: ann, outsiders: [game], () => post_event(ann, weekend_rules(99)))
-    _ = game.put("/events/2", "\{\"revision\":1,\"name\":\"Mine\",\"rules\":{weekend_rules()}}")
-    _ = game.post("/events/2/changes", "\{\"revision\":1,\"change\":{lend_owl}}")
-    _ = game.delete("/events/2?revision=1")
+    _ = replace_rules(game, 1, weekend_rules(), id: 2)
+    _ = apply(game, 1, lend_owl, id: 2)
+    _ = delete(game, 1, id: 2)
     worlds.also_get(["/events?limit=1", "/events/2/players/ada", "/events/2/players/nobody"])
   })
 }

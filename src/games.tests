@@ -1,27 +1,32 @@
 // The four small games that the scenes are played in.
 import json
 import server/scenarios { TestClient }
-import ./catalog { Character, Holding }
-import ./requests { player, post_event, supply, supply_characters }
+import ./catalog { Holding }
+import ./requests { character, player, post_event, supply, supply_characters }
 import ./rules { Rules, Slot }
 import ./scenes { add_account }
+
+// Adds characters who have no tags to any game, and returns a loan of each.
+pub fn supply_extras(game: TestClient, count: Size) -> List<Holding> {
+  supply_characters(game, List.filled_by(count, n => character("c{n}", 1)))
+  List.filled_by(count, n => Holding { character: "c{n}", level: 1 })
+}
 
 // ## The weekend challenge
 
 // Supplies a small catalog, and returns the game server.
 pub fn set_up_game() -> TestClient {
   game = add_account("game", :game_server)
-  characters = [
-    `{"id":"cleric","cost":3,"tags":["healer"]}`,
-    `{"id":"dryad","cost":4,"tags":["healer","forest"]}`,
-    `{"id":"elk","cost":2,"tags":["forest"]}`,
-    `{"id":"wolf","cost":3,"tags":["forest"]}`,
-    `{"id":"owl","cost":3,"tags":["forest","flier"]}`,
-    `{"id":"dragon","cost":9,"tags":["flier"]}`,
-    `{"id":"frog","cost":1,"tags":["jumper"]}`,
-  ]
+  supply_characters(game, [
+    character("cleric", 3, "healer"),
+    character("dryad", 4, "healer forest"),
+    character("elk", 2, "forest"),
+    character("wolf", 3, "forest"),
+    character("owl", 3, "forest flier"),
+    character("dragon", 9, "flier"),
+    character("frog", 1, "jumper"),
+  ])
 
-  supply_characters(game, characters)
   game
 }
 
@@ -61,11 +66,7 @@ pub fn set_up_players() -> TestClient {
 // slots, and returns the game server and the designer.
 pub fn set_up_pond(slots: [Str], cost_limit: Int = 5) -> (TestClient, TestClient) {
   (game, ann) = (add_account("game", :game_server), add_account("ann", :designer))
-  characters = [
-    `{"id":"owl","cost":9,"tags":["flier"]}`,
-    `{"id":"frog","cost":1,"tags":["jumper"]}`,
-  ]
-  supply_characters(game, characters)
+  supply_characters(game, [character("owl", 9, "flier"), character("frog", 1, "jumper")])
   expect supply(game, [player("ada", "frog@2"), player("bea", "frog@5")]).status() == 200
   rules = "\{\"slots\":[{slots.join(",")}],\"cost_limit\":{cost_limit}}"
   expect post_event(ann, rules).status() == 201
@@ -80,10 +81,10 @@ pub fn set_up_pond(slots: [Str], cost_limit: Int = 5) -> (TestClient, TestClient
 pub fn set_up_grove(extras: Size = 0) -> (TestClient, TestClient) {
   (game, ann) = (add_account("game", :game_server), add_account("ann", :designer))
   supply_characters(game, [
-    `{"id":"dryad","cost":4,"tags":["healer"]}`,
-    `{"id":"owl","cost":3,"tags":["flier"]}`,
-    `{"id":"roc","cost":6,"tags":["flier"]}`,
-    `{"id":"frog","cost":1,"tags":["jumper"]}`,
+    character("dryad", 4, "healer"),
+    character("owl", 3, "flier"),
+    character("roc", 6, "flier"),
+    character("frog", 1, "jumper"),
   ])
 
   players = [
@@ -95,13 +96,10 @@ pub fn set_up_grove(extras: Size = 0) -> (TestClient, TestClient) {
   ]
 
   expect supply(game, players).status() == 200
-  lent = List.filled_by(extras, n => Character { id: "c{n}", cost: 1, tags: [] })
-  expect game.post("/characters", json.object().put("characters", lent).finish()).status() == 200
-
   rules = Rules {
     slots: [Slot { all_of: ["healer"], min_level: 5 }, Slot { all_of: ["flier"], min_level: 5 }],
     cost_limit: 8,
-    loans: lent.map(extra => Holding { character: extra.id, level: 1 }),
+    loans: supply_extras(game, extras),
   }
 
   expect post_event(ann, json.encode(rules)).status() == 201
@@ -121,9 +119,9 @@ pub fn cup_rules(max_level: Str?) -> Text {
 pub fn set_up_cup() -> (TestClient, TestClient) {
   (game, ann) = (add_account("game", :game_server), add_account("ann", :designer))
   supply_characters(game, [
-    `{"id":"sprite","cost":2,"tags":["healer"]}`,
-    `{"id":"dryad","cost":4,"tags":["healer"]}`,
-    `{"id":"owl","cost":3,"tags":["flier"]}`,
+    character("sprite", 2, "healer"),
+    character("dryad", 4, "healer"),
+    character("owl", 3, "flier"),
   ])
 
   players = [

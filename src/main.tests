@@ -1,5 +1,5 @@
 import error
-import json
+import json { Json }
 import random
 import sql
 import server/access_test { Customer }
@@ -8,7 +8,11 @@ import server/test_db
 import ./catalog { Character, Holding }
 import ./games { set_up_players, weekend_rules }
 import ./model { Person, Tally, World, draw_changes, draw_goals, draw_listed, draw_world, fits }
-import ./requests { allow_jumpers, lend_owl, player, post_event, refusal, supply }
+import ./requests {
+  allow_jumpers, apply, apply_together, delete, everyone, first_week, lend_owl, player,
+  post_comparison, post_event, post_plan, publish, refusal, replace_rules, supply,
+  supply_characters,
+}
 import ./scenes { add_account, admin, test_keys, with_server, with_token }
 
 with scenarios
@@ -29,7 +33,7 @@ test "only admins hand out tokens, and a new token ends the last one" {
 test "the first admin is issued no token, since that couldn't end ADMIN_TOKEN" {
   with_server(() => {
     reply = admin().post("/accounts/1/token", "")
-    expect reply.status() == 409 and reply.text_at("code") == "token_is_a_setting"
+    expect refusal(reply) == "409 token_is_a_setting"
     expect admin().get("/characters").status() == 200
   })
 }
@@ -81,7 +85,7 @@ test "an upgrade keeps every event as it was, and a build from before caps then 
   test_db.run(main, BeforeCaps.steps, inserts: saved, scene: () => {
     (published, draft) = (admin().get("/events/1"), admin().get("/events/2"))
     expect published.json_at("rules.loans") == `[{"character":"owl","level":11}]`
-    expect refusal(admin().post("/events/1/publish", `{"revision":1}`)) == "409 published"
+    expect refusal(publish(admin(), 1)) == "409 published"
     expect draft.int_at("revision") == 1 and draft.int_at("rules.max_level") == 10
 
     var opened = test_db.of_scene()
@@ -103,28 +107,22 @@ fn set_up_roles(name: Str) -> Customer {
   (game, designer) = (set_up_players(), add_account(name, :designer))
   loans = `[{"character":"elk","level":1},{"character":"frog","level":1}]`
   rules = weekend_rules().replace(`"cost_limit"`, "\"loans\":{loans},\"cost_limit\"")
-  goals = `[{"percent":50},{"tenure":"days_0_to_6","percent":50}]`
   for is_published in [true, false] {
-    event = "/events/{post_event(designer, rules).int_at("id")}"
+    id = post_event(designer, rules).int_at("id")
     for reply in [
-      designer.put(event, "\{\"revision\":1,\"name\":\"{name}\",\"rules\":{rules}}"),
-      designer.post("{event}/comparison", "\{\"changes\":[{lend_owl},{allow_jumpers}]}"),
-      designer.post(
-        "{event}/plan",
-        "\{\"changes\":[{lend_owl},{allow_jumpers}],\"goals\":{goals}}",
-      ),
-      designer.post("{event}/changes", "\{\"revision\":2,\"change\":{lend_owl}}"),
+      replace_rules(designer, 1, rules, id, name),
+      post_comparison(designer, [lend_owl, allow_jumpers], id),
+      post_plan(designer, [lend_owl, allow_jumpers], [everyone(50), first_week(50)], id),
+      apply(designer, 2, lend_owl, id),
     ] {
       expect reply.status() == 200
     }
 
-    if is_published {
-      expect designer.post("{event}/publish", `{"revision":3}`).status() == 200
-    }
+    if is_published { expect publish(designer, 3, id).status() == 200 }
   }
 
   unwanted = post_event(designer, rules).int_at("id")
-  expect designer.delete("/events/{unwanted}?revision=1").status() == 204
+  expect delete(designer, 1, unwanted).status() == 204
 
   Customer {
     people: [designer, game],
@@ -142,17 +140,18 @@ fn set_up_roles(name: Str) -> Customer {
 // ## The whole service against the slow model
 // This covers what the proofs can't see: the SQL, the JSON, and what each route passes on.
 
-// Replaces the last world's players, and returns the path of a new draft.
-fn upload(world: World) -> Text {
-  characters = json.object().put("characters", world.characters).finish()
-  expect admin().post("/characters", characters).status() == 200
+fn each_as_json<T: Json>(values: [T]) -> List<Text> { values.map(value => json.encode(value)) }
+
+// Replaces the last world's players, and returns the id of a new draft.
+fn upload(world: World) -> Int {
+  supply_characters(admin(), each_as_json(world.characters))
   profiles = List.filled_by(world.people.size, n => {
     owned = world.people[n].owned.map(holding => "{holding.character}@{holding.level}")
     player("p{n}", owned.join(" "), "{world.people[n].joined_on()}")
   })
 
   expect supply(admin(), profiles).status() == 200
-  "/events/{post_event(admin(), json.encode(world.rules)).int_at("id")}"
+  post_event(admin(), json.encode(world.rules)).int_at("id")
 }
 
 fn expect_report(report: Reply, world: World) {
@@ -211,24 +210,23 @@ test "reports, teams and the best change agree with the slow model, from upload 
       for character in world.characters { supplied[character.id] = character }
       world.characters = supplied.values()
 
-      event = upload(world)
-      expect_report(admin().get("{event}/report"), world)
-      expect_best_is_first(admin().get("{event}/suggestions?per_kind=1"), world)
+      id = upload(world)
+      expect_report(admin().get("/events/{id}/report"), world)
+      expect_best_is_first(admin().get("/events/{id}/suggestions?per_kind=1"), world)
 
       best = tried.min_by(change => -world.after(change).count_eligible()) else continue
       changed = world.after(best)
-      compared = admin().post("{event}/comparison", json.object().put("changes", tried).finish())
+      compared = post_comparison(admin(), each_as_json(tried), id)
       expect compared.json_at("outcomes.0.change") == json.encode(best)
       expect compared.json_at("outcomes.0.unknown_tags") == json.encode(changed.unknown_tags())
       for band, tally in changed.by_tenure() {
         expect compared.int_at("outcomes.0.by_tenure.{band}.eligible") == tally.eligible
       }
 
-      chosen = json.object().put("revision", 1).put("change", best).finish()
-      expect admin().post("{event}/changes", chosen).status() == 200
-      expect_report(admin().get("{event}/report"), changed)
+      expect apply(admin(), 1, json.encode(best), id).status() == 200
+      expect_report(admin().get("/events/{id}/report"), changed)
       for n, person in changed.people {
-        expect_entrant(admin().get("{event}/players/p{n}"), changed, person)
+        expect_entrant(admin().get("/events/{id}/players/p{n}"), changed, person)
       }
 
       if changed.count_eligible() > world.count_eligible() { useful += 1 }
@@ -248,18 +246,16 @@ test "plans agree with the slow model, and so does the report once one is applie
       best = world.best_plan(listed, goals)
       changed = world.after_all(best)
 
-      event = upload(world)
-      request = json.object().put("changes", listed).put("goals", goals).finish()
-      reply = admin().post("{event}/plan", request)
-      expect reply.json_at("baseline") == admin().get("{event}/report").body
+      id = upload(world)
+      reply = post_plan(admin(), each_as_json(listed), each_as_json(goals), id)
+      expect reply.json_at("baseline") == admin().get("/events/{id}/report").body
       expect reply.json_at("plan.changes") == json.encode(best)
       expect reply.int_at("plan.shortfall") == changed.shortfall(goals)
       expect reply.int_at("plan.gained") == changed.count_eligible() - world.count_eligible()
       if best.is_empty() { continue }
 
-      chosen = json.object().put("revision", 1).put("changes", best).finish()
-      expect admin().post("{event}/changes", chosen).status() == 200
-      report = admin().get("{event}/report")
+      expect apply_together(admin(), 1, each_as_json(best), id).status() == 200
+      report = admin().get("/events/{id}/report")
       expect reply.int_at("plan.eligible") == report.int_at("total.eligible")
       expect reply.json_at("plan.unknown_tags") == report.json_at("unknown_tags")
       for band, tally in changed.by_tenure() {

@@ -1,13 +1,15 @@
 import keys
 import tasks
 import server/scenarios { TestClient, day, kill, start, wait }
-import ./catalog { Character, Holding }
+import ./catalog { Holding }
 import ./games {
-  set_up_cup, set_up_game, set_up_grove, set_up_players, set_up_pond, set_up_weekend, weekend_rules,
+  set_up_cup, set_up_game, set_up_grove, set_up_players, set_up_pond, set_up_weekend, supply_extras,
+  weekend_rules,
 }
 import ./requests {
-  allow_jumpers, apply, apply_together, healer_at, lend_dryad, lend_owl, lend_yeti, player,
-  post_event, raise_to, refusal, supply,
+  allow_jumpers, apply, apply_together, character, everyone, first_week, healer_at, lend,
+  lend_dryad, lend_owl, lend_yeti, loosen, no_tags_at, of_band, player, post_comparison, post_event,
+  post_plan, publish, raise_to, refusal, supply, supply_characters,
 }
 import ./rules { max_loans }
 import ./scenes { add_account, test_keys, with_server }
@@ -43,7 +45,7 @@ test "a report follows the calendar, the costs and the collections" {
     start([])
     expect bands(ann) == "0/0 0/2 1/2 0/1 1/1"
 
-    _ = game.post("/characters", `{"characters":[{"id":"dragon","cost":4,"tags":["flier"]}]}`)
+    supply_characters(game, [character("dragon", 4, "flier")])
     _ = supply(game, [player("ada", "elk", "2020-01-01")])
     expect bands(ann) == "0/0 0/2 1/2 1/1 0/1"
   })
@@ -74,14 +76,10 @@ test "a report or a plan counts everyone once, at one moment, while uploads go o
   })
 }
 
-fn post_comparison(client: TestClient, changes: [Str]) -> scenarios.Reply {
-  client.post("/events/1/comparison", "\{\"changes\":[{changes.join(",")}]}")
-}
-
 test "a comparison ranks the changes, and applying one admits whom it said" {
   with_server(() => {
     (_, ann) = (set_up_players(), set_up_weekend())
-    lend_frog = `{"type":"lend","character":"frog","level":9}`
+    lend_frog = lend("frog", 9)
     reply = post_comparison(ann, [lend_frog, allow_jumpers, lend_owl])
     outcomes = json.decode<Comparison>(reply.body).outcomes
     expect outcomes.map(outcome => json.encode(outcome.change))
@@ -101,7 +99,7 @@ test "a comparison refuses the game server, an unknown character and a tighter s
     (game, ann) = (set_up_game(), set_up_weekend())
     expect post_comparison(game, [lend_owl]).status() == 403
     for (change, code) in [
-      (`{"type":"lend","character":"yeti","level":1}`, "unknown_character"),
+      (lend("yeti", 1), "unknown_character"),
       (`{"type":"loosen","slot":4,"to":{}}`, "unknown_slot"),
       (`{"type":"loosen","slot":0,"to":{"all_of":["flier"]}}`, "not_looser"),
     ] {
@@ -127,8 +125,7 @@ test "the suggestions have the best of each kind of change, and none that is use
     best = ann.get("/events/1/suggestions?per_kind=1")
     expect best.int_at("outcomes.size") == 2
     expect best.json_at("outcomes.0.change") == lend_owl and best.int_at("outcomes.0.gained") == 3
-    expect best.json_at("outcomes.1.change")
-      == `{"type":"loosen","slot":3,"to":{"all_of":[],"any_of":[],"min_level":1}}`
+    expect best.json_at("outcomes.1.change") == loosen(3, 1)
 
     // After the owl, opening the flier's slot admits fay and eli, and dropping either of its
     // demands admits one of them. A cleric or a wolf admits cal.
@@ -142,10 +139,6 @@ test "the suggestions have the best of each kind of change, and none that is use
 fn suggested_to(designer: TestClient, query: Str = "") -> List<(Text, Int)> {
   reply = json.decode<Comparison>(designer.get("/events/1/suggestions{query}").body)
   reply.outcomes.map(outcome => (json.encode(outcome.change), outcome.gained))
-}
-
-fn no_tags_at(level: Int) -> Text {
-  `{"type":"loosen","slot":0,"to":{"all_of":[],"any_of":[],"min_level":N}}`.replace("N", "{level}")
 }
 
 test "a slot that keeps players out by both its tag and its level is opened" {
@@ -173,7 +166,7 @@ test "a slot with one demand is opened just once" {
 test "opening a slot comes after the smaller changes that admit as many" {
   with_server(() => {
     (_, ann) = set_up_pond([`{"all_of":["flier"],"min_level":2}`], cost_limit: 9)
-    loan: Text = `{"type":"lend","character":"owl","level":2}`
+    loan = lend("owl", 2)
     expect suggested_to(ann) == [(loan, 2), (no_tags_at(2), 2), (no_tags_at(1), 2)]
   })
 }
@@ -181,19 +174,15 @@ test "opening a slot comes after the smaller changes that admit as many" {
 test "a loan that the event has no room for is neither compared nor suggested" {
   with_server(() => {
     (game, ann) = (set_up_players(), add_account("ann", :designer))
-    extras = List.filled_by(max_loans - 1, n => Character { id: "c{n}", cost: 1, tags: [] })
-    expect game.post("/characters", json.object().put("characters", extras).finish()).status()
-      == 200
-
     var full = json.decode<Rules>(weekend_rules())
-    full.loans = extras.map(extra => Holding { character: extra.id, level: 1 })
+    full.loans = supply_extras(game, max_loans - 1)
     full.loans.push(Holding { character: "owl", level: 1 })
     expect post_event(ann, json.encode(full)).status() == 201
 
     // A wolf would admit cal.
-    lend_wolf = `{"type":"lend","character":"wolf","level":1}`
+    lend_wolf = lend("wolf", 1)
     for reply in [apply(ann, 1, lend_wolf), post_comparison(ann, [lend_wolf])] {
-      expect reply.status() == 409 and reply.text_at("code") == "too_many_loans"
+      expect refusal(reply) == "409 too_many_loans"
     }
 
     // Raising a loan's level needs no room.
@@ -260,19 +249,7 @@ test "a cost limit can't be lowered, or raised past the maximum" {
 
 // ## Plans
 
-const allow_gliders: Str =
-  `{"type":"loosen","slot":1,"to":{"all_of":[],"any_of":["flier","jumper","glider"],"min_level":1}}`
-
-fn everyone(percent: Int) -> Text { "\{\"percent\":{percent}}" }
-fn of_band(tenure: Str, percent: Int) -> Text { "\{\"tenure\":\"{tenure}\",\"percent\":{percent}}" }
-fn first_week(percent: Int) -> Text { of_band("days_0_to_6", percent) }
-
-fn post_plan(client: TestClient, changes: [Text], goals: [Text]) -> scenarios.Reply {
-  client.post(
-    "/events/1/plan",
-    "\{\"changes\":[{changes.join(",")}],\"goals\":[{goals.join(",")}]}",
-  )
-}
+const allow_gliders: Text = loosen(1, 1, any_of: "flier jumper glider")
 
 fn plan_for(designer: TestClient, changes: [Text], goals: [Text]) -> PlanOutcome {
   json.decode<PlanReply>(post_plan(designer, changes, goals).body).plan
@@ -285,9 +262,7 @@ fn limit_levels_and_owl() -> List<Text> { [raise_to(10), healer_at(2), healer_at
 test "a goal is rounded up to a whole player, whether or not the event is published" {
   with_server(() => {
     (_, ann) = set_up_grove()
-    if each(false, true) {
-      expect ann.post("/events/1/publish", `{"revision":1}`).status() == 200
-    }
+    if each(false, true) { expect publish(ann, 1).status() == 200 }
 
     one = plan_for(ann, limit_levels_and_owl(), [first_week(33)])
     expect one.written() == [healer_at(2), lend_owl]
@@ -313,7 +288,7 @@ test "a plan saves nothing, and can be applied once to its draft" {
     expect apply_together(ann, 1, changes).int_at("revision") == 2
     expect bands(ann) == "2/3 0/0 0/0 0/0 2/2"
     expect refusal(apply_together(ann, 1, changes)) == "409 stale_revision"
-    expect ann.post("/events/1/publish", `{"revision":2}`).status() == 200
+    expect publish(ann, 2).status() == 200
     expect refusal(apply_together(ann, 2, changes)) == "409 published"
   })
 }
@@ -370,11 +345,9 @@ test "a plan request is refused for its caller, its goals, or a change that can'
   with_server(() => {
     (game, ann) = set_up_grove()
     expect post_plan(game, [lend_owl], [everyone(50)]).status() == 403
-    expect ann.post("/events/2/plan", "\{\"changes\":[{lend_owl}],\"goals\":[{everyone(1)}]}")
-        .status()
-      == 404
+    expect post_plan(ann, [lend_owl], [everyone(1)], id: 2).status() == 404
     for (count, status) in [(0, 400), (10, 200), (11, 400)] {
-      expect post_plan(ann, List.filled(count, Text(lend_owl)), [everyone(50)]).status() == status
+      expect post_plan(ann, List.filled(count, lend_owl), [everyone(50)]).status() == status
     }
 
     six = Tenure.all.map(band => of_band(band.name, 1)) + [everyone(1)]
@@ -401,7 +374,7 @@ test "a plan request is refused for its caller, its goals, or a change that can'
 
     for (changes, expected) in refused {
       expect refusal(post_plan(ann, changes, [everyone(50)])) == expected
-      expect refusal(post_comparison(ann, changes.map(change => change[..]))) == expected
+      expect refusal(post_comparison(ann, changes)) == expected
     }
   })
 }
@@ -418,13 +391,12 @@ test "a report, a comparison and the suggestions follow the cap" {
     compared = post_comparison(ann, [no_tags_at(1), lend_owl, raise_to(7)])
     outcomes = json.decode<Comparison>(compared.body).outcomes
     expect outcomes.map(outcome => (json.encode(outcome.change), outcome.gained))
-      == [(Text(lend_owl), 1), (raise_to(7), 1), (no_tags_at(1), 0)]
+      == [(lend_owl, 1), (raise_to(7), 1), (no_tags_at(1), 0)]
     expect outcomes[0].by_tenure.map(band => band.gained) == [1, 0, 0, 0, 0]
     expect outcomes[1].by_tenure.map(band => band.gained) == [0, 0, 0, 0, 1]
 
     // A sprite isn't suggested, since ada and bea have outgrown theirs.
-    expect suggested_to(ann).filter(((change, _)) => change.contains("lend"))
-      == [(Text(lend_owl), 1)]
+    expect suggested_to(ann).filter(((change, _)) => change.contains("lend")) == [(lend_owl, 1)]
   })
 }
 

@@ -4,58 +4,105 @@ import server/scenarios { Reply, TestClient }
 // Its status and its code.
 pub fn refusal(reply: Reply) -> Text { "{reply.status()} {reply.text_at("code")}" }
 
-// ## The game server's
+fn list_of(items: [Text]) -> Text { "[{items.join(",")}]" }
 
-pub fn supply_characters(game: TestClient, characters: [Str]) {
-  expect game.post("/characters", "\{\"characters\":[{characters.join(",")}]}").status() == 200
+fn list_of_words(words: Str) -> Text { list_of(words.words().map(word => "\"{word}\"")) }
+
+// ## The game server's requests
+
+// Spaces separate the tags.
+pub fn character(id: Str, cost: Int, tags: Str = "") -> Text {
+  "\{\"id\":\"{id}\",\"cost\":{cost},\"tags\":{list_of_words(tags)}}"
 }
 
-// A player's JSON. In `collection`, "elk owl@5" is an elk at level 1 and an owl at level 5.
+pub fn post_characters(game: TestClient, characters: [Text]) -> Reply {
+  game.post("/characters", "\{\"characters\":{list_of(characters)}}")
+}
+
+pub fn supply_characters(game: TestClient, characters: [Text]) {
+  expect post_characters(game, characters).status() == 200
+}
+
+// In `collection`, "elk owl@5" is an elk at level 1 and an owl at level 5.
 pub fn player(id: Str, collection: Str, joined_on: Str = "2027-03-01") -> Text {
   holdings = collection.words().map(word => {
-    (character, level) = word.cut('@')
-    "\{\"character\":\"{character}\",\"level\":{level else "1"}}"
+    (owned, level) = word.cut('@')
+    "\{\"character\":\"{owned}\",\"level\":{level else "1"}}"
   })
 
-  "\{\"id\":\"{id}\",\"joined_on\":\"{joined_on}\",\"collection\":[{holdings.join(",")}]}"
+  "\{\"id\":\"{id}\",\"joined_on\":\"{joined_on}\",\"collection\":{list_of(holdings)}}"
 }
 
 pub fn supply(game: TestClient, players: [Text]) -> Reply {
-  game.post("/players", "\{\"players\":[{players.join(",")}]}")
+  game.post("/players", "\{\"players\":{list_of(players)}}")
 }
 
-// ## A designer's
+// ## A designer's requests
 
-pub fn post_event(designer: TestClient, rules: Str) -> Reply {
-  designer.post("/events", "\{\"name\":\"Weekend\",\"rules\":{rules}}")
+pub fn post_event(designer: TestClient, rules: Str, name: Str = "Weekend") -> Reply {
+  designer.post("/events", "\{\"name\":\"{name}\",\"rules\":{rules}}")
 }
 
-pub fn replace_rules(designer: TestClient, revision: Int, rules: Str) -> Reply {
-  designer.put("/events/1", "\{\"revision\":{revision},\"name\":\"Edited\",\"rules\":{rules}}")
+pub fn replace_rules(
+  designer: TestClient,
+  revision: Int,
+  rules: Str,
+  id: Int = 1,
+  name: Str = "Edited",
+) -> Reply {
+  designer.put("/events/{id}", "\{\"revision\":{revision},\"name\":\"{name}\",\"rules\":{rules}}")
 }
 
-pub fn apply(designer: TestClient, revision: Int, change: Str) -> Reply {
-  designer.post("/events/1/changes", "\{\"revision\":{revision},\"change\":{change}}")
+pub fn apply(designer: TestClient, revision: Int, change: Str, id: Int = 1) -> Reply {
+  designer.post("/events/{id}/changes", "\{\"revision\":{revision},\"change\":{change}}")
 }
 
-pub fn apply_together(designer: TestClient, revision: Int, changes: [Text]) -> Reply {
-  designer.post("/events/1/changes", "\{\"revision\":{revision},\"changes\":[{changes.join(",")}]}")
+pub fn apply_together(designer: TestClient, revision: Int, changes: [Text], id: Int = 1) -> Reply {
+  designer.post("/events/{id}/changes", "\{\"revision\":{revision},\"changes\":{list_of(changes)}}")
 }
 
-// ## Changes
+pub fn publish(designer: TestClient, revision: Int, id: Int = 1) -> Reply {
+  designer.post("/events/{id}/publish", "\{\"revision\":{revision}}")
+}
 
-pub const lend_owl: Str = `{"type":"lend","character":"owl","level":5}`
-pub const lend_dryad: Str = `{"type":"lend","character":"dryad","level":5}`
-pub const lend_yeti: Str = `{"type":"lend","character":"yeti","level":5}`
+pub fn delete(designer: TestClient, revision: Int, id: Int = 1) -> Reply {
+  designer.delete("/events/{id}?revision={revision}")
+}
 
-pub const allow_jumpers: Str =
-  `{"type":"loosen","slot":3,"to":{"all_of":[],"any_of":["flier","jumper"],"min_level":5}}`
+pub fn post_comparison(designer: TestClient, changes: [Text], id: Int = 1) -> Reply {
+  designer.post("/events/{id}/comparison", "\{\"changes\":{list_of(changes)}}")
+}
 
-pub fn healer_at(level: Int) -> Text {
-  `{"type":"loosen","slot":0,"to":{"all_of":["healer"],"any_of":[],"min_level":N}}`.replace(
-    "N",
-    "{level}",
-  )
+pub fn post_plan(designer: TestClient, changes: [Text], goals: [Text], id: Int = 1) -> Reply {
+  designer.post("/events/{id}/plan", "\{\"changes\":{list_of(changes)},\"goals\":{list_of(goals)}}")
+}
+
+// ## Changes and goals
+// A change is written as a reply would write it.
+
+pub fn lend(id: Str, level: Int) -> Text {
+  "\{\"type\":\"lend\",\"character\":\"{id}\",\"level\":{level}}"
+}
+
+pub fn loosen(slot: Int, level: Int, all_of: Str = "", any_of: Str = "") -> Text {
+  tags = "\"all_of\":{list_of_words(all_of)},\"any_of\":{list_of_words(any_of)}"
+  "\{\"type\":\"loosen\",\"slot\":{slot},\"to\":\{{tags},\"min_level\":{level}}}"
 }
 
 pub fn raise_to(limit: Int) -> Text { "\{\"type\":\"raise_cost_limit\",\"to\":{limit}}" }
+
+pub const lend_owl: Text = lend("owl", 5)
+pub const lend_dryad: Text = lend("dryad", 5)
+pub const lend_yeti: Text = lend("yeti", 5)
+pub const allow_jumpers: Text = loosen(3, 5, any_of: "flier jumper")
+
+pub fn healer_at(level: Int) -> Text { loosen(0, level, all_of: "healer") }
+pub fn no_tags_at(level: Int) -> Text { loosen(0, level) }
+
+pub fn everyone(percent: Int) -> Text { "\{\"percent\":{percent}}" }
+
+pub fn of_band(tenure: Str, percent: Int) -> Text {
+  "\{\"tenure\":\"{tenure}\",\"percent\":{percent}}"
+}
+
+pub fn first_week(percent: Int) -> Text { of_band("days_0_to_6", percent) }
