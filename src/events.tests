@@ -6,8 +6,8 @@ import server/test_db
 import server/two_worlds
 import ./catalog { Holding }
 import ./games {
-  cup_rules, set_up_cup, set_up_game, set_up_grove, set_up_players, set_up_pond, set_up_weekend,
-  weekend_rules,
+  cup_rules, set_up_cup, set_up_game, set_up_grove, set_up_players, set_up_pond, set_up_small_cup,
+  set_up_weekend, weekend_rules,
 }
 import ./requests {
   allow_jumpers, apply, apply_together, character, delete, healer_at, lend, lend_dryad, lend_owl,
@@ -127,7 +127,7 @@ test "a draft may have misspelled tags, but it isn't published with them" {
 
     refused = publish(ann, 1)
     expect refusal(refused) == "409 unknown_tag"
-    expect refused.text_at("error").contains("forrest, healr, jumpr")
+    expect refused.text_at("error") == "no character has these tags: forrest, healr, jumpr"
     expect ann.get("/events/1").body == draft and game.get("/events/1").status() == 404
   })
 }
@@ -224,6 +224,15 @@ test "rules that make no sense are refused" {
   })
 }
 
+test "an event's name has 1 to 200 characters, however many bytes those take" {
+  with_server(() => {
+    (_, ann) = set_up_small_cup()
+    for (size, status) in [(200, 201), (201, 400), (0, 400)] {
+      expect post_event(ann, cup_rules("10"), "é".repeat(size)).status() == status
+    }
+  })
+}
+
 test "a cap is shown only if there is one, and only a replacement alters or removes it" {
   with_server(() => {
     (_, ann) = set_up_cup()
@@ -301,6 +310,38 @@ test "a loan above the cap is the last reason not to publish, and with no cap it
 
     expect replace_rules(ann, 1, json.encode(capped)).status() == 200
     expect refusal(publish(ann, 2)) == "409 loan_above_cap"
+  })
+}
+
+test "a refusal names the characters that are lent above the cap, in the order of their loans" {
+  with_server(() => {
+    (_, ann) = set_up_small_cup()
+    sprite = ("sprite", 12)
+    owl = ("owl", 11)
+    for (lent, named) in [([sprite, owl], "sprite, owl"), ([owl, sprite], "owl, sprite")] {
+      refused = publish(ann, 1, post_event(ann, json.encode(cup_lending(lent))).int_at("id"))
+      expect refusal(refused) == "409 loan_above_cap"
+      expect refused.text_at("error") == "these characters are lent above max_level: {named}"
+    }
+  })
+}
+
+test "a replacement is refused for a missing event, a slot, an unknown loan, and then a repeat" {
+  with_server(() => {
+    (_, ann) = set_up_small_cup()
+    owl = ("owl", 5)
+    yeti = ("yeti", 5)
+    too_low = Rules { ..cup_lending([yeti]), max_level: 4 }
+    for (rules, expected) in [
+      (too_low, "400 impossible_slot"),
+      (cup_lending([owl, owl, yeti]), "400 unknown_character"),
+      (cup_lending([owl, owl]), "400 duplicate"),
+    ] {
+      expect refusal(replace_rules(ann, 1, json.encode(rules))) == expected
+    }
+
+    expect replace_rules(ann, 1, cup_rules("4"), id: 99).status() == 404
+    expect ann.get("/events/1").int_at("revision") == 1
   })
 }
 

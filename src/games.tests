@@ -135,3 +135,12 @@ pub fn set_up_cup() -> (TestClient, TestClient) {
   expect post_event(ann, cup_rules("10")).status() == 201
   (game, ann)
 }
+
+// The same draft, in a game that has only the sprite, the owl, cy and di.
+pub fn set_up_small_cup() -> (TestClient, TestClient) {
+  (game, ann) = (add_account("game", :game_server), add_account("ann", :designer))
+  supply_characters(game, [character("sprite", 2, "healer"), character("owl", 3, "flier")])
+  expect supply(game, [player("cy", "sprite@10 owl@5"), player("di", "sprite@3")]).status() == 200
+  expect post_event(ann, cup_rules("10")).status() == 201
+  (game, ann)
+}

@@ -13,10 +13,32 @@ import ./requests {
   post_comparison, post_event, post_plan, publish, refusal, replace_rules, supply,
   supply_characters,
 }
-import ./scenes { add_account, admin, test_keys, with_server, with_token }
+import ./scenes { add_account, admin, post_account, test_keys, with_server, with_token }
 
 with scenarios
 with Keys, KeyChecks = test_keys()
+
+test "the server doesn't start unless ADMIN_TOKEN has 16 bytes, and its error names that setting" {
+  var given: List<(Str, [u8])> = [("DATABASE_URL", "".bytes)]
+  if each(false, true) { given.push(("ADMIN_TOKEN", "just 15 bytes..".bytes)) }
+  with Keys, KeyChecks = keys.FakeKeys.with_keys(given) {
+    test_db.run(main, database.Migrations.steps, autostart: false, scene: () => {
+      ended = scenarios.run_command("")
+      expect ended.exit_code == 2 and ended.stderr.contains("ADMIN_TOKEN")
+    })
+  }
+}
+
+test "an account has a name of 1 to 100 characters and a role, and a missing one gets no token" {
+  with_server(() => {
+    for (size, status) in [(100, 201), (101, 400), (0, 400)] {
+      expect post_account("é".repeat(size), "designer").status() == status
+    }
+
+    expect post_account("pat", "player").status() == 400
+    expect admin().post("/accounts/99/token", "").status() == 404
+  })
+}
 
 test "only admins hand out tokens, and a new token ends the last one" {
   with_server(() => {

@@ -1,8 +1,8 @@
 import keys
 import tasks
 import server/scenarios { kill, start }
-import ./games { set_up_game }
-import ./requests { player, supply }
+import ./games { set_up_game, set_up_small_cup }
+import ./requests { player, refusal, supply }
 import ./scenes { add_account, test_keys, with_server }
 
 with scenarios
@@ -49,6 +49,25 @@ test "an upload with a bad player says where, and saves nobody" {
     }
 
     expect game.get("/players/p").status() == 404
+  })
+}
+
+test "an upload of over 1,000 players saves none" {
+  with_server(() => {
+    (game, ann) = set_up_small_cup()
+    crowd = List.filled_by(1_001, n => player("p{n}", "owl"))
+    expect supply(game, crowd).status() == 400
+    expect ann.get("/events/1/report").int_at("total.players") == 2
+    expect supply(game, crowd[..1_000]).int_at("saved") == 1_000
+  })
+}
+
+test "the earliest join date is the first day of 1970" {
+  with_server(() => {
+    (game, _) = set_up_small_cup()
+    expect refusal(supply(game, [player("p", "owl", "1969-12-31")])) == "400 impossible_date"
+    expect supply(game, [player("p", "owl", "1970-01-01")]).int_at("saved") == 1
+    expect game.get("/players/p").text_at("joined_on") == "1970-01-01"
   })
 }
 

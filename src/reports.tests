@@ -3,8 +3,8 @@ import tasks
 import server/scenarios { TestClient, day, kill, start, wait }
 import ./catalog { Holding }
 import ./games {
-  set_up_cup, set_up_game, set_up_grove, set_up_players, set_up_pond, set_up_weekend, supply_extras,
-  weekend_rules,
+  set_up_cup, set_up_game, set_up_grove, set_up_players, set_up_pond, set_up_small_cup,
+  set_up_weekend, supply_extras, weekend_rules,
 }
 import ./requests {
   allow_jumpers, apply, apply_together, character, everyone, first_week, healer_at, lend,
@@ -48,6 +48,17 @@ test "a report follows the calendar, the costs and the collections" {
     supply_characters(game, [character("dragon", 4, "flier")])
     _ = supply(game, [player("ada", "elk", "2020-01-01")])
     expect bands(ann) == "0/0 0/2 1/2 1/1 0/1"
+  })
+}
+
+test "a deleted player is in no report, and an event that nobody can enter may be published" {
+  with_server(() => {
+    (game, ann) = set_up_small_cup()
+    expect game.delete("/players/cy").status() == 204
+    expect ann.get("/events/1/report").json_at("total")
+      == `{"players":1,"eligible":0,"over_cost_limit":0,"missing_characters":1}`
+    expect ann.get("/events/1/players/cy").status() == 404
+    expect publish(ann, 1).status() == 200
   })
 }
 
@@ -108,6 +119,15 @@ test "a comparison refuses the game server, an unknown character and a tighter s
   })
 }
 
+test "a comparison takes 1 to 100 changes" {
+  with_server(() => {
+    (_, ann) = set_up_small_cup()
+    for (count, status) in [(0, 400), (1, 200), (100, 200), (101, 400)] {
+      expect post_comparison(ann, List.filled(count, lend_owl)).status() == status
+    }
+  })
+}
+
 test "a slot's only choice can be written as all_of when its level is lowered" {
   with_server(() => {
     (_, ann) = (set_up_players(), add_account("ann", :designer))
@@ -132,6 +152,15 @@ test "the suggestions have the best of each kind of change, and none that is use
     outcomes = json.decode<Comparison>(ann.get("/events/1/suggestions").body).outcomes
     expect outcomes.map(outcome => outcome.gained) == [3, 2, 1, 1, 1, 1]
     expect game.get("/events/1/suggestions").status() == 403
+  })
+}
+
+test "per_kind is from 1 to 5,000" {
+  with_server(() => {
+    (_, ann) = set_up_small_cup()
+    for (per_kind, status) in [(0, 400), (1, 200), (5_000, 200), (5_001, 400)] {
+      expect ann.get("/events/1/suggestions?per_kind={per_kind}").status() == status
+    }
   })
 }
 
@@ -379,6 +408,15 @@ test "a plan request is refused for its caller, its goals, or a change that can'
   })
 }
 
+test "repeated goals are refused before a missing event, and that before an unknown character" {
+  with_server(() => {
+    (_, ann) = set_up_small_cup()
+    half = everyone(50)
+    expect refusal(post_plan(ann, [lend_yeti], [half, half], id: 99)) == "400 duplicate"
+    expect post_plan(ann, [lend_yeti], [half], id: 99).status() == 404
+  })
+}
+
 // ## Level caps
 
 test "a report, a comparison and the suggestions follow the cap" {
@@ -410,5 +448,19 @@ test "a plan follows the cap, and applying it keeps the cap" {
     expect apply_together(ann, 1, planned.written()).int_at("revision") == 2
     expect ann.get("/events/1").int_at("rules.max_level") == 10
     expect ann.get("/events/1/report").int_at("total.eligible") == 3
+  })
+}
+
+test "a loan that is above the cap or too low for its slot ties with the other useless changes" {
+  with_server(() => {
+    (_, ann) = set_up_small_cup()
+    useless = [lend("owl", 11), raise_to(7), lend("owl", 4)].list()
+    compared = post_comparison(ann, useless + [lend("owl", 10)])
+    expect compared.int_at("outcomes.size") == 4
+    for i, change in [lend("owl", 10)].list() + useless {
+      expect compared.json_at("outcomes.{i}.change") == change
+      expect (compared.int_at("outcomes.{i}.eligible"), compared.int_at("outcomes.{i}.gained"))
+        == if i == 0 { (2, 1) } else { (1, 0) }
+    }
   })
 }

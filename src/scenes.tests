@@ -4,7 +4,7 @@
 import json
 import keys { FakeKeys }
 import server/db { Schema }
-import server/scenarios { TestClient, as_user }
+import server/scenarios { Reply, TestClient, as_user }
 import server/test_db
 import ./access { Role }
 import ./database
@@ -25,8 +25,11 @@ pub fn with_token(name: Str, token: Str) -> TestClient {
 
 pub fn admin() -> TestClient { with_token("admin", admin_token) }
 
+pub fn post_account(name: Str, role: Str) -> Reply {
+  admin().post("/accounts", json.object().put("name", name).put("role", role).finish())
+}
+
 pub fn add_account(name: Str, role: Role) -> TestClient {
-  body = json.object().put("name", name).put("role", role).finish()
-  id = admin().post("/accounts", body).int_at("id")
+  id = post_account(name, role.name).int_at("id")
   with_token(name, admin().post("/accounts/{id}/token", "").text_at("token"))
 }
