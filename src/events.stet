@@ -23,7 +23,7 @@ pub fn add_routes(edit router: http.Router<Text>) {
   router.change("PUT /events/:id", replace_event)
   router.change("DELETE /events/:id", delete_event)
   router.change("POST /events/:id/changes", apply_changes)
-  router.with_errors(name_every_fault, group => {
+  router.with_errors(name_every_culprit, group => {
     group.change("POST /events/:id/publish", publish_event)
   })
 }
@@ -172,34 +172,33 @@ fn publish_event(designer: Designer, edit tx: Tx, id: Int, approval: Approval) -
 
   draft = find_seen_draft(designer, edit tx, id, approval.revision)
   rules = draft.rules.value
-  unknown = KnownTags(load_catalog(edit tx)).unknown_in(rules.slots)
-  if not unknown.is_empty() {
-    refusal = error.conflict(code: "unknown_tag")
-    fail error.with_sentence(refusal, `no character has these tags: {tags}`, [
-      ("tags", unknown.join(", ")),
-    ])
-  }
+  Fault.unknown_tag.refuse_any(KnownTags(load_catalog(edit tx)).unknown_in(rules.slots))
 
   useless = rules.loans.filter(loan => not is_within_cap(loan.level, rules.max_level))
-  if not useless.is_empty() {
-    refusal = error.conflict(code: "loan_above_cap")
-    fail error.with_sentence(refusal, `these characters are lent above max_level: {characters}`, [
-      ("characters", useless.map(loan => Text(loan.character)).join(", ")),
-    ])
-  }
+  Fault.loan_above_cap.refuse_any(useless.map(loan => Text(loan.character)))
 
   tx.must_change("update {access.all_events(designer)} set published_at = now() where id = {id}")
   Saved { id, revision: draft.revision }
 }
 
-// An error's own message would cut a long list short.
-fn name_every_fault(_: http.Request, refusal: error.Error) -> http.Response {
-  if refusal.client_code() is not "unknown_tag" | "loan_above_cap" { fail refusal }
-  (sentence, values) = refusal.sentence() else fail refusal
-  var message = sentence
-  for (name, value) in values { message = message.replace("\{{name}}", value) }
-  http.json(
-    refusal.status,
-    json.object().put("error", message).put("code", refusal.client_code()).finish(),
-  )
+// What keeps a draft from being published. A case's name is its refusal's code.
+table Fault      | sentence: Literal {
+  unknown_tag    | "no character has these tags"
+  loan_above_cap | "these characters are lent above max_level"
+}
+
+// Fails if any tag or character has this fault. An error's own message would cut a long list of
+// them short, so the list goes beside it, for `name_every_culprit` to write out.
+fn Fault.refuse_any(self, culprits: [Text]) {
+  claim succeeds == culprits.is_empty()
+
+  if culprits.is_empty() { return }
+  refusal = error.conflict(code: "{self}")
+  fail error.with_sentence(refusal, @sentence, [("culprits", culprits.join(", "))])
+}
+
+fn name_every_culprit(_: http.Request, refusal: error.Error) -> http.Response {
+  (sentence, [("culprits", culprits)]) = refusal.sentence() else fail refusal
+  body = json.object().put("error", "{sentence}: {culprits}").put("code", refusal.client_code())
+  http.json(refusal.status, body.finish())
 }
