@@ -6,8 +6,7 @@
 part proofs/bench
 
 import ./catalog { Catalog, Level, is_within_cap }
-import ./changes { Change }
-import ./combinations { all_turn, offers }
+import ./changes { Change, differ_just_by, offers }
 import ./eligibility { is_collection_of, need_of, only_the_outgrown_are_above, stands_for }
 import ./meaning { has_outgrown, holds, is_eligible }
 import ./players { Player }
@@ -187,7 +186,7 @@ pub proof fn terms_are_true(
   applied: Rules,
 ) {
   require scope.is_for(catalog), is_collection_of(levels, player, rules, catalog)
-  require all_turn(changes, rules, applied), terms.stand_for(scope, catalog, changes, applied)
+  require differ_just_by(rules, applied, changes), terms.stand_for(scope, catalog, changes, applied)
   claim terms.admit(scope, levels) == is_eligible(catalog, applied, player)
 
   only_the_outgrown_are_above(catalog, rules, player, levels)

@@ -82,39 +82,13 @@ pub fn Change.validate_in(self, catalog: Catalog, rules: Rules) {
   }
 }
 
-// `after` lends all that `before` does, and the loan if it's within the cap, and nothing else.
-pub spec fn adds_loan(before: [Holding], after: [Holding], loan: Holding, cap: Level?) -> Bool {
-  every id: Text {
-    has_loan_of(after, id) == (has_loan_of(before, id) or id == loan.character)
-      and every level: Level {
-        lends(after, cap, id, level)
-          == (lends(before, cap, id, level)
-            or (id == loan.character and level <= loan.level and not is_above(loan.level, cap)))
-      }
-  }
-}
-
-// The two differ by this change alone.
-pub spec fn Change.turns(self, before: Rules, after: Rules) -> Bool {
-  cost_limit = if self is :raise_cost_limit(raise) { raise.to } else { before.cost_limit }
-  cap = before.max_level
-  @is_valid_for(before)
-    and after.cost_limit == cost_limit
-    and after.max_level == cap
-    and match self {
-      :lend(loan) => after.slots == before.slots and adds_loan(before.loans, after.loans, loan, cap)
-      :loosen(Loosening { slot, to }) =>
-        after.slots == before.slots.with_item_at(slot, to) and after.loans == before.loans
-      :raise_cost_limit(_) => after.slots == before.slots and after.loans == before.loans
-    }
-}
-
 pub fn Change.applied_to(self, rules: Rules) -> Rules {
   claim never panics
   claim succeeds == @is_valid_for(rules)
-  claim if succeeds { @turns(rules, result) }
-  spec is_new_loan = self is :lend(loan) and not has_loan_of(rules.loans, loan.character)
-  claim if succeeds { result.loans.size == rules.loans.size + Int(is_new_loan) }
+  claim if succeeds { differ_just_by(rules, result, [self]) }
+  claim if succeeds {
+    result.loans.size == rules.loans.size + count_new_loans([self], rules)
+  }
 
   @validate(rules)
   var changed = copy rules
@@ -137,19 +111,97 @@ fn better_loan(one: Level, other: Level, cap: Level?) -> Level {
   if is_within_cap(lower, cap) and not is_within_cap(higher, cap) { lower } else { higher }
 }
 
-// Whatever a designer applies, each player keeps every team that they had. This is why a comparison
-// only has to try its changes on the players who can't enter yet.
-pub proof fn no_change_shuts_anybody_out(
-  catalog: Catalog,
-  player: Player,
-  change: Change,
-  before: Rules,
-  after: Rules,
-) {
-  require change.turns(before, after)
-  claim every members: List<Size> {
-    if is_team(catalog, before, player, members) { is_team(catalog, after, player, members) }
+// ## What it means to make changes
+// One change is a list of one.
+
+spec fn are_alternatives(one: Change, other: Change) -> Bool {
+  match one {
+    :lend(loan) => other is :lend(rival) and rival.character == loan.character
+    :loosen(loosening) => other is :loosen(rival) and rival.slot == loosening.slot
+    :raise_cost_limit(_) => other is :raise_cost_limit(_)
+  }
+}
+
+pub spec fn are_independent(changes: [Change]) -> Bool {
+  every i in 0..changes.size {
+    every earlier in 0..i { not are_alternatives(changes[earlier], changes[i]) }
+  }
+}
+
+pub spec fn count_new_loans(changes: [Change], rules: Rules) -> Int {
+  changes.count(change => change is :lend(loan) and not has_loan_of(rules.loans, loan.character))
+}
+
+pub spec fn can_be_combined(changes: [Change], rules: Rules) -> Bool {
+  (every change in changes { change.is_valid_for(rules) })
+    and are_independent(changes)
+    and rules.loans.size + count_new_loans(changes, rules) <= max_loans
+}
+
+// The changes go together, and `after` has all of them and is otherwise the same as `before`.
+pub spec fn differ_just_by(before: Rules, after: Rules, changes: [Change]) -> Bool {
+  can_be_combined(changes, before)
+    and sets_slots(changes, before.slots, after.slots)
+    and adds_loans(changes, before.loans, after.loans, before.max_level)
+    and sets_limit(changes, before.cost_limit, after.cost_limit)
+    and after.max_level == before.max_level
+}
+
+spec fn sets_slots(changes: [Change], before: [Slot], after: [Slot]) -> Bool {
+  are_made = every change in changes {
+    if change is :loosen(loosening) { after.get(loosening.slot) == loosening.to }
   }
 
-  claim if is_eligible(catalog, before, player) { is_eligible(catalog, after, player) }
+  are_made and after.size == before.size and every i, slot in after {
+    slot == before[i] or any change in changes { change is :loosen(made) and made.slot == i }
+  }
+}
+
+pub spec fn offers(changes: [Change], cap: Level?, id: Str, level: Int) -> Bool {
+  any change in changes {
+    change is :lend(loan)
+      and loan.character == id
+      and loan.level >= level
+      and not is_above(loan.level, cap)
+  }
+}
+
+spec fn adds_loans(changes: [Change], before: [Holding], after: [Holding], cap: Level?) -> Bool {
+  (after == before or any change in changes { change is :lend(_) }) and every id: Text {
+    has_loan_of(after, id) == (has_loan_of(before, id) or offers(changes, none, id, 1))
+      and every level: Level {
+        lends(after, cap, id, level)
+          == (lends(before, cap, id, level) or offers(changes, cap, id, level))
+      }
+  }
+}
+
+spec fn sets_limit(changes: [Change], before: Int, after: Int) -> Bool {
+  are_made = every change in changes {
+    if change is :raise_cost_limit(raise) { after == raise.to }
+  }
+
+  are_made and (after == before or any change in changes { change is :raise_cost_limit(_) })
+}
+
+// With more changes, each player keeps every team that they had with fewer. That includes none, so
+// nothing that a designer applies shuts anybody out.
+pub proof fn more_changes_admit_as_many(
+  catalog: Catalog,
+  player: Player,
+  rules: Rules,
+  fewer: [Change],
+  with_fewer: Rules,
+  more: [Change],
+  with_more: Rules,
+) {
+  require differ_just_by(rules, with_fewer, fewer), differ_just_by(rules, with_more, more)
+  require every change in fewer { more.has(change) }
+  claim every members: List<Size> {
+    if is_team(catalog, with_fewer, player, members) {
+      is_team(catalog, with_more, player, members)
+    }
+  }
+
+  claim if is_eligible(catalog, with_fewer, player) { is_eligible(catalog, with_more, player) }
 }

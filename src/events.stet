@@ -9,9 +9,9 @@ import server/row
 import server/verbs { Verbs }
 import ./access { Designer }
 import ./catalog { Tag, is_within_cap }
-import ./changes { Change }
+import ./changes { Change, differ_just_by }
 import ./characters { load_catalog }
-import ./combinations { Combination, all_turn, apply_all }
+import ./combinations { Combination, apply_all }
 import ./meaning { is_above, is_known, lends_as_promised, names }
 import ./rules { Rules }
 import ./tags { KnownTags }
@@ -114,19 +114,24 @@ data Chosen { revision: Int, change: Change? = none, changes: Combination? = non
 
 Chosen is Json { null_is_none = false }
 
+fn Chosen.all(self) -> List<Change> {
+  claim if @change is some(one) { result == [one] } else { @changes == result }
+
+  if @change is some(one) { [one] } else { @changes else never }
+}
+
 fn apply_changes(designer: Designer, edit tx: Tx, id: Int, chosen: Chosen) -> Saved {
   // What's saved is the revision that the designer named, with their changes and no other.
   claim before Tx.save<access.Events, sql.Everyone, Event>(_, _, draft, saved) {
     draft.revision == chosen.revision
       and saved.revision == draft.revision + 1
-      and (if chosen.change is some(one) { one.turns(draft.rules.value, saved.rules.value) })
-      and if chosen.changes is some(all) { all_turn(all, draft.rules.value, saved.rules.value) }
+      and differ_just_by(draft.rules.value, saved.rules.value, chosen.all())
   }
 
   claim Tx.save<access.Events, sql.Everyone, Event>.calls.size <= 1
 
   draft = find_seen_draft(designer, edit tx, id, chosen.revision)
-  changes: List<Change> = if chosen.change is some(one) { [one] } else { chosen.changes else never }
+  changes = chosen.all()
 
   // A change that would be refused by itself gets that refusal, before any about the set.
   for change in changes {

@@ -4,10 +4,8 @@ part proofs/planner
 import time { Date }
 import ./bench { Bench, Scope, Terms, terms_are_true }
 import ./catalog { Catalog }
-import ./changes { Change }
-import ./combinations {
-  Combination, all_turn, apply_all, can_be_combined, go_together, more_changes_admit_as_many,
-}
+import ./changes { Change, can_be_combined, differ_just_by, more_changes_admit_as_many }
+import ./combinations { Combination, apply_all, go_together }
 import ./eligibility { is_collection_of }
 import ./goals { Goal, counts_eligible, shortfall_of, total_shortfall }
 import ./meaning { is_eligible }
@@ -30,7 +28,7 @@ pub data Plan {
 
 spec fn Plan.is_from(self, listed: [Change], catalog: Catalog, rules: Rules, scope: Scope) -> Bool {
   @changes == picked(listed, @subset)
-    and all_turn(@changes, rules, @rules)
+    and differ_just_by(rules, @rules, @changes)
     and @terms.stand_for(scope, catalog, @changes, @rules)
     and @terms.are_within(scope)
 }
@@ -222,7 +220,7 @@ pub spec fn Planner.finds_nothing_better(self, goals: [Goal], shortfall: Int, si
   every subset: Subset {
     every rival: Rules {
       changes = picked(@listed, subset)
-      if subset < 1 << @listed.size and all_turn(changes, @baseline.challenge.rules, rival) {
+      if subset < 1 << @listed.size and differ_just_by(@baseline.challenge.rules, rival, changes) {
         shortfall < @shortfall_under(rival, goals)
           or (shortfall == @shortfall_under(rival, goals) and size <= changes.size)
       }
@@ -232,7 +230,7 @@ pub spec fn Planner.finds_nothing_better(self, goals: [Goal], shortfall: Int, si
 
 pub fn Planner.best(self, goals: [Goal]) -> Choice {
   claim result.plan.changes == picked(@listed, result.plan.subset)
-  claim all_turn(result.plan.changes, @baseline.challenge.rules, result.plan.rules)
+  claim differ_just_by(@baseline.challenge.rules, result.plan.rules, result.plan.changes)
   claim counts_eligible(
     result.eligible, @baseline.seen, @baseline.catalog, result.plan.rules, @baseline.today,
   )

@@ -11,9 +11,9 @@ import server/http
 import server/verbs { Verbs }
 import ./access { Designer }
 import ./catalog { Catalog, Tag }
-import ./changes { Change }
+import ./changes { Change, can_be_combined, differ_just_by, more_changes_admit_as_many }
 import ./characters { load_catalog }
-import ./combinations { Combination, all_turn, can_be_combined, no_set_shuts_anybody_out }
+import ./combinations { Combination }
 import ./events { Event }
 import ./goals { Goal, Goals, check_distinct, counts_eligible }
 import ./meaning { Status, is_eligible, lists_unknown_tags }
@@ -192,7 +192,7 @@ fn Comparison.of_best(revision: Int, survey: Survey, per_kind: PerKind) -> Compa
     most = result.outcomes.first()?.eligible else result.baseline.total.eligible
     every change: Change {
       every rival: Rules {
-        if change is not :raise_cost_limit(_) and change.turns(rules, rival) {
+        if change is not :raise_cost_limit(_) and differ_just_by(rules, rival, [change]) {
           count_in_all(survey.seen, survey.catalog, rival, :eligible) <= most
         }
       }
@@ -255,7 +255,7 @@ fn PlanOutcome.new(planner: Planner, goals: [Goal]) -> PlanOutcome {
   // The changes can be applied, and a report on the same players would then say the same.
   claim can_be_combined(result.changes, rules)
   claim every applied: Rules {
-    if all_turn(result.changes, rules, applied) {
+    if differ_just_by(rules, applied, result.changes) {
       result.shortfall == planner.shortfall_under(applied, goals)
         and lists_unknown_tags(result.unknown_tags, survey.catalog, applied.slots)
         and result.eligible == count_in_all(players, survey.catalog, applied, :eligible)
@@ -276,7 +276,7 @@ fn PlanOutcome.new(planner: Planner, goals: [Goal]) -> PlanOutcome {
 
   best = planner.best(goals)
   prove every applied: Rules {
-    if all_turn(best.plan.changes, rules, applied) {
+    if differ_just_by(rules, applied, best.plan.changes) {
       applied.slots == best.plan.rules.slots
         and counts_eligible(best.eligible, players, survey.catalog, applied, survey.today)
         and best.shortfall == planner.shortfall_under(applied, goals)

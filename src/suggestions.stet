@@ -2,7 +2,7 @@
 part proofs/suggestions
 
 import ./catalog { Catalog, Character, Holding }
-import ./changes { Change, Loosening, is_as_loose }
+import ./changes { Change, Loosening, differ_just_by, is_as_loose }
 import ./meaning { is_above, is_eligible, is_team, team_cost }
 import ./players { Player }
 import ./rules { Rules, Slot }
@@ -17,7 +17,7 @@ pub spec fn admits_all_of(catalog: Catalog, wider: Rules, other: Rules) -> Bool 
 pub spec fn can_match(tried: [Change], catalog: Catalog, rules: Rules, rival: Rules) -> Bool {
   admits_all_of(catalog, rules, rival) or any change in tried {
     every applied: Rules {
-      if change.turns(rules, applied) { admits_all_of(catalog, applied, rival) }
+      if differ_just_by(rules, applied, [change]) { admits_all_of(catalog, applied, rival) }
     }
   }
 }
@@ -32,7 +32,7 @@ pub fn candidates(catalog: Catalog, rules: Rules) -> List<Change> {
   // No loan or loosening that a designer could think of does better, whatever the players own.
   claim every change: Change {
     every rival: Rules {
-      if change is not :raise_cost_limit(_) and change.turns(rules, rival) {
+      if change is not :raise_cost_limit(_) and differ_just_by(rules, rival, [change]) {
         can_match(result, catalog, rules, rival)
       }
     }

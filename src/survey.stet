@@ -3,7 +3,7 @@ part proofs/survey
 
 import time { Date }
 import ./catalog { Catalog }
-import ./changes { Change, no_change_shuts_anybody_out }
+import ./changes { Change, differ_just_by, more_changes_admit_as_many }
 import ./eligibility { Challenge, is_collection_of, judge, verdict_is_true }
 import ./meaning { Status, is_eligible, status_of }
 import ./participation { Participation, Tenure, tenure_on }
@@ -44,7 +44,7 @@ pub spec fn Gain.is_true_of(
   today: Date,
 ) -> Bool {
   @change.is_valid_for(rules) and @by_tenure.size == Tenure.all.size and every applied: Rules {
-    if @change.turns(rules, applied) {
+    if differ_just_by(rules, applied, [@change]) {
       @by_tenure.sum()
           == count_in_all(players, catalog, applied, :eligible)
             - count_in_all(players, catalog, rules, :eligible)

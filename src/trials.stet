@@ -1,6 +1,6 @@
 // Tries changes on one player, without applying them to the event.
 import ./catalog { Catalog, Level, is_within_cap }
-import ./changes { Change }
+import ./changes { Change, differ_just_by }
 import ./eligibility {
   Challenge, Verdict, can_enter, granted, is_collection_of, is_formation_of, judge, need_of,
   teams_are_the_same,
@@ -125,7 +125,8 @@ pub proof fn trial_is_true(
   applied: Rules,
 ) {
   require challenge.is_for(catalog), is_collection_of(levels, player, challenge.rules, catalog)
-  require trial.is_of(change, catalog, challenge.rules), change.turns(challenge.rules, applied)
+  require trial.is_of(change, catalog, challenge.rules),
+    differ_just_by(challenge.rules, applied, [change])
   claim admits(trial, challenge.formation, challenge.cost_limit, levels)
     == is_eligible(catalog, applied, player)
 

@@ -1,7 +1,7 @@
 part of combinations
 
 spec fn is_partway(made: [Change], rules: Rules, changed: Rules) -> Bool {
-  all_turn(made, rules, changed)
+  differ_just_by(rules, changed, made)
     and changed.loans.size == rules.loans.size + count_new_loans(made, rules)
 }
 
@@ -25,10 +25,8 @@ proof fn one_more_is_made(
 ) {
   require done < changes.size, is_partway(changes[..done], rules, changed)
   require are_independent(changes), every change in changes { change.is_valid_for(rules) }
-  require changes[done].turns(changed, next)
-  require next.loans.size
-    == changed.loans.size
-      + Int(changes[done] is :lend(loan) and not has_loan_of(changed.loans, loan.character))
+  require differ_just_by(changed, next, [changes[done]])
+  require next.loans.size == changed.loans.size + count_new_loans([changes[done]], changed)
   claim is_partway(changes[..done + 1], rules, next)
 
   only_room_can_run_out(changes, done, rules, changed)

@@ -62,7 +62,7 @@ pub proof fn same_changes_count_the_same(
   spec rules = survey.challenge.rules
   spec players = survey.seen
 
-  require all_turn(changes, rules, one), all_turn(changes, rules, other)
+  require differ_just_by(rules, one, changes), differ_just_by(rules, other, changes)
 
   claim count_in_all(players, survey.catalog, one, :eligible)
     == count_in_all(players, survey.catalog, other, :eligible)
@@ -89,7 +89,7 @@ proof fn the_plans_stand_for_every_set(planner: Planner, goals: [Goal], shortfal
 
   prove every plan in planner.plans {
     every rival: Rules {
-      if all_turn(plan.changes, planner.baseline.challenge.rules, rival) {
+      if differ_just_by(planner.baseline.challenge.rules, rival, plan.changes) {
         planner.shortfall_under(rival, goals) == planner.shortfall_under(plan.rules, goals)
       }
     }

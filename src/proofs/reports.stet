@@ -23,7 +23,7 @@ proof fn a_match_counts_as_many(survey: Survey, rival: Rules) {
 
   // A gain speaks of the rules that its change would give, so there have to be such rules.
   prove every gain in survey.gains {
-    gain.change.applied_to(rules) returns applied and gain.change.turns(rules, applied)
+    gain.change.applied_to(rules) returns applied and differ_just_by(rules, applied, [gain.change])
   }
 }
 
@@ -31,7 +31,7 @@ proof fn no_band_loses_players(survey: Survey, changes: [Change], applied: Rules
   spec rules = survey.challenge.rules
   spec players = survey.seen
 
-  require all_turn(changes, rules, applied)
+  require differ_just_by(rules, applied, changes)
 
   claim count_in_all(players, survey.catalog, rules, :eligible)
     <= count_in_all(players, survey.catalog, applied, :eligible)
@@ -43,6 +43,6 @@ proof fn no_band_loses_players(survey: Survey, changes: [Change], applied: Rules
   prove every player in players {
     if is_eligible(survey.catalog, rules, player) { is_eligible(survey.catalog, applied, player) }
   } by {
-    no_set_shuts_anybody_out(survey.catalog, player, changes, rules, applied)
+    more_changes_admit_as_many(survey.catalog, player, rules, [], rules, changes, applied)
   }
 }

@@ -36,7 +36,7 @@ proof fn no_change_is_better(
 ) {
   require has_best_loans(tried, catalog, rules),
     every slot in rules.slots { opens(tried, rules, slot) }
-  require change is not :raise_cost_limit(_), change.turns(rules, rival)
+  require change is not :raise_cost_limit(_), differ_just_by(rules, rival, [change])
   claim can_match(tried, catalog, rules, rival)
 
   match change {
@@ -54,7 +54,7 @@ proof fn no_loan_is_better(
   loan: Holding,
   rival: Rules,
 ) {
-  require has_best_loans(tried, catalog, rules), Change.lend(loan).turns(rules, rival)
+  require has_best_loans(tried, catalog, rules), differ_just_by(rules, rival, [Change.lend(loan)])
   claim can_match(tried, catalog, rules, rival)
 
   // If that is above the cap, no loan could fill the slot.
@@ -68,7 +68,7 @@ proof fn no_loan_is_better(
       every applied: Rules {
         if character.id == loan.character
             and is_best_loan(change, rules, character)
-            and change.turns(rules, applied) {
+            and differ_just_by(rules, applied, [change]) {
           admits_all_of(catalog, applied, rival)
         }
       }
@@ -90,7 +90,7 @@ proof fn no_loosening_is_better(
   loosening: Loosening,
   rival: Rules,
 ) {
-  require Change.loosen(loosening).turns(rules, rival),
+  require differ_just_by(rules, rival, [Change.loosen(loosening)]),
     opens(tried, rules, rules.slots[loosening.slot])
   claim can_match(tried, catalog, rules, rival)
 
@@ -99,7 +99,9 @@ proof fn no_loosening_is_better(
       every player: Player {
         every members: List<Size> {
           if rules.slots.get(twin) == rules.slots[loosening.slot]
-              and Change.loosen(Loosening { slot: twin, to: Slot {} }).turns(rules, opened)
+              and differ_just_by(rules, opened, [
+                Change.loosen(Loosening { slot: twin, to: Slot {} }),
+              ])
               and is_team(catalog, rival, player, members)
               and team_cost(catalog, members) <= rival.cost_limit {
             is_eligible(catalog, opened, player)

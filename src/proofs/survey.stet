@@ -13,22 +13,22 @@ spec fn Gain.is_raised_from(self, before: Gain, tenure: Tenure, is_gained: Bool)
 proof fn gain_stays_true(survey: Survey, i: Size, gain: Gain, player: Player, levels: [Int]) {
   spec catalog = survey.catalog
   spec challenge = survey.challenge
-  spec is_gained = not is_eligible(catalog, challenge.rules, player)
+  spec rules = challenge.rules
+  spec is_gained = not is_eligible(catalog, rules, player)
     and i < survey.trials.size
     and admits(survey.trials[i], challenge.formation, challenge.cost_limit, levels)
 
-  require i < survey.gains.size, is_collection_of(levels, player, challenge.rules, catalog)
+  require i < survey.gains.size, is_collection_of(levels, player, rules, catalog)
   require gain.is_raised_from(survey.gains[i], tenure_on(survey.today, player.joined_on), is_gained)
 
-  claim gain.is_true_of(survey.seen + [player], catalog, challenge.rules, survey.today)
+  claim gain.is_true_of(survey.seen + [player], catalog, rules, survey.today)
 
   prove every applied: Rules {
-    if gain.change.turns(challenge.rules, applied) {
-      is_eligible(catalog, applied, player)
-        == (is_gained or is_eligible(catalog, challenge.rules, player))
+    if differ_just_by(rules, applied, [gain.change]) {
+      is_eligible(catalog, applied, player) == (is_gained or is_eligible(catalog, rules, player))
     }
   } by {
     trial_is_true(catalog, player, challenge, levels, survey.trials[i], gain.change, applied)
-    no_change_shuts_anybody_out(catalog, player, gain.change, challenge.rules, applied)
+    more_changes_admit_as_many(catalog, player, rules, [], rules, [gain.change], applied)
   }
 }
