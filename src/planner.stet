@@ -70,16 +70,20 @@ fn all_plans(listed: Combination, catalog: Catalog, rules: Rules, scope: Scope) 
     if Plan.of(subset, listed, catalog, rules, scope) is some(plan) { plans.push(plan) }
   }
 
-  plans.sort_by(plan => plan.turn(listed))
+  plans.sort_by(plan => plan.judging_order(listed))
   plans
 }
+
+// Any odd number of a few dozen does about as well. A power of two wouldn't, since it would leave
+// each set after all of its own subsets.
+const shuffler = 37
 
 // The smallest and largest plans are judged first, since their answers settle the most others. If
 // the rest went from the outside in too, a player who needs half of the changes would be judged
 // under every plan. So a remainder mixes their sizes up, and about half are skipped.
-fn Plan.turn(self, listed: Combination) -> (Int, Int) {
+fn Plan.judging_order(self, listed: Combination) -> (Int, Int) {
   from_outside = min(@changes.size, listed.size - @changes.size)
-  (min(from_outside, 2), @subset % 37)
+  (min(from_outside, 2), @subset % shuffler)
 }
 
 // Of the subsets below `end`, each one whose changes go together is a plan.
