@@ -83,3 +83,27 @@ pub fn Participation.add(edit self, tenure: Tenure, verdict: Verdict) {
   @total.add(verdict)
   @by_tenure[Int(tenure)].add(verdict)
 }
+
+// ## Counting under many changes or plans at once
+// Each has a row of counts, in the order of Tenure's cases.
+
+pub fn no_counts(rows: Size) -> List<List<Size>> {
+  List.filled(rows, List.filled<Size>(Tenure.all.size, 0))
+}
+
+pub spec fn is_raised(counts: [Size], before: [Size], tenure: Tenure, is_admitted: Bool) -> Bool {
+  counts.size == before.size
+    and counts.sum() == before.sum() + Int(is_admitted)
+    and every i, count in counts { count == before[i] + Int(is_admitted and i == Int(tenure)) }
+}
+
+// Counts one more player of this tenure, in each row that admits them.
+pub fn credit(edit rows: List<List<Size>>, tenure: Tenure, admitted: [Bool]) {
+  proved require admitted.size == rows.size, every counts in rows { counts.size == Tenure.all.size }
+  claim rows.size == admitted.size
+    and every i, counts in rows { is_raised(counts, (old rows)[i], tenure, admitted[i]) }
+
+  for i, is_admitted in admitted {
+    if is_admitted { rows[i][Int(tenure)] += 1 }
+  }
+}

@@ -9,7 +9,7 @@ import ./combinations { Combination, apply_all, go_together }
 import ./eligibility { is_collection_of }
 import ./goals { Goal, counts_eligible, shortfall_of, total_shortfall }
 import ./meaning { is_eligible }
-import ./participation { Tenure, tenure_on }
+import ./participation { Tenure, credit, is_raised, no_counts, tenure_on }
 import ./players { Player }
 import ./rules { Rules }
 import ./subsets {
@@ -134,7 +134,7 @@ pub fn Planner.new(
   Planner {
     baseline: Survey(catalog, rules, [], today),
     listed: proof_only(listed),
-    eligible: List.filled(plans.size, List.filled<Size>(Tenure.all.size, 0)),
+    eligible: no_counts(plans.size),
     scope,
     plans,
   }
@@ -200,17 +200,6 @@ fn Planner.try_each(self, player: Player) -> List<Bool> {
   }
 
   admitted
-}
-
-fn credit(edit eligible: List<List<Size>>, tenure: Tenure, admitted: [Bool]) {
-  proved require admitted.size == eligible.size,
-    every counts in eligible { counts.size == Tenure.all.size }
-  claim eligible.size == admitted.size
-    and every i, counts in eligible { is_raised(counts, (old eligible)[i], tenure, admitted[i]) }
-
-  for i, is_admitted in admitted {
-    if is_admitted { eligible[i][Int(tenure)] += 1 }
-  }
 }
 
 pub data Choice { plan: Plan, eligible: List<Size>, shortfall: Int }

@@ -119,7 +119,7 @@ data Outcome {
 }
 
 fn Outcome.new(survey: Survey, gain: Gain) -> Outcome {
-  proved require survey.gains.has(gain)
+  proved require gain.is_true_of(survey)
   spec players = survey.seen
   spec rules = survey.challenge.rules
   claim result.change == gain.change and result.gained == gain.by_tenure.sum()
@@ -154,7 +154,7 @@ fn Outcome.new(survey: Survey, gain: Gain) -> Outcome {
 data Comparison is Json { baseline: Report, outcomes: List<Outcome> }
 
 fn Comparison.new(revision: Int, survey: Survey, shown: [Gain]) -> Comparison {
-  proved require is_best_first(shown), every gain in shown { survey.gains.has(gain) }
+  proved require is_best_first(shown), every gain in shown { gain.is_true_of(survey) }
   claim result.baseline == Report(revision, survey) and result.outcomes.size == shown.size
   claim every i, outcome in result.outcomes { outcome == Outcome(survey, shown[i]) }
   claim every i in 1..shown.size { result.outcomes[i - 1].gained >= result.outcomes[i].gained }
@@ -181,14 +181,13 @@ fn suggest(designer: Designer, id: Int, shortlist: Shortlist) -> Comparison {
 
 fn Comparison.of_best(revision: Int, survey: Survey, per_kind: PerKind) -> Comparison {
   spec rules = survey.challenge.rules
-  spec tried = survey.gains.map(gain => gain.change)
   claim result.baseline == Report(revision, survey)
   claim every outcome in result.outcomes {
-    outcome.gained > 0 and any gain in survey.gains { outcome == Outcome(survey, gain) }
+    outcome.gained > 0 and any gain in survey.gains() { outcome == Outcome(survey, gain) }
   }
 
   // No loan or loosening admits more than the first suggestion, or admits anybody if there's none.
-  claim if tried == suggestions.candidates(survey.catalog, rules) {
+  claim if survey.tried == suggestions.candidates(survey.catalog, rules) {
     most = result.outcomes.first()?.eligible else result.baseline.total.eligible
     every change: Change {
       every rival: Rules {
@@ -199,10 +198,13 @@ fn Comparison.of_best(revision: Int, survey: Survey, per_kind: PerKind) -> Compa
     }
   }
 
+  spec gains = survey.gains()
   prove every rival: Rules {
-    if can_match(tried, survey.catalog, rules, rival) { has_as_large_a_gain(survey, rival) }
+    if can_match(survey.tried, survey.catalog, rules, rival) {
+      has_as_large_a_gain(survey, gains, rival)
+    }
   } by {
-    a_match_counts_as_many(survey, rival)
+    a_match_counts_as_many(survey, gains, rival)
   }
 
   Comparison(revision, survey, best_of_each_kind(survey.ranking(), per_kind))

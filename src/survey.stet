@@ -6,7 +6,7 @@ import ./catalog { Catalog }
 import ./changes { Change, differ_just_by, more_changes_admit_as_many }
 import ./eligibility { Challenge, is_collection_of, judge, verdict_is_true }
 import ./meaning { Status, is_eligible, status_of }
-import ./participation { Participation, Tenure, tenure_on }
+import ./participation { Participation, Tenure, credit, is_raised, no_counts, tenure_on }
 import ./players { Player }
 import ./rules { Rules }
 import ./tags { KnownTags }
@@ -35,21 +35,22 @@ pub spec fn count_in_band(
   )
 }
 
-// In all and in each band, the gain is how many more would be eligible if its change were applied.
-pub spec fn Gain.is_true_of(
-  self,
+// In all and in each band, `gained` is how many more would be eligible if the change were applied.
+pub spec fn counts_gain(
+  gained: [Size],
+  change: Change,
   players: [Player],
   catalog: Catalog,
   rules: Rules,
   today: Date,
 ) -> Bool {
-  @change.is_valid_for(rules) and @by_tenure.size == Tenure.all.size and every applied: Rules {
-    if differ_just_by(rules, applied, [@change]) {
-      @by_tenure.sum()
+  change.is_valid_for(rules) and gained.size == Tenure.all.size and every applied: Rules {
+    if differ_just_by(rules, applied, [change]) {
+      gained.sum()
           == count_in_all(players, catalog, applied, :eligible)
             - count_in_all(players, catalog, rules, :eligible)
         and every band: Tenure {
-          @by_tenure[Int(band)]
+          gained[Int(band)]
             == count_in_band(players, catalog, applied, :eligible, today, band)
               - count_in_band(players, catalog, rules, :eligible, today, band)
         }
@@ -57,20 +58,28 @@ pub spec fn Gain.is_true_of(
   }
 }
 
-// `seen` is the players who have been added.
+pub spec fn Gain.is_true_of(self, survey: Survey) -> Bool {
+  counts_gain(
+    @by_tenure, @change, survey.seen, survey.catalog, survey.challenge.rules, survey.today,
+  )
+}
+
+// `trials[i]` and `gained[i]` are about the change `tried[i]`. `seen` is the players who have been
+// added.
 pub type Survey {
   pub readonly catalog: Catalog,
   pub readonly known_tags: KnownTags,
   pub readonly challenge: Challenge,
-  trials: List<Trial>,
   pub readonly today: Date,
   pub readonly participation: Participation,
-  pub readonly gains: List<Gain>,
+  pub readonly tried: List<Change>,
+  trials: List<Trial>,
+  gained: List<List<Size>>,
   pub readonly seen: ProofOnly<List<Player>>,
 }
   claim @challenge.is_for(@catalog) and identical(@known_tags.catalog, @catalog)
-  claim @trials.size == @gains.size
-  claim every i, trial in @trials { trial.is_of(@gains[i].change, @catalog, @challenge.rules) }
+  claim @trials.size == @tried.size and @gained.size == @tried.size
+  claim every i, trial in @trials { trial.is_of(@tried[i], @catalog, @challenge.rules) }
   // Each player is counted once, under their own status and in their own band.
   claim @participation.total.players == @seen.size
   claim every band: Tenure {
@@ -87,7 +96,9 @@ pub type Survey {
         == count_in_band(@seen, @catalog, @challenge.rules, status, @today, band)
     }
   }
-  claim every gain in @gains { gain.is_true_of(@seen, @catalog, @challenge.rules, @today) }
+  claim every i, change in @tried {
+    counts_gain(@gained[i], change, @seen, @catalog, @challenge.rules, @today)
+  }
 
 pub fn Survey.new(take catalog: Catalog, rules: Rules, changes: [Change], today: Date) -> Survey {
   claim never panics except [Catalog.position]
@@ -97,7 +108,7 @@ pub fn Survey.new(take catalog: Catalog, rules: Rules, changes: [Change], today:
       and result.challenge.rules == rules
       and result.today == today
       and result.seen.size == 0
-      and result.gains.map(gain => gain.change) == changes
+      and result.tried == changes
   }
 
   challenge = Challenge(catalog, rules)
@@ -108,7 +119,8 @@ pub fn Survey.new(take catalog: Catalog, rules: Rules, changes: [Change], today:
     catalog,
     today,
     participation: Participation(),
-    gains: changes.map(change => Gain { change, by_tenure: List.filled(Tenure.all.size, 0) }),
+    tried: copy changes,
+    gained: no_counts(changes.size),
     seen: proof_only([]),
   }
 }
@@ -121,7 +133,7 @@ pub fn Survey.add(edit self, player: Player) {
   claim identical(@catalog, old @catalog)
     and @challenge.rules == (old @challenge).rules
     and @today == old @today
-  claim @gains.map(gain => gain.change) == (old @gains).map(gain => gain.change)
+  claim @tried == old @tried
 
   tenure = tenure_on(@today, player.joined_on)
   levels = @challenge.collection(@catalog, player)
@@ -130,34 +142,33 @@ pub fn Survey.add(edit self, player: Player) {
   @participation.add(tenure, verdict)
   if verdict is not :eligible(_) and not @trials.is_empty() {
     admitted = try_each(@trials, @challenge.formation, @challenge.cost_limit, levels, verdict)
-    credit(edit @gains, tenure, admitted)
+    credit(edit @gained, tenure, admitted)
   }
 
-  prove every i, gain in @gains {
-    gain.is_true_of(@seen + [player], @catalog, @challenge.rules, @today)
+  prove every i, change in @tried {
+    counts_gain(@gained[i], change, @seen + [player], @catalog, @challenge.rules, @today)
   } by {
-    gain_stays_true(old self, i, gain, player, levels)
+    gain_stays_true(old self, i, @gained[i], player, levels)
   }
 
   @seen = proof_only(@seen + [player])
 }
 
-fn credit(edit gains: List<Gain>, tenure: Tenure, admitted: [Bool]) {
-  proved require admitted.size == gains.size,
-    every gain in gains { gain.by_tenure.size == Tenure.all.size }
-  claim gains.size == admitted.size
-    and every i, gain in gains { gain.is_raised_from((old gains)[i], tenure, admitted[i]) }
+// There's one for each change that was tried, in order.
+pub fn Survey.gains(self) -> List<Gain> {
+  claim result.map(gain => gain.change) == @tried
+  claim every gain in result { gain.is_true_of(self) }
 
-  for i, is_admitted in admitted {
-    if is_admitted { gains[i].by_tenure[Int(tenure)] += 1 }
-  }
+  List.filled_by(@tried.size, i => Gain { change: @tried[i], by_tenure: @gained[i] })
 }
 
 // The change that admits the most players comes first. Ties keep their order.
 pub fn Survey.ranking(self) -> List<Gain> {
-  claim is_permutation(result, @gains) and is_best_first(result)
+  claim is_permutation(result, @gains()) and is_best_first(result)
 
-  @gains.sorted_by(gain => -gain.total())
+  var gains = @gains()
+  gains.sort_by(gain => -gain.total())
+  gains
 }
 
 pub spec fn is_best_first(gains: [Gain]) -> Bool {

@@ -26,7 +26,7 @@ test "each band counts what the model does, both when a change is tried and once
     survey = survey_of(world, world.rules, draw_changes(edit rng, world))
     baseline = survey.tallies()
     expect baseline == world.by_tenure()
-    for gain in survey.gains {
+    for gain in survey.gains() {
       applied = survey_of(world, gain.change.applied_to(world.rules), []).tallies()
       expect applied == world.after(gain.change).by_tenure()
       for band, tally in applied {

@@ -27,12 +27,6 @@ proof fn an_answer_carries_over(planner: Planner, plan: Plan, player: Player, an
   }
 }
 
-spec fn is_raised(counts: [Size], before: [Size], tenure: Tenure, is_admitted: Bool) -> Bool {
-  counts.size == before.size
-    and counts.sum() == before.sum() + Int(is_admitted)
-    and every i, count in counts { count == before[i] + Int(is_admitted and i == Int(tenure)) }
-}
-
 proof fn counts_stay_true(
   before: [Size],
   after: [Size],

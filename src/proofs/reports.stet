@@ -1,18 +1,20 @@
 part of reports
 
 // The rival rules would add nobody, or no more players than a change that was tried.
-spec fn has_as_large_a_gain(survey: Survey, rival: Rules) -> Bool {
+spec fn has_as_large_a_gain(survey: Survey, gains: [Gain], rival: Rules) -> Bool {
   gained = count_in_all(survey.seen, survey.catalog, rival, :eligible)
     - survey.participation.total.eligible
-  gained <= 0 or any gain in survey.gains { gained <= gain.by_tenure.sum() }
+  gained <= 0 or any gain in gains { gained <= gain.by_tenure.sum() }
 }
 
-proof fn a_match_counts_as_many(survey: Survey, rival: Rules) {
+proof fn a_match_counts_as_many(survey: Survey, gains: [Gain], rival: Rules) {
   spec rules = survey.challenge.rules
 
-  require can_match(survey.gains.map(gain => gain.change), survey.catalog, rules, rival)
+  require gains.map(gain => gain.change) == survey.tried,
+    every gain in gains { gain.is_true_of(survey) }
+  require can_match(survey.tried, survey.catalog, rules, rival)
 
-  claim has_as_large_a_gain(survey, rival)
+  claim has_as_large_a_gain(survey, gains, rival)
 
   prove every wider: Rules {
     if admits_all_of(survey.catalog, wider, rival) {
@@ -22,7 +24,7 @@ proof fn a_match_counts_as_many(survey: Survey, rival: Rules) {
   }
 
   // A gain speaks of the rules that its change would give, so there have to be such rules.
-  prove every gain in survey.gains {
+  prove every gain in gains {
     gain.change.applied_to(rules) returns applied and differ_just_by(rules, applied, [gain.change])
   }
 }
