@@ -15,6 +15,7 @@ import ./changes { Change, can_be_combined, differ_just_by, more_changes_admit_a
 import ./characters { load_catalog }
 import ./combinations { Combination }
 import ./events { Event }
+import ./forecasts { Forecast }
 import ./goals { Goal, Goals, check_distinct, counts_eligible }
 import ./meaning { Status, is_eligible, lists_unknown_tags }
 import ./participation { Counts, Tenure }
@@ -108,47 +109,24 @@ fn show_report(designer: Designer, id: Int) -> Report {
   Report(revision, survey)
 }
 
-data BandOutcome { tenure: Tenure, eligible: Int, gained: Int }
-
-data Outcome {
-  change: Change,
-  eligible: Int,
-  gained: Int,
-  by_tenure: List<BandOutcome>,
-  unknown_tags: List<Tag>,
-}
+data Outcome { change: Change, forecast: Flat<Forecast> }
 
 fn Outcome.new(survey: Survey, gain: Gain) -> Outcome {
   proved require gain.is_true_of(survey)
-  spec players = survey.seen
   spec rules = survey.challenge.rules
-  claim result.change == gain.change and result.gained == gain.by_tenure.sum()
-  claim result.by_tenure.map(band => band.tenure) == Tenure.all
-  claim result.eligible >= survey.participation.total.eligible
+  claim result.change == gain.change and result.forecast.value.gained == gain.by_tenure.sum()
+  claim result.forecast.value.eligible >= survey.participation.total.eligible
 
   // The change can be applied, and a report on the same players would then say the same.
   claim result.change.applied_to(rules) returns applied
-    and lists_unknown_tags(result.unknown_tags, survey.catalog, applied.slots)
-    and result.eligible == count_in_all(players, survey.catalog, applied, :eligible)
-    and result.gained == result.eligible - count_in_all(players, survey.catalog, rules, :eligible)
-    and every band in result.by_tenure {
-      before = count_in_band(players, survey.catalog, rules, :eligible, survey.today, band.tenure)
-      after = count_in_band(players, survey.catalog, applied, :eligible, survey.today, band.tenure)
-      band.eligible == after and band.gained == after - before
-    }
+    and result.forecast.value.is_true_of(survey, applied)
 
-  baseline = survey.participation
-  by_tenure = Tenure.all.map(tenure => {
-    gained = gain.by_tenure[Int(tenure)]
-    BandOutcome { tenure, eligible: baseline.by_tenure[Int(tenure)].eligible + gained, gained }
+  applied = gain.change.applied_to(survey.challenge.rules) catch _ { never }
+  eligible = List.filled_by<Size>(Tenure.all.size, band => {
+    survey.participation.by_tenure[band].eligible + gain.by_tenure[band]
   })
 
-  eligible = baseline.total.eligible + gain.total()
-
-  var slots = survey.challenge.rules.slots
-  if gain.change is :loosen(loosening) { slots[loosening.slot] = loosening.to }
-  unknown_tags = survey.known_tags.unknown_in(slots)
-  Outcome { change: gain.change, eligible, gained: gain.total(), by_tenure, unknown_tags }
+  Outcome { change: gain.change, forecast: Flat(Forecast(survey, applied, eligible)) }
 }
 
 data Comparison is Json { baseline: Report, outcomes: List<Outcome> }
@@ -157,7 +135,9 @@ fn Comparison.new(revision: Int, survey: Survey, shown: [Gain]) -> Comparison {
   proved require is_best_first(shown), every gain in shown { gain.is_true_of(survey) }
   claim result.baseline == Report(revision, survey) and result.outcomes.size == shown.size
   claim every i, outcome in result.outcomes { outcome == Outcome(survey, shown[i]) }
-  claim every i in 1..shown.size { result.outcomes[i - 1].gained >= result.outcomes[i].gained }
+  claim every i in 1..shown.size {
+    result.outcomes[i - 1].forecast.value.gained >= result.outcomes[i].forecast.value.gained
+  }
 
   outcomes = shown.map(gain => Outcome(survey, gain))
   Comparison { baseline: Report(revision, survey), outcomes }
@@ -183,12 +163,13 @@ fn Comparison.of_best(revision: Int, survey: Survey, per_kind: PerKind) -> Compa
   spec rules = survey.challenge.rules
   claim result.baseline == Report(revision, survey)
   claim every outcome in result.outcomes {
-    outcome.gained > 0 and any gain in survey.gains() { outcome == Outcome(survey, gain) }
+    outcome.forecast.value.gained > 0
+      and any gain in survey.gains() { outcome == Outcome(survey, gain) }
   }
 
   // No loan or loosening admits more than the first suggestion, or admits anybody if there's none.
   claim if survey.tried == suggestions.candidates(survey.catalog, rules) {
-    most = result.outcomes.first()?.eligible else result.baseline.total.eligible
+    most = result.outcomes.first()?.forecast.value.eligible else result.baseline.total.eligible
     every change: Change {
       every rival: Rules {
         if change is not :raise_cost_limit(_) and differ_just_by(rules, rival, [change]) {
@@ -237,50 +218,33 @@ fn best_of_each_kind(ranking: [Gain], per_kind: PerKind) -> List<Gain> {
   shown
 }
 
-data PlanOutcome {
-  changes: List<Change>,
-  shortfall: Int,
-  eligible: Int,
-  gained: Int,
-  by_tenure: List<BandOutcome>,
-  unknown_tags: List<Tag>,
-}
+data PlanOutcome { changes: List<Change>, shortfall: Int, forecast: Flat<Forecast> }
 
 fn PlanOutcome.new(planner: Planner, goals: [Goal]) -> PlanOutcome {
   spec survey = planner.baseline
-  spec players = survey.seen
   spec rules = survey.challenge.rules
   claim any subset: Subset { result.changes == picked(planner.listed, subset) }
   claim planner.finds_nothing_better(goals, result.shortfall, result.changes.size)
-  claim result.by_tenure.map(band => band.tenure) == Tenure.all
+  claim result.forecast.value.by_tenure.map(band => band.tenure) == Tenure.all
 
   // The changes can be applied, and a report on the same players would then say the same.
   claim can_be_combined(result.changes, rules)
   claim every applied: Rules {
     if differ_just_by(rules, applied, result.changes) {
       result.shortfall == planner.shortfall_under(applied, goals)
-        and lists_unknown_tags(result.unknown_tags, survey.catalog, applied.slots)
-        and result.eligible == count_in_all(players, survey.catalog, applied, :eligible)
-        and result.gained
-          == result.eligible - count_in_all(players, survey.catalog, rules, :eligible)
-        and every band in result.by_tenure {
-          before =
-            count_in_band(players, survey.catalog, rules, :eligible, survey.today, band.tenure)
-          after =
-            count_in_band(players, survey.catalog, applied, :eligible, survey.today, band.tenure)
-          band.eligible == after and band.gained == after - before
-        }
+        and result.forecast.value.is_true_of(survey, applied)
     }
   }
 
   // A plan never costs a band any players.
-  claim result.gained >= 0 and every band in result.by_tenure { band.gained >= 0 }
+  claim result.forecast.value.gained >= 0
+    and every band in result.forecast.value.by_tenure { band.gained >= 0 }
 
   best = planner.best(goals)
   prove every applied: Rules {
     if differ_just_by(rules, applied, best.plan.changes) {
       applied.slots == best.plan.rules.slots
-        and counts_eligible(best.eligible, players, survey.catalog, applied, survey.today)
+        and counts_eligible(best.eligible, survey.seen, survey.catalog, applied, survey.today)
         and best.shortfall == planner.shortfall_under(applied, goals)
     }
   } by {
@@ -289,20 +253,8 @@ fn PlanOutcome.new(planner: Planner, goals: [Goal]) -> PlanOutcome {
 
   proof no_band_loses_players(survey, best.plan.changes, best.plan.rules)
 
-  baseline = planner.baseline.participation
-  by_tenure = Tenure.all.map(tenure => {
-    eligible = best.eligible[Int(tenure)]
-    BandOutcome { tenure, eligible, gained: eligible - baseline.by_tenure[Int(tenure)].eligible }
-  })
-
-  PlanOutcome {
-    changes: best.plan.changes,
-    shortfall: best.shortfall,
-    eligible: best.eligible.sum(),
-    gained: best.eligible.sum() - baseline.total.eligible,
-    by_tenure,
-    unknown_tags: planner.baseline.known_tags.unknown_in(best.plan.rules.slots),
-  }
+  forecast = Forecast(planner.baseline, best.plan.rules, best.eligible)
+  PlanOutcome { changes: best.plan.changes, shortfall: best.shortfall, forecast: Flat(forecast) }
 }
 
 data PlanRequest is Json { changes: Combination, goals: Goals }

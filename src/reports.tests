@@ -8,8 +8,9 @@ import ./games {
 }
 import ./requests {
   allow_jumpers, apply, apply_together, character, everyone, first_week, healer_at, lend,
-  lend_dryad, lend_owl, lend_yeti, loosen, no_tags_at, of_band, player, post_comparison, post_event,
-  post_plan, publish, raise_to, refusal, supply, supply_characters,
+  lend_dryad, lend_owl, lend_yeti, loosen, no_tags_at, of_band, outcomes_in, plan_for, plan_in,
+  player, post_comparison, post_event, post_plan, publish, raise_to, refusal, supply,
+  supply_characters,
 }
 import ./rules { max_loans }
 import ./scenes { add_account, test_keys, with_server }
@@ -92,7 +93,7 @@ test "a comparison ranks the changes, and applying one admits whom it said" {
     (_, ann) = (set_up_players(), set_up_weekend())
     lend_frog = lend("frog", 9)
     reply = post_comparison(ann, [lend_frog, allow_jumpers, lend_owl])
-    outcomes = json.decode<Comparison>(reply.body).outcomes
+    outcomes = outcomes_in(reply)
     expect outcomes.map(outcome => json.encode(outcome.change))
       == [lend_owl, allow_jumpers, lend_frog]
     expect outcomes.map(outcome => (outcome.eligible, outcome.gained)) == [(5, 3), (3, 1), (2, 0)]
@@ -149,7 +150,7 @@ test "the suggestions have the best of each kind of change, and none that is use
 
     // After the owl, opening the flier's slot admits fay and eli, and dropping either of its
     // demands admits one of them. A cleric or a wolf admits cal.
-    outcomes = json.decode<Comparison>(ann.get("/events/1/suggestions").body).outcomes
+    outcomes = outcomes_in(ann.get("/events/1/suggestions"))
     expect outcomes.map(outcome => outcome.gained) == [3, 2, 1, 1, 1, 1]
     expect game.get("/events/1/suggestions").status() == 403
   })
@@ -166,8 +167,8 @@ test "per_kind is from 1 to 5,000" {
 
 // Each suggestion's change, and how many it admits.
 fn suggested_to(designer: TestClient, query: Str = "") -> List<(Text, Int)> {
-  reply = json.decode<Comparison>(designer.get("/events/1/suggestions{query}").body)
-  reply.outcomes.map(outcome => (json.encode(outcome.change), outcome.gained))
+  outcomes = outcomes_in(designer.get("/events/1/suggestions{query}"))
+  outcomes.map(outcome => (json.encode(outcome.change), outcome.gained))
 }
 
 test "a slot that keeps players out by both its tag and its level is opened" {
@@ -215,7 +216,7 @@ test "a loan that the event has no room for is neither compared nor suggested" {
     }
 
     // Raising a loan's level needs no room.
-    suggested = json.decode<Comparison>(ann.get("/events/1/suggestions").body).outcomes
+    suggested = outcomes_in(ann.get("/events/1/suggestions"))
     loans = suggested.filter(outcome => outcome.change is :lend(_))
     expect loans.map(outcome => json.encode(outcome.change)) == [lend_owl]
     expect apply(ann, 1, lend_owl).status() == 200
@@ -250,7 +251,7 @@ test "a higher cost limit can be compared and applied, but isn't suggested" {
   with_server(() => {
     (_, ann) = set_up_grove()
     compared = post_comparison(ann, [healer_at(1), raise_to(10), raise_to(8)])
-    outcomes = json.decode<Comparison>(compared.body).outcomes
+    outcomes = outcomes_in(compared)
     expect outcomes.map(outcome => (json.encode(outcome.change), outcome.gained))
       == [(raise_to(10), 1), (healer_at(1), 0), (raise_to(8), 0)]
     expect not ann.get("/events/1/suggestions?per_kind=5000").contains("raise_cost_limit")
@@ -280,12 +281,6 @@ test "a cost limit can't be lowered, or raised past the maximum" {
 
 const allow_gliders: Text = loosen(1, 1, any_of: "flier jumper glider")
 
-fn plan_for(designer: TestClient, changes: [Text], goals: [Text]) -> PlanOutcome {
-  json.decode<PlanReply>(post_plan(designer, changes, goals).body).plan
-}
-
-fn PlanOutcome.written(self) -> List<Text> { @changes.map(change => json.encode(change)) }
-
 fn limit_levels_and_owl() -> List<Text> { [raise_to(10), healer_at(2), healer_at(1), lend_owl] }
 
 test "a goal is rounded up to a whole player, whether or not the event is published" {
@@ -313,7 +308,7 @@ test "a plan saves nothing, and can be applied once to its draft" {
     expect reply.json_at("baseline") == ann.get("/events/1/report").body
     expect ann.get("/events/1").body == draft
 
-    changes = json.decode<PlanReply>(reply.body).plan.written()
+    changes = plan_in(reply).written()
     expect apply_together(ann, 1, changes).int_at("revision") == 2
     expect bands(ann) == "2/3 0/0 0/0 0/0 2/2"
     expect refusal(apply_together(ann, 1, changes)) == "409 stale_revision"
@@ -427,7 +422,7 @@ test "a report, a comparison and the suggestions follow the cap" {
     expect bands(ann) == "1/2 0/0 0/0 0/0 0/2"
 
     compared = post_comparison(ann, [no_tags_at(1), lend_owl, raise_to(7)])
-    outcomes = json.decode<Comparison>(compared.body).outcomes
+    outcomes = outcomes_in(compared)
     expect outcomes.map(outcome => (json.encode(outcome.change), outcome.gained))
       == [(lend_owl, 1), (raise_to(7), 1), (no_tags_at(1), 0)]
     expect outcomes[0].by_tenure.map(band => band.gained) == [1, 0, 0, 0, 0]

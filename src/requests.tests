@@ -1,8 +1,7 @@
-// The requests that scenes make, and the JSON that goes in them.
+// The requests that scenes make, the JSON that goes in them, and the replies.
+import json { Json }
 import server/scenarios { Reply, TestClient }
-
-// Its status and its code.
-pub fn refusal(reply: Reply) -> Text { "{reply.status()} {reply.text_at("code")}" }
+import ./changes { Change }
 
 fn list_of(items: [Text]) -> Text { "[{items.join(",")}]" }
 
@@ -106,3 +105,39 @@ pub fn of_band(tenure: Str, percent: Int) -> Text {
 }
 
 pub fn first_week(percent: Int) -> Text { of_band("days_0_to_6", percent) }
+
+// ## Replies
+
+// Its status and its code.
+pub fn refusal(reply: Reply) -> Text { "{reply.status()} {reply.text_at("code")}" }
+
+// These have the fields that a caller sees, however the program's own types are nested.
+pub data ShownBand { eligible: Int, gained: Int }
+
+pub data ShownOutcome is Json {
+  change: Change,
+  eligible: Int,
+  gained: Int,
+  by_tenure: List<ShownBand>,
+}
+
+pub data ShownPlan is Json {
+  changes: List<Change>,
+  shortfall: Int,
+  eligible: Int,
+  gained: Int,
+  by_tenure: List<ShownBand>,
+  unknown_tags: List<Text>,
+}
+
+pub fn outcomes_in(reply: Reply) -> List<ShownOutcome> {
+  json.decode<List<ShownOutcome>>(reply.json_at("outcomes"))
+}
+
+pub fn plan_in(reply: Reply) -> ShownPlan { json.decode<ShownPlan>(reply.json_at("plan")) }
+
+pub fn plan_for(designer: TestClient, changes: [Text], goals: [Text]) -> ShownPlan {
+  plan_in(post_plan(designer, changes, goals))
+}
+
+pub fn ShownPlan.written(self) -> List<Text> { @changes.map(change => json.encode(change)) }
