@@ -18,6 +18,9 @@ import ./players
 import ./events
 import ./entrants
 import ./reports
+import ./comparisons
+import ./suggestions
+import ./plans
 
 // Whichever route deletes a draft by `tx.delete` has checked its revision in the same transaction.
 claim before Tx.delete<access.Events, sql.Everyone, events.Event>(_, _, deleted) inside db.change {
@@ -30,7 +33,15 @@ fn add_routes(edit router: http.Router<Text>) {
   players.add_routes(edit router)
   events.add_routes(edit router)
   entrants.add_routes(edit router)
-  reports.add_routes(edit router)
+
+  // Each of these reads every player.
+  router.with(http.Options { time_limit: 10m, cpu: 5s, max_body: 256 << 10 }, group => {
+    reports.add_routes(edit group)
+    comparisons.add_routes(edit group)
+    suggestions.add_routes(edit group)
+    plans.add_routes(edit group)
+  })
+
   router.health("/healthz", () => true)
 }
 

@@ -2,6 +2,7 @@
 import json { Json }
 import server/scenarios { Reply, TestClient }
 import ./changes { Change }
+import ./reports { Report }
 
 fn list_of(items: [Text]) -> Text { "[{items.join(",")}]" }
 
@@ -141,3 +142,15 @@ pub fn plan_for(designer: TestClient, changes: [Text], goals: [Text]) -> ShownPl
 }
 
 pub fn ShownPlan.written(self) -> List<Text> { @changes.map(change => json.encode(change)) }
+
+// Each band's eligible players, out of all of its players.
+pub fn bands(designer: TestClient) -> Text {
+  report = json.decode<Report>(designer.get("/events/1/report").body)
+  report.by_tenure.map(band => "{band.counts.value.eligible}/{band.counts.value.players}").join(" ")
+}
+
+// Each suggestion's change, and how many it admits.
+pub fn suggested_to(designer: TestClient, query: Str = "") -> List<(Text, Int)> {
+  outcomes = outcomes_in(designer.get("/events/1/suggestions{query}"))
+  outcomes.map(outcome => (json.encode(outcome.change), outcome.gained))
+}

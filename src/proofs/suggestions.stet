@@ -117,3 +117,34 @@ proof fn no_loosening_is_better(
     prove is_team(catalog, opened, player, swapped)
   }
 }
+
+// ## From the changes that were tried to the numbers in a reply
+
+// The rival rules would add nobody, or no more players than a change that was tried.
+spec fn has_as_large_a_gain(survey: Survey, gains: [Gain], rival: Rules) -> Bool {
+  gained = count_in_all(survey.seen, survey.catalog, rival, :eligible)
+    - survey.participation.total.eligible
+  gained <= 0 or any gain in gains { gained <= gain.by_tenure.sum() }
+}
+
+proof fn a_match_counts_as_many(survey: Survey, gains: [Gain], rival: Rules) {
+  spec rules = survey.challenge.rules
+
+  require gains.map(gain => gain.change) == survey.tried,
+    every gain in gains { gain.is_true_of(survey) }
+  require can_match(survey.tried, survey.catalog, rules, rival)
+
+  claim has_as_large_a_gain(survey, gains, rival)
+
+  prove every wider: Rules {
+    if admits_all_of(survey.catalog, wider, rival) {
+      count_in_all(survey.seen, survey.catalog, rival, :eligible)
+        <= count_in_all(survey.seen, survey.catalog, wider, :eligible)
+    }
+  }
+
+  // A gain speaks of the rules that its change would give, so there have to be such rules.
+  prove every gain in gains {
+    gain.change.applied_to(rules) returns applied and differ_just_by(rules, applied, [gain.change])
+  }
+}
