@@ -11,8 +11,8 @@ import ./eligibility { is_collection_of, need_of, only_the_outgrown_are_above, s
 import ./meaning { has_outgrown, holds, is_eligible }
 import ./players { Player }
 import ./rules { Rules, Slot }
-import ./roster { held_in, is_rising, lists_held }
 import ./search { Costs, max_slots }
+import ./shortlists { held_in, is_rising, lists_held }
 import ./slot_sets { SlotSet, set_in_each }
 import ./teams { Need, cheapest_seating, cost_of, is_seating, nobody_twice, qualifies }
 

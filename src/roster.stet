@@ -2,40 +2,15 @@
 // pass over the catalog, but the searches on it don't.
 part proofs/roster
 
-import ./catalog { Cost, Level }
+import ./catalog { Level }
 import ./meaning { is_above }
-import ./search { Costs, can_fill, max_slots }
+import ./search { max_slots }
+import ./shortlists {
+  Shortlist, are_fits_of, cheapest_few, held_in, is_marked, lists_held, marked,
+  stand_ins_carry_over,
+}
 import ./slot_sets { SlotSet }
-import ./teams {
-  Formation, Need, Team, cheapest_seating, cost_of, fills, is_cheapest, is_cheapest_seating,
-  is_seating, nobody_twice, qualifies,
-}
-
-pub spec fn is_rising(positions: [Size]) -> Bool {
-  every i in 0..positions.size {
-    every earlier in 0..i { positions[earlier] < positions[i] }
-  }
-}
-
-pub spec fn lists_held(held: [Size], levels: [Int]) -> Bool {
-  is_rising(held)
-    and (every character in held { character < levels.size })
-    and every character in 0..levels.size {
-      if levels[character] > 0 { held.has(character) }
-    }
-}
-
-// The cheapest comes first.
-pub fn held_in(levels: [Int]) -> List<Size> {
-  claim lists_held(result, levels)
-
-  var held = List<Size>()
-  for character, level in levels {
-    if level > 0 { held.push(character) }
-  }
-
-  held
-}
+import ./teams { Formation, Need, Team, is_cheapest, qualifies }
 
 // The slots that would take this character at this level.
 pub spec fn are_slots_for(slots: SlotSet, needs: [Need], character: Size, level: Int) -> Bool {
@@ -55,67 +30,80 @@ pub fn slots_for(needs: [Need], character: Size, level: Int) -> SlotSet {
   SlotSet.of(needs.size, slot => needs[slot].accepts(character, level))
 }
 
-// `costs[seat]` and `fits[seat]` are about the character `held[seat]`. Only a slot's cheapest few
-// candidates have it in `fits`.
+// `fits[seat]` is about the character at that seat of `held`. Only a slot's cheapest few candidates
+// have it.
 pub type Roster {
   pub readonly formation: read Formation,
   pub readonly levels: [Int],
-  held: List<Size>,
-  costs: Costs,
+  held: Shortlist,
   fits: List<SlotSet>,
 }
-  claim @levels.size == @formation.costs.size and are_costs_of(@costs, @held, @formation.costs)
-  claim are_fits_of(@fits, @held, @formation.needs, @levels)
+  claim @levels.size == @formation.costs.size and @held.catalog_costs == @formation.costs
+  claim lists_held(@held.positions, @levels)
+  claim are_fits_of(@fits, @held.positions, @formation.needs, @levels)
 
 pub fn Roster.new(formation: Formation, levels: [Int]) -> Roster {
   require levels.size == formation.costs.size
   claim result.formation == formation and result.levels == levels
 
-  held = held_in(levels)
+  (held, team_size) = (held_in(levels), formation.needs.size)
   var fits = List.filled(held.size, SlotSet.empty())
   for slot, need in formation.needs {
-    invariant are_fits_of(fits, held, formation.needs[..slot], levels)
+    invariant fits.size == held.size and every slots in fits {
+      every later in slot..team_size { not slots.has(later) }
+    }
 
-    mark(edit fits, slot, need, held, levels)
+    invariant every done in 0..slot {
+      is_marked(held, fits, done, formation.needs[done], levels, team_size)
+    }
+
+    mark(edit fits, slot, need, held, levels, team_size)
   }
 
-  Roster { formation, levels, costs: held.map(character => formation.costs[character]), fits, held }
+  Roster { formation, levels, held: Shortlist(formation.costs, held), fits }
 }
 
-// Gives the slot to the cheapest few whom its need accepts. The other slots can't take all of
-// those, so no dearer one is ever needed, and a large collection takes little longer than a small.
-fn mark(edit fits: [SlotSet], slot: Size, need: Need, held: [Size], levels: [Int]) {
-  proved require slot < max_slots, fits.size == held.size, need.suits.size == levels.size
-  proved require lists_held(held, levels), all_qualify(fits, slot, need, held, levels)
-  claim is_marked(fits, slot, need, held, levels)
+// Gives a slot that nobody has yet to its cheapest few candidates.
+fn mark(
+  edit fits: [SlotSet],
+  slot: Size,
+  need: Need,
+  held: [Size],
+  levels: [Int],
+  team_size: Size,
+) {
+  proved require slot < team_size <= max_slots, need.suits.size == levels.size
+  proved require lists_held(held, levels), fits.size == held.size
+  proved require every slots in fits { not slots.has(slot) }
+  claim is_marked(held, fits, slot, need, levels, team_size)
   claim every seat, slots in fits {
     every other in 0..max_slots {
       other == slot or slots.has(other) == (old fits)[seat].has(other)
     }
   }
 
-  var count = 0
-  spec var marked: List<Size> = []
-  for seat, character in held {
-    invariant count == marked.size and count < max_slots and is_rising(marked)
-    invariant every each in marked { each < seat and fits[each].has(slot) }
-    invariant every done in 0..seat { fits[done].has(slot) == qualifies(need, levels, held[done]) }
-
-    is_accepted = need.accepts(character, levels[character])
-    fits[seat] = fits[seat].setting(slot, is_accepted)
-    count += Int(is_accepted)
-    spec marked = if is_accepted { marked + [seat] } else { marked }
-    if count == max_slots {
-      proof one_is_always_spare(marked)
-      break
-    }
-  }
+  few = cheapest_few(need, levels, held, team_size)
+  for seat in few.seats[..few.count] { fits[seat] = fits[seat].setting(slot, true) }
+  proof stand_ins_carry_over(
+    need,
+    few.among(held),
+    levels,
+    team_size,
+    marked(held, fits, slot),
+    levels,
+    team_size,
+  )
 }
 
 pub fn Roster.cheapest_team(self) -> Team? {
   claim is_cheapest(@formation.costs, @formation.needs, @levels, result)
 
-  @search(@fits, @formation.needs.size, proof_only(@formation.needs), proof_only(@levels))
+  @held.cheapest_team(
+    @fits,
+    @formation.needs.size,
+    proof_only(@formation.needs),
+    proof_only(@levels),
+  )
 }
 
 pub fn Roster.cheapest_without(self, slot: Size) -> Team? {
@@ -124,11 +112,13 @@ pub fn Roster.cheapest_without(self, slot: Size) -> Team? {
   claim is_cheapest(@formation.costs, needs, @levels, result)
 
   fits = @fits.map(slots => slots.without(slot))
-  prove every now, need in needs { is_marked(fits, now, need, @held, @levels) } by {
-    marks_carry_over(@fits, if now < slot { now } else { now + 1 }, fits, now, need, @held, @levels)
+  prove every now, need in needs {
+    is_marked(@held.positions, fits, now, need, @levels, needs.size)
+  } by {
+    marks_carry_over(self, if now < slot { now } else { now + 1 }, fits, now, @levels, needs.size)
   }
 
-  @search(fits, @formation.needs.size - 1, proof_only(needs), proof_only(@levels))
+  @held.cheapest_team(fits, @formation.needs.size - 1, proof_only(needs), proof_only(@levels))
 }
 
 pub fn Roster.cheapest_with_need(self, slot: Size, need: Need) -> Team? {
@@ -137,14 +127,16 @@ pub fn Roster.cheapest_with_need(self, slot: Size, need: Need) -> Team? {
   claim is_cheapest(@formation.costs, needs, @levels, result)
 
   var fits = @fits.map(slots => slots.setting(slot, false))
-  mark(edit fits, slot, need, @held, @levels)
-  prove every other, each in needs { is_marked(fits, other, each, @held, @levels) } by {
+  mark(edit fits, slot, need, @held.positions, @levels, @formation.needs.size)
+  prove every other, each in needs {
+    is_marked(@held.positions, fits, other, each, @levels, needs.size)
+  } by {
     if other != slot {
-      marks_carry_over(@fits, other, fits, other, each, @held, @levels)
+      marks_carry_over(self, other, fits, other, @levels, needs.size)
     }
   }
 
-  @search(fits, @formation.needs.size, proof_only(needs), proof_only(@levels))
+  @held.cheapest_team(fits, @formation.needs.size, proof_only(needs), proof_only(@levels))
 }
 
 pub fn Roster.cheapest_with_level(self, character: Size, level: Level) -> Team? {
@@ -154,27 +146,12 @@ pub fn Roster.cheapest_with_level(self, character: Size, level: Level) -> Team? 
   claim is_cheapest(@formation.costs, @formation.needs, levels, result)
 
   var fits = @fits
-  fits[@held.find(character) else never] = slots_for(@formation.needs, character, level)
-  @search(fits, @formation.needs.size, proof_only(@formation.needs), proof_only(levels))
-}
+  fits[@held.positions.find(character) else never] = slots_for(@formation.needs, character, level)
+  prove every slot, need in @formation.needs {
+    is_marked(@held.positions, fits, slot, need, levels, @formation.needs.size)
+  } by {
+    marks_carry_over(self, slot, fits, slot, levels, @formation.needs.size)
+  }
 
-fn Roster.search(
-  self,
-  fits: [SlotSet],
-  team_size: Size,
-  needs: ProofOnly<List<Need>>,
-  levels: ProofOnly<List<Int>>,
-) -> Team? {
-  proved require are_fits_of(fits, @held, needs, levels), team_size == needs.size <= max_slots
-  proved require levels.size == @levels.size
-  claim is_cheapest(@formation.costs, needs, levels, result)
-
-  seating = cheapest_seating(@costs, fits, team_size)
-  proof no_team_beats_every_seating(self, fits, needs, levels)
-  found = try seating
-  members = found.members.map(seat => @held[seat])
-
-  // The team is as legal, and costs the same, by its positions in the catalog.
-  proof numbering_changes_nothing(self, found.members, members)
-  Team { members, cost: found.cost }
+  @held.cheapest_team(fits, @formation.needs.size, proof_only(@formation.needs), proof_only(levels))
 }
