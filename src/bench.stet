@@ -1,20 +1,23 @@
 // Judges one player under many plans, with only the few characters that could matter to any.
 //
-// A team of four never needs a slot's fifth-cheapest candidate, since the other slots can only take
-// three of the first four. So a player's bench is the cheapest few for each slot, however it may be
-// loosened, and the characters that may be lent. Its size doesn't depend on the catalog's.
+// A player's bench is a shortlist of the cheapest few for each slot, however it may be loosened,
+// and the characters that may be lent. Its size doesn't depend on the catalog's.
 part proofs/bench
 
 import ./catalog { Catalog, Level, is_within_cap }
 import ./changes { Change, differ_just_by, offers }
-import ./eligibility { is_collection_of, need_of, only_the_outgrown_are_above, stands_for }
+import ./eligibility { granted, is_collection_of, need_of, only_the_outgrown_are_above, stands_for }
 import ./meaning { has_outgrown, holds, is_eligible }
 import ./players { Player }
+import ./roster { are_slots_for }
 import ./rules { Rules, Slot }
 import ./search { Costs, max_slots }
-import ./shortlists { held_in, is_rising, lists_held }
+import ./shortlists {
+  Shortlist, are_fits_of, cheapest_few, has_stand_ins, held_in, is_marked, is_rising, marked,
+  stand_ins_carry_over,
+}
 import ./slot_sets { SlotSet, set_in_each }
-import ./teams { Need, cheapest_seating, cost_of, is_seating, nobody_twice, qualifies }
+import ./teams { Need, cost_of, fills, qualifies }
 
 // ## What is the same for every player
 
@@ -78,19 +81,43 @@ pub spec fn Scope.covers(self, catalog: Catalog, rules: Rules, changes: [Change]
 // `slots` is those of the plan that the lent copy could fill.
 data Loan { character: Size, level: Level, slots: SlotSet }
 
-spec fn Loan.has_its_slots(self, scope: Scope, needs: [Size]) -> Bool {
-  @character < scope.costs.size and every slot, need in needs {
-    need < scope.needs.size and @slots.has(slot) == scope.needs[need].accepts(@character, @level)
-  }
-}
-
 spec fn grants(loans: [Loan], character: Int, level: Int) -> Bool {
   any loan in loans { loan.character == character and loan.level >= level }
 }
 
-// One plan's rules. `needs` has each slot's position in the Scope, and `loans` only the plan's own
-// that are within the cap.
-pub data Terms { needs: List<Size>, loans: List<Loan>, cost_limit: Int }
+// The collection once these have been lent.
+spec fn with_loans(levels: [Int], loans: [Loan]) -> [Int] {
+  claim result.size == levels.size and every character, level in result {
+    level >= levels[character]
+      and (every loan in loans { loan.character != character or loan.level <= level })
+      and (level == levels[character]
+        or any loan in loans { loan.character == character and loan.level == level })
+  }
+
+  last = loans.last() else return levels
+  granted(with_loans(levels, loans[..loans.size - 1]), last.character, last.level)
+}
+
+// One plan's rules. `needs` has each slot's position in the Scope, and `asked` the Need that's
+// there. `loans` has only the plan's own that are within the cap.
+pub data Terms {
+  needs: List<Size>,
+  asked: ProofOnly<List<Need>>,
+  loans: List<Loan>,
+  cost_limit: Int,
+}
+
+spec fn Terms.are_numbered_by(self, scope: Scope) -> Bool {
+  @asked.size == @needs.size
+    and (every slot, need in @needs {
+      need < scope.needs.size and @asked[slot] == scope.needs[need]
+    })
+    and every loan in @loans {
+      loan.character < scope.costs.size
+        and is_within_cap(loan.level, scope.max_level)
+        and are_slots_for(loan.slots, @asked, loan.character, loan.level)
+    }
+}
 
 // `applied` is the rules that the changes would give.
 pub fn Terms.new(scope: Scope, catalog: Catalog, changes: [Change], applied: Rules) -> Terms {
@@ -109,7 +136,8 @@ pub fn Terms.new(scope: Scope, catalog: Catalog, changes: [Change], applied: Rul
     loans.push(Loan { character, level: loan.level, slots })
   }
 
-  Terms { needs, loans, cost_limit: applied.cost_limit }
+  spec asked = needs.map(need => scope.needs[need])
+  Terms { needs, asked: proof_only(asked), loans, cost_limit: applied.cost_limit }
 }
 
 pub spec fn Terms.stand_for(
@@ -122,7 +150,7 @@ pub spec fn Terms.stand_for(
   @cost_limit == applied.cost_limit
     and scope.max_level == applied.max_level
     and are_loans_of(@loans, catalog, changes, scope.max_level)
-    and (every loan in @loans { loan.has_its_slots(scope, @needs) })
+    and @are_numbered_by(scope)
     and @needs.size == applied.slots.size
     and every i, need in @needs {
       need < scope.slots.size and scope.slots[need] == applied.slots[i]
@@ -130,45 +158,24 @@ pub spec fn Terms.stand_for(
 }
 
 spec fn are_loans_of(loans: [Loan], catalog: Catalog, changes: [Change], cap: Level?) -> Bool {
-  (every loan in loans { is_within_cap(loan.level, cap) })
-    and every position, character in catalog.characters {
-      every level: Level {
-        grants(loans, position, level) == offers(changes, cap, character.id, level)
-      }
+  every position, character in catalog.characters {
+    every level: Level {
+      grants(loans, position, level) == offers(changes, cap, character.id, level)
     }
-}
-
-spec fn takes(need: Need, levels: [Int], loans: [Loan], character: Int) -> Bool {
-  0 <= character < levels.size
-    and character < need.suits.size
-    and need.suits[character]
-    and (levels[character] >= need.min_level or grants(loans, character, need.min_level))
-    and is_within_cap(levels[character], need.max_level)
-}
-
-spec fn Terms.accept(self, scope: Scope, levels: [Int], slot: Int, character: Int) -> Bool {
-  @needs.get(slot) is some(index)
-    and scope.needs.get(index) is some(need)
-    and takes(need, levels, @loans, character)
-}
-
-spec fn Terms.are_met_by(self, scope: Scope, levels: [Int], members: [Size]) -> Bool {
-  members.size == @needs.size
-    and nobody_twice(members)
-    and (every slot, member in members { @accept(scope, levels, slot, member) })
-    and cost_of(scope.costs, members) <= @cost_limit
+  }
 }
 
 // Some team from the whole catalog meets them.
 pub spec fn Terms.admit(self, scope: Scope, levels: [Int]) -> Bool {
-  any members: List<Size> { @are_met_by(scope, levels, members) }
+  any members: List<Size> {
+    fills(@asked, with_loans(levels, @loans), members)
+      and cost_of(scope.costs, members) <= @cost_limit
+  }
 }
 
 pub spec fn Terms.are_within(self, scope: Scope) -> Bool {
   @needs.size == scope.team_size
-    and (every need in @needs { need < scope.needs.size })
-    and (every loan in @loans { is_within_cap(loan.level, scope.max_level) })
-    and (every loan in @loans { loan.has_its_slots(scope, @needs) })
+    and @are_numbered_by(scope)
     and every character in 0..scope.costs.size {
       if grants(@loans, character, 1) { scope.lendable.has(character) }
     }
@@ -192,7 +199,7 @@ pub proof fn terms_are_true(
   only_the_outgrown_are_above(catalog, rules, player, levels)
   prove every i, slot in applied.slots {
     every position, character in catalog.characters {
-      terms.accept(scope, levels, i, position)
+      qualifies(terms.asked[i], with_loans(levels, terms.loans), position)
         == (slot.suits(character.tags)
           and holds(player, applied, character.id, slot.min_level)
           and not has_outgrown(player, applied.max_level, character.id))
@@ -202,77 +209,75 @@ pub proof fn terms_are_true(
 
 // ## One player
 
-// The characters at these `positions` of the catalog. `fits` has the event's own slots that each
-// could fill, and `accepted[i]` says which of them the Scope's `needs[i]` would take.
-pub data Bench {
-  positions: List<Size>,
-  costs: Costs,
-  fits: List<SlotSet>,
-  accepted: List<List<Bool>>,
-}
+// `fits` has the event's own slots that each seat could fill, and `accepted[i]` says which of them
+// the Scope's `needs[i]` would take.
+pub data Bench { kept: Shortlist, fits: List<SlotSet>, accepted: List<List<Bool>> }
 
 pub fn Bench.new(scope: Scope, levels: [Int]) -> Bench {
   require levels.size == scope.costs.size
   claim result.is_of(scope, levels)
 
-  positions = shortlist(scope, levels)
+  positions = choose(scope, levels)
   accepted = scope.needs.map(need => positions.map(each => need.accepts(each, levels[each])))
   Bench {
-    costs: positions.map(position => scope.costs[position]),
     fits: List.filled_by(positions.size, seat => {
       SlotSet.of(scope.team_size, slot => accepted[slot][seat])
     }),
     accepted,
-    positions,
+    kept: Shortlist(scope.costs, positions),
   }
 }
 
 pub spec fn Bench.is_of(self, scope: Scope, levels: [Int]) -> Bool {
-  is_shortlist(@positions, scope, levels)
-    and @costs.size == @positions.size
-    and @fits.size == @positions.size
+  positions = @kept.positions
+  are_enough(positions, scope, levels)
+    and @kept.catalog_costs == scope.costs
+    and @fits.size == positions.size
     and @accepted.size == scope.needs.size
-    and (every answers in @accepted { answers.size == @positions.size })
-    and every seat, position in @positions {
-      @costs[seat] == scope.costs[position]
-        and (every i, need in scope.needs {
-          @accepted[i][seat] == qualifies(need, levels, position)
-        })
+    and (every answers in @accepted { answers.size == positions.size })
+    and every seat, position in positions {
+      (every i, need in scope.needs { @accepted[i][seat] == qualifies(need, levels, position) })
         and every slot in 0..scope.team_size { @fits[seat].has(slot) == @accepted[slot][seat] }
     }
 }
 
+spec fn are_enough(chosen: [Size], scope: Scope, levels: [Int]) -> Bool {
+  levels.size == scope.costs.size
+    and (every character in scope.lendable { chosen.has(character) })
+    and every need in scope.needs { has_stand_ins(chosen, need, levels, scope.team_size) }
+}
+
 // The cheapest comes first.
-fn shortlist(scope: Scope, levels: [Int]) -> List<Size> {
+fn choose(scope: Scope, levels: [Int]) -> List<Size> {
   require levels.size == scope.costs.size
-  claim is_shortlist(result, scope, levels)
+  claim is_rising(result) and every character in result { character < levels.size }
+  claim are_enough(result, scope, levels)
 
   held = held_in(levels)
   var chosen = scope.lendable
-  for need in scope.needs {
+  for done, need in scope.needs {
     invariant every character in chosen { character < levels.size }
+    invariant every character in scope.lendable { chosen.has(character) }
+    invariant every each in scope.needs[..done] {
+      has_stand_ins(chosen, each, levels, scope.team_size)
+    }
 
-    chosen.append(first_accepted(need, levels, held, scope.team_size))
+    few = cheapest_few(need, levels, held, scope.team_size)
+    for seat in few.seats[..few.count] { chosen.push(held[seat]) }
+    proof stand_ins_carry_over(
+      need,
+      few.among(held),
+      levels,
+      scope.team_size,
+      chosen,
+      levels,
+      scope.team_size,
+    )
   }
 
   chosen.sort()
   chosen.dedup()
   chosen
-}
-
-fn first_accepted(need: Need, levels: [Int], held: [Size], count: Size) -> List<Size> {
-  proved require need.suits.size == levels.size, lists_held(held, levels)
-  claim every character in result { character < levels.size }
-  claim has_stand_ins(result, need, levels, count)
-
-  var accepted = List<Size>()
-  for character in held {
-    if accepted.size == count { break }
-    if need.accepts(character, levels[character]) { accepted.push(character) }
-  }
-
-  proof the_first_few_stand_in(accepted, need, levels, count)
-  accepted
 }
 
 // The answer is the one for the whole collection that the bench was chosen from.
@@ -282,12 +287,21 @@ pub fn Bench.meets(self, terms: Terms, scope: Scope, levels: [Int]) -> Bool {
 
   fits = @fits_under(terms, scope, levels)
   proof the_bench_is_enough(self, scope, levels, terms, fits)
-  cheapest_seating(@costs, fits, scope.team_size) is some(team) and team.cost <= terms.cost_limit
+  spec lent = with_loans(levels, terms.loans)
+  @kept.cheapest_team(fits, scope.team_size, terms.asked, proof_only(lent)) is some(team)
+    and team.cost <= terms.cost_limit
+}
+
+// Each seat has every slot that it could fill.
+spec fn are_all_fits(fits: [SlotSet], positions: [Size], needs: [Need], levels: [Int]) -> Bool {
+  fits.size == positions.size and every seat, position in positions {
+    every slot, need in needs { fits[seat].has(slot) == qualifies(need, levels, position) }
+  }
 }
 
 fn Bench.fits_under(self, terms: Terms, scope: Scope, levels: [Int]) -> List<SlotSet> {
   proved require @is_of(scope, levels), terms.are_within(scope)
-  claim @is_set_up_as(terms, scope, levels, result)
+  claim are_all_fits(result, @kept.positions, terms.asked, with_loans(levels, terms.loans))
 
   var fits = @fits
   for slot, need in terms.needs {
@@ -301,15 +315,16 @@ fn Bench.fits_under(self, terms: Terms, scope: Scope, levels: [Int]) -> List<Slo
   }
 
   for done, loan in terms.loans {
-    invariant fits.size == @fits.size and every seat, position in @positions {
-      every slot, need in terms.needs {
-        fits[seat].has(slot) == takes(scope.needs[need], levels, terms.loans[..done], position)
-      }
-    }
+    invariant are_all_fits(
+      fits,
+      @kept.positions,
+      terms.asked,
+      with_loans(levels, terms.loans[..done]),
+    )
 
     // If the player's own copy is above the cap, it stays there.
     if not is_within_cap(levels[loan.character], scope.max_level) { continue }
-    seat = @positions.find(loan.character) else panic("whoever may be lent is on the bench")
+    seat = @kept.positions.find(loan.character) else panic("whoever may be lent is on the bench")
     fits[seat] = fits[seat].union(loan.slots)
   }
 
