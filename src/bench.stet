@@ -288,8 +288,7 @@ pub fn Bench.meets(self, terms: Terms, scope: Scope, levels: [Int]) -> Bool {
   fits = @fits_under(terms, scope, levels)
   proof the_bench_is_enough(self, scope, levels, terms, fits)
   spec lent = with_loans(levels, terms.loans)
-  @kept.cheapest_team(fits, scope.team_size, terms.asked, proof_only(lent)) is some(team)
-    and team.cost <= terms.cost_limit
+  @kept.can_afford(terms.cost_limit, fits, scope.team_size, terms.asked, proof_only(lent))
 }
 
 // Each seat has every slot that it could fill.

@@ -13,7 +13,8 @@ import ./catalog { Cost }
 import ./search { Costs, can_fill, max_slots }
 import ./slot_sets { SlotSet }
 import ./teams {
-  Need, Team, cheapest_seating, cost_of, fills, is_cheapest, is_seating, nobody_twice, qualifies,
+  Need, Team, cheapest_seating, cost_of, fills, is_cheapest, is_cheapest_seating, is_seating,
+  nobody_twice, qualifies,
 }
 
 // ## A slot's cheapest few
@@ -66,8 +67,10 @@ pub spec fn has_stand_ins(kept: [Size], need: Need, levels: [Int], team_size: In
 // allocated for each slot of each player.
 pub data Few { seats: [Size; max_slots], count: Size } where count <= max_slots
 
-pub spec fn Few.among(self, held: [Size]) -> [Size] {
-  @seats[..@count].map(seat => held.get(seat) else 0)
+pub spec fn Few.among(self, held: [Size]) -> [Size] { characters_at(@seats[..@count], held) }
+
+spec fn characters_at(seats: [Size], positions: [Size]) -> [Size] {
+  seats.map(seat => positions.get(seat) else 0)
 }
 
 // The first of the held characters whom the need accepts, up to as many as a team has.
@@ -87,7 +90,7 @@ pub fn cheapest_few(need: Need, levels: [Int], held: [Size], team_size: Size) ->
       if qualifies(need, levels, held[done]) { seats[..count].has(done) }
     }
 
-    if count == team_size { break }
+    if count >= team_size { break }
 
     // An `if` would be a branch that's hard to predict.
     seats[count] = seat
@@ -166,12 +169,28 @@ pub fn Shortlist.cheapest_team(
   claim is_cheapest(@catalog_costs, needs, levels, result)
 
   seating = cheapest_seating(@costs, fits, team_size)
-  proof no_team_beats_every_seating(self, fits, needs, levels)
+  proof the_cheapest_seating_is_the_cheapest_team(self, fits, needs, levels, seating)
   var team = try seating
-  spec seats = team.members
   for edit member in team.members { member = @positions[member] }
-
-  // The team is as legal, and costs the same, by its positions in the catalog.
-  proof numbering_changes_nothing(self, seats, team.members)
   team
+}
+
+// A bench asks this hundreds of times for each player, and has no use for the team's members.
+pub fn Shortlist.can_afford(
+  self,
+  cost_limit: Int,
+  fits: [SlotSet],
+  team_size: Size,
+  needs: ProofOnly<List<Need>>,
+  levels: ProofOnly<List<Int>>,
+) -> Bool {
+  proved require are_fits_of(fits, @positions, needs, levels), team_size == needs.size <= max_slots
+  proved require levels.size == @catalog_costs.size
+  claim result == any members: List<Size> {
+    fills(needs, levels, members) and cost_of(@catalog_costs, members) <= cost_limit
+  }
+
+  seating = cheapest_seating(@costs, fits, team_size)
+  proof the_cheapest_seating_is_the_cheapest_team(self, fits, needs, levels, seating)
+  seating is some(team) and team.cost <= cost_limit
 }

@@ -72,19 +72,30 @@ proof fn stand_ins_take_over(
   }
 }
 
-proof fn no_team_beats_every_seating(
+proof fn the_cheapest_seating_is_the_cheapest_team(
   list: Shortlist,
   fits: [SlotSet],
   needs: [Need],
   levels: [Int],
+  seating: Team?,
 ) {
   require are_fits_of(fits, list.positions, needs, levels), levels.size == list.catalog_costs.size
+  require is_cheapest_seating(list.costs, fits, needs.size, seating)
+  claim if seating is some(team) {
+    members = characters_at(team.members, list.positions)
+    fills(needs, levels, members) and team.cost == cost_of(list.catalog_costs, members)
+  }
+
   claim every members: List<Size> {
     if fills(needs, levels, members) {
-      list.can_seat(fits, needs.size, cost_of(list.catalog_costs, members))
+      seating is some(team) and team.cost <= cost_of(list.catalog_costs, members)
     }
   } by {
     stand_ins_take_over(list, fits, needs, levels, members, members.size)
+  }
+
+  if seating is some(team) {
+    numbering_changes_nothing(list, team.members, characters_at(team.members, list.positions))
   }
 }
 
