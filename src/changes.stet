@@ -4,7 +4,7 @@ import json { Json }
 import ./catalog { Catalog, Character, Holding, Level, Tag, is_within_cap }
 import ./meaning { has_loan_of, is_above, is_eligible, is_team, lends }
 import ./players { Player }
-import ./rules { Rules, Slot, max_loans }
+import ./rules { Rules, Slot, Slots, max_loans }
 import ./search { above_any_team }
 
 // `slot` counts from 0.
@@ -91,9 +91,9 @@ pub fn Change.applied_to(self, rules: Rules) -> Rules {
   }
 
   @validate(rules)
-  var changed = copy rules
+  var changed = Rules { ..copy rules, slots: @applied_to_slots(rules.slots) }
   match self {
-    :loosen(loosening) => changed.slots[loosening.slot] = loosening.to
+    :loosen(_) => {}
     :lend(loan) => match rules.loans.find_where(each => each.character == loan.character) {
       some(i) =>
         changed.loans[i].level = better_loan(rules.loans[i].level, loan.level, rules.max_level)
@@ -103,6 +103,12 @@ pub fn Change.applied_to(self, rules: Rules) -> Rules {
   }
 
   changed
+}
+
+// Each of thousands of outcomes needs just this part, and copying the loans too would slow them.
+pub fn Change.applied_to_slots(self, take slots: Slots) -> Slots {
+  if self is :loosen(loosening) { slots[loosening.slot] = loosening.to }
+  slots
 }
 
 // Raising a loan over the cap would take it from the players who rely on it.

@@ -26,12 +26,12 @@ pub fn Outcome.new(survey: Survey, gain: Gain) -> Outcome {
   claim result.change.applied_to(rules) returns applied
     and result.forecast.value.is_true_of(survey, applied)
 
-  applied = gain.change.applied_to(survey.challenge.rules) catch _ { never }
+  slots = gain.change.applied_to_slots(survey.challenge.rules.slots)
   eligible = List.filled_by<Size>(Tenure.all.size, band => {
     survey.participation.by_tenure[band].eligible + gain.by_tenure[band]
   })
 
-  Outcome { change: gain.change, forecast: Flat(Forecast(survey, applied, eligible)) }
+  Outcome { change: gain.change, forecast: Flat(Forecast(survey, slots, eligible)) }
 }
 
 pub data Comparison is Json { baseline: Report, outcomes: List<Outcome> }

@@ -4,7 +4,7 @@ import ./catalog { Tag }
 import ./goals { counts_eligible }
 import ./meaning { lists_unknown_tags }
 import ./participation { Tenure }
-import ./rules { Rules }
+import ./rules { Rules, Slot }
 import ./survey { Survey, count_in_all, count_in_band }
 
 pub data BandForecast { tenure: Tenure, eligible: Int, gained: Int }
@@ -31,10 +31,16 @@ pub spec fn Forecast.is_true_of(self, survey: Survey, applied: Rules) -> Bool {
     }
 }
 
-// `eligible` is how many of the survey's players the rules would admit, in each band.
-pub fn Forecast.new(survey: Survey, applied: Rules, eligible: [Size]) -> Forecast {
-  proved require counts_eligible(eligible, survey.seen, survey.catalog, applied, survey.today)
-  claim result.is_true_of(survey, applied)
+// A change or a plan would leave these `slots`, and admit this many of the survey's players in each
+// band.
+pub fn Forecast.new(survey: Survey, slots: [Slot], eligible: [Size]) -> Forecast {
+  proved require eligible.size == Tenure.all.size
+  claim every applied: Rules {
+    if applied.slots == slots
+        and counts_eligible(eligible, survey.seen, survey.catalog, applied, survey.today) {
+      result.is_true_of(survey, applied)
+    }
+  }
 
   baseline = survey.participation
   by_tenure = Tenure.all.map(tenure => {
@@ -46,6 +52,6 @@ pub fn Forecast.new(survey: Survey, applied: Rules, eligible: [Size]) -> Forecas
     eligible: eligible.sum(),
     gained: eligible.sum() - baseline.total.eligible,
     by_tenure,
-    unknown_tags: survey.known_tags.unknown_in(applied.slots),
+    unknown_tags: survey.known_tags.unknown_in(slots),
   }
 }

@@ -55,7 +55,7 @@ fn PlanOutcome.new(planner: Planner, goals: [Goal]) -> PlanOutcome {
 
   proof no_band_loses_players(survey, best.plan.changes, best.plan.rules)
 
-  forecast = Forecast(planner.baseline, best.plan.rules, best.eligible)
+  forecast = Forecast(planner.baseline, best.plan.rules.slots, best.eligible)
   PlanOutcome { changes: best.plan.changes, shortfall: best.shortfall, forecast: Flat(forecast) }
 }
 
