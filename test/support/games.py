@@ -1,7 +1,7 @@
 """Draws games, and times requests against a report on the same event."""
-import time
+import math
 
-from support.service import call
+from support.service import call, measure
 
 ROLES = ["healer", "tank", "mage", "archer", "rogue", "knight"]
 HOMES = ["forest", "desert", "sea", "cave", "city", "ice"]
@@ -15,24 +15,38 @@ GUESTS = [
 GUEST_LOANS = [{"type": "lend", "character": each["id"], "level": 5} for each in GUESTS]
 
 
-def supply_game(rng, players, size, costs, guests=(), owned_by_all=()):
-    """Replaces the last game, whose catalog can't be larger, since no character is ever removed."""
-    ids = [f"character_{n}" for n in range(len(guests), size)]
-    ordinary = [
-        {"id": each, "cost": rng.randint(*costs), "tags": [rng.choice(ROLES), rng.choice(HOMES)]}
-        for each in ids
-    ]
-    call("POST", "/characters", {"characters": [*guests, *ordinary]})
+def draw_role_and_home(rng):
+    return [rng.choice(ROLES), rng.choice(HOMES)]
 
+
+def draw_any_progress(rng):
+    """Returns the day that a player joined, and how many characters they own."""
+    return "2025-01-01", rng.randint(5, 155)
+
+
+def supply_players(rng, players, ids, owned_by_all=(), draw_progress=draw_any_progress):
     def draw_player(n):
-        owned = rng.sample(ids, rng.randint(5, 155))
+        joined_on, count = draw_progress(rng)
+        owned = rng.sample(ids, count)
         collection = [{"character": each, "level": rng.randint(1, 50)} for each in owned]
         collection += owned_by_all
-        return {"id": f"player_{n}", "joined_on": "2025-01-01", "collection": collection}
+        return {"id": f"player_{n}", "joined_on": joined_on, "collection": collection}
 
     for first in range(0, players, 1_000):
         batch = [draw_player(n) for n in range(first, min(first + 1_000, players))]
         call("POST", "/players", {"players": batch})
+
+
+def supply_game(rng, players, size, costs, guests=(), owned_by_all=(), draw_tags=draw_role_and_home):
+    """Returns the characters other than the guests, which are those that players are dealt.
+
+    It replaces the last game, whose catalog can't be larger, since no character is ever removed.
+    """
+    ids = [f"character_{n}" for n in range(len(guests), size)]
+    ordinary = [{"id": each, "cost": rng.randint(*costs), "tags": draw_tags(rng)} for each in ids]
+    call("POST", "/characters", {"characters": [*guests, *ordinary]})
+    supply_players(rng, players, ids, owned_by_all)
+    return ordinary
 
 
 def draft(**rules):
@@ -40,23 +54,24 @@ def draft(**rules):
     return f"/events/{call('POST', '/events', {'name': 'Timed', 'rules': rules})['id']}"
 
 
-def seconds_for_report(event):
-    began = time.monotonic()
-    call("GET", f"{event}/report")
-    return time.monotonic() - began
+def read_entrants(event):
+    after = ""
+    while after is not None:
+        page = call("GET", f"{event}/players?after={after}")
+        after = page.get("next")
+        yield from page["items"]
 
 
-def call_in_time(name, most_times_a_report, event, route, body=None):
+def call_in_time(name, most_times_a_report, event, route, body=None, most_seconds=math.inf):
     """Returns the reply of one of the event's routes, and fails if that's too slow."""
     # Scripts run side by side, so the load keeps changing. A request is measured against the
     # quicker of the reports on either side of it, and has a few tries.
     for _ in range(5):
-        before = seconds_for_report(event)
-        began = time.monotonic()
-        reply = call("POST" if body else "GET", f"{event}/{route}", body)
-        seconds = time.monotonic() - began
-        times = seconds / min(before, seconds_for_report(event))
+        before, _ = measure("GET", f"{event}/report")
+        seconds, reply = measure("POST" if body else "GET", f"{event}/{route}", body)
+        after, _ = measure("GET", f"{event}/report")
+        times = seconds / min(before, after)
         print(f"{name}, {route}: {seconds:.2f} s, or {times:.1f} times a report", flush=True)
-        if times <= most_times_a_report:
+        if times <= most_times_a_report and seconds < most_seconds:
             return reply
-    raise AssertionError(f"{name} took over {most_times_a_report} times a report")
+    raise AssertionError(f"{name} took over {most_times_a_report} times a report, or too long")

@@ -22,10 +22,16 @@ def call(method, path, body=None):
         return None if reply.status == 204 else json.load(reply)
 
 
-def timed(method, path, body=None):
+def measure(method, path, body=None):
+    """Returns the seconds that a call took, and its reply."""
     began = time.monotonic()
     reply = call(method, path, body)
-    print(f"{time.monotonic() - began:6.2f} s  {method} {path}", flush=True)
+    return time.monotonic() - began, reply
+
+
+def timed(method, path, body=None):
+    seconds, reply = measure(method, path, body)
+    print(f"{seconds:6.2f} s  {method} {path}", flush=True)
     return reply
 
 

@@ -4,7 +4,7 @@ import os
 import random
 
 from support.games import (
-    GUEST_LOANS, GUESTS, HOMES, ROLES, TWELVE, call_in_time, draft, supply_game,
+    GUEST_LOANS, GUESTS, HOMES, ROLES, TWELVE, call_in_time, draft, read_entrants, supply_game,
 )
 from support.service import call, running
 
@@ -42,22 +42,13 @@ def suggest_near_the_lowest_cost():
         assert bool(outcomes) == (limit == 36)
 
 
-def lowest_costs(event):
-    costs, after = [], ""
-    while after is not None:
-        page = call("GET", f"{event}/players?after={after}")
-        after = page.get("next")
-        costs += [each["cost"] for each in page["items"] if "cost" in each]
-    return costs
-
-
 def compare_a_hundred_limits():
     supply_game(rng, PLAYERS, 5_000, (1, 30))
     event = draft(slots=[{**slot, "min_level": 1} for slot in TWELVE], cost_limit=100, max_level=10)
     changes = [{"type": "raise_cost_limit", "to": limit} for limit in range(101, 201)]
     outcomes = call_in_time("100 limits", 5, event, "comparison", {"changes": changes})["outcomes"]
 
-    costs = lowest_costs(event)
+    costs = [each["cost"] for each in read_entrants(event) if "cost" in each]
     eligible = {each["change"]["to"]: each["eligible"] for each in outcomes}
     assert eligible == {limit: sum(cost <= limit for cost in costs) for limit in range(101, 201)}
     assert eligible[101] < eligible[200]
