@@ -196,6 +196,7 @@ pub proof fn terms_are_true(
   require differ_just_by(rules, applied, changes), terms.stand_for(scope, catalog, changes, applied)
   claim terms.admit(scope, levels) == is_eligible(catalog, applied, player)
 
+  // A level is above the cap just when the player has outgrown that character.
   only_the_outgrown_are_above(catalog, rules, player, levels)
   prove every i, slot in applied.slots {
     every position, character in catalog.characters {
@@ -257,7 +258,6 @@ fn choose(scope: Scope, levels: [Int]) -> List<Size> {
   var chosen = scope.lendable
   for done, need in scope.needs {
     invariant every character in chosen { character < levels.size }
-    invariant every character in scope.lendable { chosen.has(character) }
     invariant every each in scope.needs[..done] {
       has_stand_ins(chosen, each, levels, scope.team_size)
     }

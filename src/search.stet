@@ -144,6 +144,7 @@ fn seat(character: Size, fits: [SlotSet], edit members: [Size?], edit tried: Slo
   }
 
   loop {
+    // Nobody has moved yet, and each slot that was tried is a dead end.
     invariant members == old members and are_stuck(fits, members, old tried, tried)
     decreases untried(tried, members.size)
 

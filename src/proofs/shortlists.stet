@@ -57,6 +57,8 @@ proof fn stand_ins_take_over(
   if left == 0 {
     seats: List<Size> = members.map(member => list.positions.find(member) else 0)
     numbering_changes_nothing(list, seats, members)
+
+    // Every member was given their slot, so this is the seating.
     prove is_seating(fits, needs.size, seats)
     return
   }
@@ -67,6 +69,7 @@ proof fn stand_ins_take_over(
       list.can_seat(fits, needs.size, cost_of(list.catalog_costs, members))
     }
   } by {
+    // The catalog is sorted by cost.
     prove list.catalog_costs[spare] <= list.catalog_costs[members[slot]]
     stand_ins_take_over(list, fits, needs, levels, members.with_item_at(slot, spare), slot)
   }
