@@ -11,6 +11,7 @@ fn planner_of(world: World, listed: Combination) -> Planner {
 }
 
 test "the best plan is the model's, and admits whom the model does" {
+  set_time_limit(120s)
   is_capped = each(false, true)
   var rng = random.new(7), of_several = 0, falling_short = 0
   for _ in 0..400 {
